@@ -133,3 +133,13 @@ pub fn Calendar.last_span(self, due: DayNumber, length: Length) -> Span? {
   end = @count_before(due + 1)
   Span { start: try @day_at(end - length), finish: try @day_at(end - 1) }
 }
+
+// Of two placings of the same work, the one with fewer working days before it comes first.
+pub proof fn order_follows_tally(calendar: Calendar, a: Span, b: Span, length: Length) {
+  require calendar.fits(a, length), calendar.fits(b, length)
+  require calendar.tally(a.start) <= calendar.tally(b.start)
+  claim a.start <= b.start and a.finish <= b.finish
+
+  tally_counts_working_days(calendar, b.start)
+  tally_counts_working_days(calendar, a.finish)
+}

@@ -1,23 +1,18 @@
-// January 4, 2027 is a Monday.
-fn january(day: Int) -> DayNumber {
-  (Date.of(2027, 1, day) else panic("not in January")).day_number()
-}
-
-fn span(start: Int, finish: Int) -> Span { Span { start: january(start), finish: january(finish) } }
+import ./dates { day, span }
 
 test "work steps over weekends and holidays" {
-  calendar = Calendar.new([january(11)])
-  expect calendar.first_span(january(7), 2) == span(7, 8)
-  expect calendar.first_span(january(7), 3) == span(7, 12)
-  expect calendar.first_span(january(9), 1) == span(12, 12)
-  expect calendar.last_span(january(11), 1) == span(8, 8)
-  expect calendar.last_span(january(12), 3) == span(7, 12)
+  calendar = Calendar.new([day(11)])
+  expect calendar.first_span(day(7), 2) == span(7, 8)
+  expect calendar.first_span(day(7), 3) == span(7, 12)
+  expect calendar.first_span(day(9), 1) == span(12, 12)
+  expect calendar.last_span(day(11), 1) == span(8, 8)
+  expect calendar.last_span(day(12), 3) == span(7, 12)
 }
 
 test "a holiday costs one day at most, even if it's repeated or on a weekend" {
-  calendar = Calendar.new([january(13), january(9), january(5), january(13)])
-  expect calendar.working_days(january(4), january(18)) == 8
-  expect calendar.working_days(january(18), january(4)) == -8
+  calendar = Calendar.new([day(13), day(9), day(5), day(13)])
+  expect calendar.working_days(day(4), day(18)) == 8
+  expect calendar.working_days(day(18), day(4)) == -8
 }
 
 test "work can reach either end of the calendar, but not pass it" {
