@@ -130,6 +130,12 @@ pub fn Calendar.last_span(self, due: DayNumber, length: Length) -> Span? {
     @fits(span, length) and span.finish <= due and @tally(span.finish + 1) == @tally(due + 1)
   }
 
+  claim every other: Span {
+    if @fits(other, length) and other.finish <= due {
+      result is some(span) and other.start <= span.start
+    }
+  }
+
   end = @count_before(due + 1)
   Span { start: try @day_at(end - length), finish: try @day_at(end - 1) }
 }

@@ -92,3 +92,141 @@ pub proof fn nothing_is_earlier(network: Network, prompt: [Span], other: [Span],
 
   calendar.order_follows_tally(network.calendar, prompt[at], other[at], network.steps[at].length)
 }
+
+// Each step finishes on or before its own limit.
+pub spec fn meets(spans: [Span], limits: [DayNumber]) -> Bool {
+  spans.size == limits.size and every at, span in spans { span.finish <= limits[at] }
+}
+
+// The backward pass. It returns the latest dates that meet the limits, which `earliest` has to
+// meet.
+fn Network.latest(self, earliest: [Span], limits: [DayNumber]) -> List<Span> {
+  proved require @allows(earliest) and meets(earliest, limits)
+  claim @allows(result) and meets(result, limits)
+  claim every other: List<Span> {
+    if @allows(other) and meets(other, limits) {
+      every at, span in other { span.start <= result[at].start }
+    }
+  }
+
+  var spans = copy earliest, dues = copy limits
+  for at, step in reverse @steps {
+    invariant spans.size == @steps.size and dues.size == @steps.size
+    invariant every other: List<Span> {
+      if @allows(other) and meets(other, limits) {
+        meets(other, dues)
+          and every done in at..spans.size { other[done].start <= spans[done].start }
+      }
+    }
+
+    invariant meets(earliest, dues)
+      and every any_step in 0..dues.size { dues[any_step] <= limits[any_step] }
+    invariant every done in at..spans.size {
+      @calendar.fits(spans[done], @steps[done].length)
+        and earliest[done].start <= spans[done].start
+        and spans[done].finish <= dues[done]
+        and every link in @steps[done].after { dues[link.from] + link.wait < spans[done].start }
+    }
+
+    prove @allows_step(earliest, at)
+    span = @calendar.last_span(dues[at], step.length) else panic("the earliest dates fit")
+    spans[at] = span
+    make_room(edit dues, step.after, span.start)
+  }
+
+  spans
+}
+
+// Brings forward the steps that lead to one, so that their waits are over before its `start`.
+fn make_room(edit dues: [DayNumber], after: [Link], start: DayNumber) {
+  require every link in after {
+    link.from < dues.size and calendar.first_day + link.wait < start
+  }
+
+  claim every link in after { dues[link.from] + link.wait < start }
+  claim every at, due in dues { due <= (old dues)[at] }
+  claim every at, due in dues {
+    due == (old dues)[at] or any link in after { link.from == at and due + link.wait + 1 == start }
+  }
+
+  for link in after {
+    dues[link.from] = min(dues[link.from], start - link.wait - 1)
+  }
+}
+
+// Slack is in working days.
+pub data Timing { earliest: Span, latest: Span, slack: Size }
+
+pub fn Timing.is_critical(self) -> Bool { @slack == 0 }
+
+// The last day of any work, or none if there's no work.
+pub fn finish_of(spans: [Span]) -> DayNumber? {
+  claim (result is none) == spans.is_empty()
+  claim if result is some(finish) {
+    spans.all(span => span.finish <= finish) and spans.any(span => span.finish == finish)
+  }
+
+  spans.map(span => span.finish).max()
+}
+
+// Works out how far each step can slip from its earliest dates, with none passing its limit.
+pub fn Network.timings(self, earliest: [Span], limits: [DayNumber]) -> List<Timing> {
+  proved require @allows(earliest) and meets(earliest, limits)
+  claim result.map(timing => timing.earliest) == earliest
+
+  // **Slack can be used.** Even if every step slips by all of it, no rule is broken.
+  claim @allows(result.map(timing => timing.latest))
+  claim meets(result.map(timing => timing.latest), limits)
+  claim every timing in result {
+    timing.slack == @calendar.tally(timing.latest.start) - @calendar.tally(timing.earliest.start)
+  }
+
+  // **There's no more.** A step that slips any further takes some step past its limit.
+  claim every other: List<Span> {
+    if @allows(other) and meets(other, limits) {
+      every at, span in other { span.start <= result[at].latest.start }
+    }
+  }
+
+  // **Critical.** That's a step with no slack, which is one whose dates can't change.
+  claim every timing in result { timing.is_critical() == (timing.slack == 0) }
+  claim every timing in result { timing.is_critical() == (timing.latest == timing.earliest) }
+
+  latest = @latest(earliest, limits)
+  prove every at in 0..earliest.size {
+    if @calendar.tally(latest[at].start) == @calendar.tally(earliest[at].start) {
+      latest[at] == earliest[at]
+    }
+  } by {
+    prove @allows_step(earliest, at) and @allows_step(latest, at)
+    calendar.order_follows_tally(@calendar, latest[at], earliest[at], @steps[at].length)
+    calendar.order_follows_tally(@calendar, earliest[at], latest[at], @steps[at].length)
+  }
+
+  List.filled_by(earliest.size, at => Timing {
+    earliest: earliest[at],
+    latest: latest[at],
+    slack: @calendar.working_days(earliest[at].start, latest[at].start),
+  })
+}
+
+// Times the steps against the end of the project.
+pub fn Network.timings_to_finish(self, earliest: [Span]) -> List<Timing> {
+  proved require @allows(earliest)
+  claim result.map(timing => timing.earliest) == earliest
+  claim @allows(result.map(timing => timing.latest))
+  claim every timing in result {
+    any span in earliest { timing.latest.finish <= span.finish }
+  }
+
+  claim every other: List<Span> {
+    if @allows(other)
+        and finish_of(earliest) is some(end)
+        and other.all(span => span.finish <= end) {
+      every at, span in other { span.start <= result[at].latest.start }
+    }
+  }
+
+  finish = finish_of(earliest) else return []
+  @timings(earliest, List.filled(earliest.size, finish))
+}

@@ -25,3 +25,29 @@ test "work or a wait that outlasts the calendar is refused" {
   steps = [Step { length: 1 }, Step { length: 1, after: [Link { from: 0, wait: max_days }] }]
   expect from_monday(steps).earliest() fails PastCalendar {}
 }
+
+fn slacks(network: Network) -> List<Size> {
+  network.timings_to_finish(network.earliest()).map(timing => timing.slack)
+}
+
+test "the shorter of two branches has slack, in working days" {
+  network = from_monday([
+    Step { length: 2 },
+    Step { length: 7 },
+    Step { length: 1, after: [Link { from: 0 }, Link { from: 1 }] },
+  ])
+  timings = network.timings_to_finish(network.earliest())
+  expect timings[0] == Timing { earliest: span(4, 5), latest: span(11, 12), slack: 5 }
+  expect timings.map(timing => timing.is_critical()) == [false, true, true]
+}
+
+test "a step that nothing follows can slip to the end of the project" {
+  expect slacks(from_monday([Step { length: 1 }, Step { length: 6 }])) == [5, 0]
+  expect slacks(from_monday([])).is_empty()
+}
+
+test "a wait that could run through a weekend gives slack to the step before it" {
+  // The wait takes Thursday and Friday, but Saturday and Sunday would do as well.
+  steps = [Step { length: 3 }, Step { length: 1, after: [Link { from: 0, wait: 2 }] }]
+  expect slacks(from_monday(steps)) == [2, 0]
+}
