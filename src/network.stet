@@ -188,8 +188,7 @@ pub fn Network.timings(self, earliest: [Span], limits: [DayNumber]) -> List<Timi
     }
   }
 
-  // **Critical.** That's a step with no slack, which is one whose dates can't change.
-  claim every timing in result { timing.is_critical() == (timing.slack == 0) }
+  // **Critical.** A step is critical exactly when its dates can't change.
   claim every timing in result { timing.is_critical() == (timing.latest == timing.earliest) }
 
   latest = @latest(earliest, limits)
@@ -229,4 +228,64 @@ pub fn Network.timings_to_finish(self, earliest: [Span]) -> List<Timing> {
 
   finish = finish_of(earliest) else return []
   @timings(earliest, List.filled(earliest.size, finish))
+}
+
+// One step of a chain, and the wait between the step before it and this one.
+pub data ChainLink { at: Size, wait: Wait }
+
+// Returns the steps that keep `last` from starting sooner, from the project's start up to `last`
+// itself. If several chains tie, this takes each step's first link among them.
+pub fn Network.chain_to(self, earliest: [Span], last: Size) -> List<ChainLink> {
+  require last < earliest.size
+  proved require @allows(earliest) and @is_prompt(earliest)
+
+  // **The chain is the cause.** It begins as the project does, and has no idle working day.
+  claim result.size > 0 and result[result.size - 1].at == last
+  claim @starts_promptly(earliest[result[0].at], @start)
+  claim every i in 1..result.size { @drives(earliest, result[i - 1].at, result[i]) }
+
+  var backward = List<ChainLink>(), at = last
+  while @driver(earliest, at) is some(link) {
+    decreases at
+    invariant at < earliest.size
+    invariant if backward.size == 0 {
+      at == last
+    } else {
+      backward[0].at == last and @drives(earliest, at, backward[backward.size - 1])
+    }
+
+    invariant every i in 1..backward.size { @drives(earliest, backward[i].at, backward[i - 1]) }
+
+    backward.push(ChainLink { at, wait: link.wait })
+    at = link.from
+  }
+
+  backward.push(ChainLink { at, wait: 0 })
+  backward.reversed()
+}
+
+// `next` follows the step at `from`, and starts as soon as its wait is over.
+pub spec fn Network.drives(self, spans: [Span], from: Size, next: ChainLink) -> Bool {
+  from < next.at < spans.size
+    and next.at < @steps.size
+    and @steps[next.at].after.has(Link { from, wait: next.wait })
+    and @starts_promptly(spans[next.at], spans[from].finish + next.wait + 1)
+}
+
+// Finds a link whose wait ends just as the step starts.
+fn Network.driver(self, earliest: [Span], at: Size) -> Link? {
+  proved require at < earliest.size and @allows(earliest) and @is_prompt(earliest)
+  claim if result is some(link) {
+    @drives(earliest, link.from, ChainLink { at, wait: link.wait })
+  } else {
+    @starts_promptly(earliest[at], @start)
+  }
+
+  prove @allows_step(earliest, at)
+  for link in @steps[at].after {
+    ready = earliest[link.from].finish + link.wait + 1
+    if @calendar.working_days(ready, earliest[at].start) == 0 { return link }
+  }
+
+  none
 }

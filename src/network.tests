@@ -51,3 +51,15 @@ test "a wait that could run through a weekend gives slack to the step before it"
   steps = [Step { length: 3 }, Step { length: 1, after: [Link { from: 0, wait: 2 }] }]
   expect slacks(from_monday(steps)) == [2, 0]
 }
+
+test "a chain follows the link that holds each step back, which may be a wait" {
+  network = from_monday([
+    Step { length: 1 },
+    Step { length: 3 },
+    Step { length: 1, after: [Link { from: 1 }, Link { from: 0, wait: 7 }] },
+    Step { length: 1, after: [Link { from: 1 }, Link { from: 2 }] },
+  ])
+  chain = network.chain_to(network.earliest(), 3)
+  expect chain.map(link => (link.at, link.wait)) == [(0, 0), (2, 7), (3, 0)]
+  expect network.chain_to(network.earliest(), 1) == [ChainLink { at: 1, wait: 0 }]
+}
