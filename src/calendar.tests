@@ -1,4 +1,4 @@
-import ./dates { day, span }
+import ./samples { day, span }
 
 test "work steps over weekends and holidays" {
   calendar = Calendar.new([day(11)])

@@ -1,4 +1,4 @@
-import ./dates { day, span }
+import ./samples { day, span }
 
 fn from_monday(steps: [Step], holidays: [DayNumber] = []) -> Network {
   Network { calendar: Calendar.new(holidays), start: day(4), steps }

@@ -1,0 +1,29 @@
+// What the coordinator enters. A plan may not make sense as a whole until it has been scheduled.
+import time { Date }
+import unicode
+import ./calendar { Length }
+import ./network { Wait }
+
+// The number by which a task is shown and referred to. It stays the same when rows come and go.
+pub type TaskId = Int where it >= 1
+
+// A name is safe to put on a terminal, and stays on one line of an export.
+pub type Name = Text where is_name(it), "must be one line of printable text, and not blank"
+
+pub fn is_name(text: Str) -> Bool {
+  not unicode.trim(text).is_empty() and not text.char_list().any(char => char.is_unsafe_to_print())
+}
+
+// A task that has to finish first, and the calendar days to wait after it.
+pub data Predecessor { task: TaskId, wait: Wait = 0 }
+
+pub data Task {
+  id: TaskId,
+  name: Name,
+  days: Length,
+  after: List<Predecessor> = [],
+  // The last day on which the task may finish.
+  deadline: Date? = none,
+}
+
+pub data Plan { start: Date, holidays: List<Date> = [], tasks: List<Task> = [] }

@@ -1,0 +1,30 @@
+// Dates and plans for the tests to share.
+import time { Date, DayNumber }
+import ./calendar { Span }
+import ./plan { Plan, Predecessor, Task }
+
+// January 4, 2027 is a Monday.
+pub fn january(day: Int) -> Date { Date.of(2027, 1, day) else panic("not in January") }
+
+pub fn day(of_january: Int) -> DayNumber { january(of_january).day_number() }
+
+pub fn span(start: Int, finish: Int) -> Span { Span { start: day(start), finish: day(finish) } }
+
+// Packing has two days of slack, and the rest is critical. It all ends on Monday the 18th.
+pub fn office_move() -> Plan {
+  Plan {
+    start: january(4),
+    holidays: [january(6)],
+    tasks: [
+      Task { id: 1, name: "Sign lease", days: 1 },
+      Task { id: 2, name: "Paint", days: 3, after: [Predecessor { task: 1 }] },
+      Task { id: 3, name: "Pack", days: 4, after: [Predecessor { task: 1 }] },
+      Task {
+        id: 4,
+        name: "Move in",
+        days: 3,
+        after: [Predecessor { task: 2, wait: 5 }, Predecessor { task: 3 }],
+      },
+    ],
+  }
+}

@@ -1,0 +1,39 @@
+import ./plan { Predecessor }
+import ./samples { day, january, office_move, span }
+
+test "the office move is scheduled around its holiday and its wait" {
+  schedule = Schedule.new(office_move())
+  expect schedule.finish == day(18)
+  expect schedule.timing(1) == Timing { earliest: span(5, 8), latest: span(5, 8), slack: 0 }
+  expect schedule.timing(2) == Timing { earliest: span(5, 11), latest: span(8, 13), slack: 2 }
+  expect schedule.timing(3).earliest == span(14, 18)
+}
+
+test "a task can follow one that's further down the table" {
+  var plan = office_move()
+  plan.tasks.reverse()
+  expect Schedule.new(plan).timing(0).earliest == span(14, 18)
+}
+
+test "a plan with no tasks has no finish" {
+  expect Schedule.new(Plan { start: january(4) }).finish is none
+}
+
+fn problem_after(change: fn(edit Plan)) -> Text {
+  var plan = office_move()
+  change(edit plan)
+  _ = Schedule.new(plan) catch problem { return problem.message() }
+  "none"
+}
+
+test "a plan that makes no sense is refused, with the reason" {
+  expect problem_after((edit plan) => plan.tasks[3].id = 2) == "Two tasks have the number 2."
+  expect problem_after((edit plan) => plan.tasks[0].after = [Predecessor { task: 9 }])
+    == "Task 1 can't follow 9: there's no such task."
+  expect problem_after((edit plan) => plan.tasks[0].after = [Predecessor { task: 1 }])
+    == "A task can't follow itself: 1 after 1."
+  expect problem_after((edit plan) => plan.tasks[0].after = [Predecessor { task: 4 }])
+    == "A task can't follow itself: 1 after 4 after 2 after 1."
+  expect problem_after((edit plan) => plan.tasks[0].days = 3_000_000)
+    == "The project would run past the year 9999."
+}
