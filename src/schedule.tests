@@ -1,3 +1,5 @@
+import time { Date }
+import ./model { Sketch }
 import ./plan { Predecessor }
 import ./samples { day, january, office_move, span }
 
@@ -36,4 +38,21 @@ test "a plan that makes no sense is refused, with the reason" {
     == "A task can't follow itself: 1 after 4 after 2 after 1."
   expect problem_after((edit plan) => plan.tasks[0].days = 3_000_000)
     == "The project would run past the year 9999."
+}
+
+fn as_dates(work: Span) -> (Date, Date) {
+  (Date.from_day_number(work.start), Date.from_day_number(work.finish))
+}
+
+test "dates, slack and critical marks agree with the slow planner" (sketch: Sketch) {
+  plan = sketch.plan()
+  schedule = Schedule.new(plan)
+  expect schedule.finish.map(finish => Date.from_day_number(finish)) == model.finish(plan)
+  for row, task in plan.tasks {
+    timing = schedule.timing(row)
+    slack = model.slack(plan, task.id)
+    expect timing.slack == slack and timing.is_critical() == (slack == 0)
+    expect as_dates(timing.earliest) == model.dates_of(plan, task.id)
+    expect as_dates(timing.latest) == model.dates_of(plan, task.id, slip: slack)
+  }
 }

@@ -1,0 +1,83 @@
+// A slow planner, written from the spec's words. It walks the calendar a day at a time, and finds
+// slack by delaying a task until the finish moves. It calls nothing of the real scheduler.
+import time { Date }
+import ./plan { Plan, Predecessor, Task, TaskId }
+
+// The ranges are narrow so that waits, holidays and deadlines often meet.
+pub type Few = Int where 0 <= it <= 9
+pub type Offset = Int where 0 <= it <= 40
+pub data TaskSketch { days: Few, row: Few, after: [(Few, Few)?; 3], deadline: Offset? }
+pub data Sketch { start: Few, holidays: List<Offset>, tasks: [TaskSketch?; 8] }
+
+// Builds a plan with no circles, whose rows are in any order. It runs over a new year.
+pub fn Sketch.plan(self) -> Plan {
+  origin = Date.of(2026, 12, 14) else panic("it's a date")
+  var tasks = List<Task>()
+  for count, sketch in @tasks.filter_map(sketch => sketch) {
+    var after = List<Predecessor>()
+    for link in sketch.after {
+      if count > 0 and link is some((other, wait)) {
+        after.push(Predecessor { task: other % count + 1, wait })
+      }
+    }
+
+    deadline = sketch.deadline.map(offset => later(origin, offset))
+    task = Task { id: count + 1, name: "Job {count + 1}", days: sketch.days + 1, after, deadline }
+    tasks.insert(sketch.row % (count + 1), task)
+  }
+
+  holidays = @holidays.map(offset => later(origin, offset))
+  Plan { start: later(origin, @start), holidays, tasks }
+}
+
+fn later(date: Date, days: Int) -> Date { date.plus_days(days) else panic("a sketch is short") }
+
+pub fn is_working(plan: Plan, date: Date) -> Bool {
+  date.weekday() <= 5 and not plan.holidays.has(date)
+}
+
+fn first_working(plan: Plan, from: Date) -> Date {
+  var date = from
+  while not is_working(plan, date) { date = later(date, 1) }
+  date
+}
+
+fn working_days_later(plan: Plan, from: Date, days: Int) -> Date {
+  var date = from
+  for _ in 0..days { date = first_working(plan, later(date, 1)) }
+  date
+}
+
+// Returns each task's start and finish, if one of them slips by some working days. A sketch's task
+// follows only lower numbers.
+pub fn carry_out(plan: Plan, slipping: Int = 0, slip: Int = 0) -> Map<TaskId, (Date, Date)> {
+  var dates = Map<TaskId, (Date, Date)>()
+  for task in plan.tasks.sorted_by(task => task.id) {
+    var ready = plan.start
+    for before in task.after {
+      (_, finish) = dates.get(before.task) else panic("it has a lower number")
+      if later(finish, before.wait + 1).is_after(ready) { ready = later(finish, before.wait + 1) }
+    }
+
+    delay = if task.id == slipping { slip } else { 0 }
+    start = working_days_later(plan, first_working(plan, ready), delay)
+    dates[task.id] = (start, working_days_later(plan, start, task.days - 1))
+  }
+
+  dates
+}
+
+pub fn dates_of(plan: Plan, id: TaskId, slip: Int = 0) -> (Date, Date) {
+  carry_out(plan, id, slip).get(id) else panic("it's in the plan")
+}
+
+pub fn finish(plan: Plan, slipping: Int = 0, slip: Int = 0) -> Date? {
+  carry_out(plan, slipping, slip).values().map(dates => dates.1).max_by(date => date.day_number())
+}
+
+pub fn slack(plan: Plan, id: TaskId) -> Int {
+  on_time = finish(plan)
+  var days = 0
+  while finish(plan, id, days + 1) == on_time { days += 1 }
+  days
+}
