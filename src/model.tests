@@ -81,3 +81,12 @@ pub fn slack(plan: Plan, id: TaskId) -> Int {
   while finish(plan, id, days + 1) == on_time { days += 1 }
   days
 }
+
+// Returns the numbers of the tasks that finish after their deadlines, in the table's order.
+pub fn late_tasks(plan: Plan, slipping: Int = 0, slip: Int = 0) -> List<TaskId> {
+  dates = carry_out(plan, slipping, slip)
+  plan.tasks.filter_map(task => {
+    (_, finished) = dates.get(task.id) else panic("it's in the plan")
+    if finished.is_after(try task.deadline) { task.id } else { none }
+  })
+}

@@ -1,6 +1,6 @@
 import time { Date }
 import ./model { Sketch }
-import ./plan { Predecessor }
+import ./plan { Predecessor, Task }
 import ./samples { day, january, office_move, span }
 
 test "the office move is scheduled around its holiday and its wait" {
@@ -54,5 +54,49 @@ test "dates, slack and critical marks agree with the slow planner" (sketch: Sket
     expect timing.slack == slack and timing.is_critical() == (slack == 0)
     expect as_dates(timing.earliest) == model.dates_of(plan, task.id)
     expect as_dates(timing.latest) == model.dates_of(plan, task.id, slip: slack)
+  }
+}
+
+test "a deadline is met on its own day, and an overrun is in working days" {
+  var plan = office_move()
+  plan.tasks[3].deadline = january(18)
+  expect Schedule.new(plan).overrun(3) is none
+
+  (deadline, overrun) = each((17, 1), (15, 1), (14, 2), (1, 10))
+  plan.tasks[3].deadline = january(deadline)
+  expect Schedule.new(plan).overrun(3) == overrun
+}
+
+test "every missed deadline is found, and its chain alone would break it" (sketch: Sketch) {
+  plan = sketch.plan()
+  schedule = Schedule.new(plan)
+  expect schedule.late_rows().map(row => plan.tasks[row].id) == model.late_tasks(plan)
+
+  for row in schedule.late_rows() {
+    var alone = Plan { ..plan, tasks: [] }
+    for link in schedule.chain_to(row) {
+      task = plan.tasks[link.row]
+      previous = alone.tasks.last()?.id
+      after = task.after.filter(before => previous == before.task and before.wait == link.wait)
+      expect after.is_empty() == (previous is none)
+      alone.tasks.push(Task { ..task, after })
+    }
+
+    id = plan.tasks[row].id
+    expect alone.tasks.last()?.id == id
+    expect model.dates_of(alone, id) == model.dates_of(plan, id)
+  }
+}
+
+test "a safe slip harms nothing, and a day more does" (sketch: Sketch) {
+  plan = sketch.plan()
+  schedule = Schedule.new(plan)
+  before = (model.finish(plan), model.late_tasks(plan))
+  for row, task in plan.tasks {
+    for extra in 0..=1 {
+      slip = schedule.safe_slip(row) + extra
+      after = (model.finish(plan, task.id, slip), model.late_tasks(plan, task.id, slip))
+      expect (after == before) == (extra == 0)
+    }
   }
 }
