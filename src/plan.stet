@@ -26,4 +26,12 @@ pub data Task {
   deadline: Date? = none,
 }
 
-pub data Plan { start: Date, holidays: List<Date> = [], tasks: List<Task> = [] }
+// A task's earliest dates, as they were when the baseline was saved.
+pub data SavedDates { task: TaskId, start: Date, finish: Date }
+
+pub data Plan {
+  start: Date,
+  holidays: List<Date> = [],
+  tasks: List<Task> = [],
+  baseline: List<SavedDates>? = none,
+}
