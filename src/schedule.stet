@@ -135,3 +135,8 @@ pub fn Schedule.chain_to(self, row: Size) -> List<ChainRow> {
   chain = @network.chain_to(@earliest, @order.step_of_row[row])
   chain.map(link => ChainRow { row: @order.row_of_step[link.at], wait: link.wait })
 }
+
+// Counts the working days by which a finish has moved, which is negative if it's now sooner.
+pub fn Schedule.finish_shift(self, from: DayNumber, to: DayNumber) -> Int {
+  @calendar().working_days(from + 1, to + 1)
+}

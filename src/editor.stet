@@ -1,0 +1,133 @@
+// Applies edits to a plan, says what each did to the project's finish, and can undo them.
+import time { Date }
+import ./baseline { Comparison }
+import ./plan { Plan, Task, TaskId }
+import ./schedule { Schedule }
+import ./wording
+
+// An edit names a task by its row.
+pub type Edit =
+  | insert_task(row: Size, Task)
+  | replace_task(row: Size, Task)
+  | delete_task(row: Size)
+  | swap_rows(Size, Size)
+  | set_start(Date)
+  | add_holidays(List<Date>)
+  | remove_holiday(Date)
+  | save_baseline
+
+// The plan after one edit, and all that's worked out from it.
+pub data Version { schedule: Schedule, comparison: Comparison?, description: Text }
+
+fn Version.new(take plan: Plan, description: Str) -> Version {
+  schedule = Schedule.new(plan)
+  Version { comparison: baseline.compare(schedule), schedule, description }
+}
+
+// Versions are frozen because the screen's loop copies the whole state for each key.
+pub type Editor {
+  pub readonly current: Frozen<Version>,
+  pub readonly past: List<Frozen<Version>> = [],
+  undone: List<Frozen<Version>> = [],
+}
+
+pub fn Editor.new(take plan: Plan) -> Editor {
+  Editor { current: Frozen.of(Version.new(plan, "")) }
+}
+
+pub fn Editor.plan(self) -> read Plan { @current.schedule.plan }
+
+// Returns a sentence that says what changed, and what that did to the finish.
+pub fn Editor.apply(edit self, change: Edit) -> Text {
+  // **Nothing is lost.** A refused edit changes nothing, and any other can be undone.
+  claim if fails { identical(self, old self) }
+  claim identical(self, old self) or identical(@past, old @past + [old @current])
+
+  plan = edited(@current.schedule, change)
+  if plan == @plan() { return "Nothing changed." }
+
+  next = Version.new(plan, describe(@plan(), change))
+  outcome = "{next.description}: {effect_on_finish(@current.schedule, next.schedule)}."
+  @past.push(replace(edit @current, Frozen.of(next)))
+  @undone.clear()
+  outcome
+}
+
+fn edited(schedule: Schedule, change: Edit) -> Plan {
+  var plan = copy schedule.plan
+  match change {
+    :insert_task(row, task) => plan.tasks.insert(row, task)
+    :replace_task(row, task) => plan.tasks[row] = task
+    :delete_task(row) => {
+      deleted = plan.tasks.remove(row)
+      for edit task in plan.tasks { task.after.retain(before => before.task != deleted.id) }
+    }
+    :swap_rows(a, b) => plan.tasks.swap(a, b)
+    :set_start(date) => plan.start = date
+    :add_holidays(dates) => {
+      plan.holidays.extend(dates)
+      plan.holidays.sort_by(date => date.day_number())
+      plan.holidays.dedup()
+    }
+    :remove_holiday(date) => plan.holidays.retain(holiday => holiday != date)
+    :save_baseline => plan.baseline = baseline.capture(schedule)
+  }
+
+  plan
+}
+
+fn describe(before: Plan, change: Edit) -> Text {
+  match change {
+    :insert_task(_, task) => "Added task {task.id}"
+    :replace_task(row, task) if Task { ..before.tasks[row], days: task.days } == task =>
+      "Task {task.id} takes {task.days.with_noun("day", "days")}"
+    :replace_task(_, task) => "Changed task {task.id}"
+    :delete_task(row) => {
+      id = before.tasks[row].id
+      is_followed = before.tasks.any(task => task.after.any(link => link.task == id))
+      if is_followed { "Deleted task {id} and its links" } else { "Deleted task {id}" }
+    }
+    :swap_rows(row, _) => "Reordered task {before.tasks[row].id}"
+    :set_start(date) => "Start set to {date}"
+    :add_holidays([date]) => "Added holiday {date}"
+    :add_holidays(dates) => "Added {dates.size} holidays"
+    :remove_holiday(date) => "Removed holiday {date}"
+    :save_baseline => "Saved the baseline"
+  }
+}
+
+pub fn effect_on_finish(before: Schedule, after: Schedule) -> Text {
+  finish = after.finish else return "there are no tasks"
+  was = before.finish else return "the finish is {wording.long_date(finish)}"
+  if was == finish { return "the finish stays {wording.long_date(finish)}" }
+
+  shift = wording.shift(was, finish, after.finish_shift(was, finish))
+  "the finish is {shift}, {wording.long_date(finish)}"
+}
+
+pub fn Editor.undo(edit self) -> Text {
+  previous = @past.pop() else return "There's nothing to undo."
+  outcome =
+    "Undone ({@current.description}): {effect_on_finish(@current.schedule, previous.schedule)}."
+  @undone.push(replace(edit @current, previous))
+  outcome
+}
+
+pub fn Editor.redo(edit self) -> Text {
+  next = @undone.pop() else return "There's nothing to redo."
+  outcome = "Redone ({next.description}): {effect_on_finish(@current.schedule, next.schedule)}."
+  @past.push(replace(edit @current, next))
+  outcome
+}
+
+// Returns a number for a new task, or none if a file has used the largest. It skips the baseline's
+// numbers too, or a new task would be compared with a deleted one.
+pub fn Editor.unused_id(self) -> TaskId? {
+  var highest = 0
+  for task in @plan().tasks { highest = max(highest, task.id) }
+  if @plan().baseline is some(saved) {
+    for dates in saved { highest = max(highest, dates.task) }
+  }
+
+  TaskId.of(try highest.checked_add(1))
+}

@@ -1,0 +1,64 @@
+import ./calendar { Length }
+import ./plan { Predecessor }
+import ./samples { january, office_move }
+
+fn Editor.set_days(edit self, row: Size, days: Length) -> Text {
+  @apply(:replace_task(row, Task { ..@plan().tasks[row], days }))
+}
+
+test "each edit says whether it moved the finish" {
+  var editor = Editor.new(office_move())
+  expect editor.set_days(2, 6) == "Task 3 takes 6 days: the finish stays Mon 2027-01-18."
+  expect editor.set_days(2, 7)
+    == "Task 3 takes 7 days: the finish is 1 working day later, Tue 2027-01-19."
+  expect editor.set_days(2, 7) == "Nothing changed."
+  expect editor.apply(:set_start(january(1)))
+    == "Start set to 2027-01-01: the finish is 1 working day earlier, Mon 2027-01-18."
+}
+
+test "holidays are kept in order, once each, and move the work" {
+  var editor = Editor.new(office_move())
+  expect editor.apply(:add_holidays([january(18), january(1), january(6)]))
+    == "Added 3 holidays: the finish is 1 working day later, Tue 2027-01-19."
+  expect editor.plan().holidays == [january(1), january(6), january(18)]
+  expect editor.apply(:remove_holiday(january(18)))
+    == "Removed holiday 2027-01-18: the finish is 1 working day earlier, Mon 2027-01-18."
+}
+
+test "deleting a task removes the links to it" {
+  var editor = Editor.new(office_move())
+  expect editor.apply(:delete_task(1)).starts_with("Deleted task 2 and its links:")
+  expect editor.plan().tasks[2].after == [Predecessor { task: 3 }]
+}
+
+test "an edit that makes a circle is refused" {
+  var editor = Editor.new(office_move())
+  circular = Task { ..editor.plan().tasks[0], after: [Predecessor { task: 4 }] }
+  expect editor.apply(:replace_task(0, circular)) fails :circle(_)
+  expect editor.plan() == office_move() and editor.past.is_empty()
+}
+
+test "edits can be undone and redone, until there's a new one" {
+  var editor = Editor.new(office_move())
+  _ = editor.set_days(3, 1)
+  shorter = copy editor.plan()
+  expect editor.undo()
+    == "Undone (Task 4 takes 1 day): the finish is 2 working days later, Mon 2027-01-18."
+  expect editor.plan() == office_move() and editor.undo() == "There's nothing to undo."
+
+  _ = editor.redo()
+  expect editor.plan() == shorter
+  _ = editor.undo()
+  _ = editor.apply(:save_baseline)
+  expect editor.redo() == "There's nothing to redo."
+}
+
+test "a new task doesn't get the number of one in the baseline" {
+  var editor = Editor.new(office_move())
+  _ = editor.apply(:save_baseline)
+  _ = editor.apply(:delete_task(3))
+  expect editor.unused_id() == 5
+
+  _ = editor.apply(:insert_task(0, Task { id: Int.max_value(), name: "Last", days: 1 }))
+  expect editor.unused_id() is none
+}

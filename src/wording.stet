@@ -1,0 +1,22 @@
+// How dates and amounts are written, on the screen and in an export.
+import time { Date, DayNumber }
+
+const weekday_names: [Str; 7] = ["Mon", "Tue", "Wed", "Thu", "Fri", "Sat", "Sun"]
+
+// As in "2027-01-18".
+pub fn iso_date(day: DayNumber) -> Text { Date.from_day_number(day).text() }
+
+// As in "Mon 2027-01-18".
+pub fn long_date(day: DayNumber) -> Text {
+  date = Date.from_day_number(day)
+  "{weekday_names[date.weekday() - 1]} {date}"
+}
+
+pub fn working_days(count: Int) -> Text { count.with_noun("working day", "working days") }
+
+// Says how a date moved, as in "2 working days later". It can move by none of them, if the calendar
+// has changed too.
+pub fn shift(from: DayNumber, to: DayNumber, days: Int) -> Text {
+  direction = if to > from { "later" } else { "earlier" }
+  if days == 0 { direction } else { "{working_days(days.abs())} {direction}" }
+}
