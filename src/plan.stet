@@ -1,4 +1,5 @@
 // What the coordinator enters. A plan may not make sense as a whole until it has been scheduled.
+import json { Json }
 import time { Date }
 import unicode
 import ./calendar { Length }
@@ -35,3 +36,5 @@ pub data Plan {
   tasks: List<Task> = [],
   baseline: List<SavedDates>? = none,
 }
+
+Plan is Json { is_saved = true }
