@@ -1,5 +1,6 @@
 // How dates and amounts are written, on the screen and in an export.
 import time { Date, DayNumber }
+import ./plan { Predecessor }
 
 const weekday_names: [Str; 7] = ["Mon", "Tue", "Wed", "Thu", "Fri", "Sat", "Sun"]
 
@@ -19,4 +20,17 @@ pub fn working_days(count: Int) -> Text { count.with_noun("working day", "workin
 pub fn shift(from: DayNumber, to: DayNumber, days: Int) -> Text {
   direction = if to > from { "later" } else { "earlier" }
   if days == 0 { direction } else { "{working_days(days.abs())} {direction}" }
+}
+
+// As in "Jan 18".
+pub fn short_date(day: DayNumber) -> Text {
+  date = Date.from_day_number(day)
+  "{time.month_names[date.month - 1].first_bytes(3)} {date.day.zero_pad(2)}"
+}
+
+// As in "2+5 3", which is also how they're typed.
+pub fn predecessors(after: [Predecessor]) -> Text {
+  after
+    .map(link => if link.wait == 0 { "{link.task}" } else { "{link.task}+{link.wait}" })
+    .join(" ")
 }

@@ -1,0 +1,60 @@
+// The columns of the task table, which the screen and the export share.
+import time { DayNumber }
+import ./baseline { Movement }
+import ./editor { Version }
+import ./wording
+
+pub table Column | title: Str | is_number: Bool {
+  marks          | ""         | false
+  id             | "#"        | true
+  task           | "Task"     | false
+  days           | "Days"     | true
+  after          | "After"    | false
+  start          | "Start"    | false
+  end            | "End"      | false
+  start_by       | "Start by" | false
+  end_by         | "End by"   | false
+  slack          | "Slack"    | true
+  deadline       | "Deadline" | false
+  moved          | "Moved"    | true
+}
+
+pub fn cell(version: Version, row: Size, column: Column, date: fn(DayNumber) -> Text) -> Text {
+  task = version.schedule.plan.tasks[row]
+  timing = version.schedule.timing(row)
+  match column {
+    :marks => {
+      critical = if timing.is_critical() { "*" } else { " " }
+      if version.schedule.overrun(row) is none { "{critical}" } else { "{critical}!" }
+    }
+    :id => "{task.id}"
+    :task => task.name
+    :days => "{task.days}"
+    :after => wording.predecessors(task.after)
+    :start => date(timing.earliest.start)
+    :end => date(timing.earliest.finish)
+    :start_by => date(timing.latest.start)
+    :end_by => date(timing.latest.finish)
+    :slack => "{timing.slack}"
+    :deadline => if task.deadline is some(deadline) { date(deadline.day_number()) } else { "" }
+    :moved => movement_text(version, row)
+  }
+}
+
+pub fn movement(version: Version, row: Size) -> Movement {
+  if version.comparison is some(comparison) { comparison.movements[row] } else { :unmoved }
+}
+
+// Gives the working days by which a task's end has moved, or says that only its start has.
+fn movement_text(version: Version, row: Size) -> Text {
+  finish = version.schedule.timing(row).earliest.finish
+  match movement(version, row) {
+    :unmoved => ""
+    :added => "new"
+    :moved(was) if was.finish == finish => "start"
+    :moved(was) => {
+      sign = if finish > was.finish { "+" } else { "-" }
+      "{sign}{version.schedule.finish_shift(was.finish, finish).abs()}"
+    }
+  }
+}
