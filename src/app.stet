@@ -1,16 +1,22 @@
 // The state of the interface, and what the user can do to it. Each edit is saved as it's made.
 import ./calendar { Length }
 import ./editor { Edit, Editor }
+import ./explain
+import ./page { Page }
 import ./plan { Plan, Task }
 import ./plan_file { PlanFile }
 
 pub data Notice { text: Text = "", is_refusal: Bool = false }
+
+// What has the keyboard.
+pub type Mode = tasks | reading(Page)
 
 pub data App {
   editor: Editor,
   file: PlanFile,
   // A row of the table, or 0 if it's empty.
   selected: Size = 0,
+  mode: Mode = :tasks,
   notice: Notice = Notice {},
   // Why the file doesn't hold the plan that's on the screen.
   save_error: Text? = none,
@@ -60,4 +66,21 @@ pub fn App.undo(edit self) {
 pub fn App.redo(edit self) {
   outcome = @editor.redo()
   @finish_edit(outcome)
+}
+
+// Returns the first row that misses its deadline, from this one down and then from the top.
+pub fn App.late_row_from(self, first: Size) -> Size? {
+  late = @editor.current.schedule.late_rows()
+  late.first_where(row => row >= first) else late.first()
+}
+
+pub fn App.open_chain(edit self, first: Size) {
+  row = @late_row_from(first) else {
+    @notice = Notice { text: "No deadline is missed." }
+    return
+  }
+
+  schedule = @editor.current.schedule
+  page = Page.new(explain.missed_deadline(schedule, row), explain.chain_in_full(schedule, row))
+  (@selected, @mode) = (row, :reading(page))
 }

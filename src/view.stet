@@ -3,11 +3,24 @@ import extra/term_ui as ui
 import extra/tui { Run, Style }
 import ./app { App }
 import ./editor { Version }
+import ./explain
 import ./task_table { alarm_style, moved_style }
 import ./wording
 
 // This runs again after every key, so it changes the state only inside a handler.
 pub fn show(edit app: App) {
+  if edit app.mode is :reading(page) {
+    if not page.show() { app.mode = :tasks }
+    if ui.is_pressed(:char('!')) { app.open_chain(app.selected + 1) }
+  } else {
+    main_screen(edit app)
+    handle_keys(edit app)
+  }
+
+  ui.key_help()
+}
+
+fn main_screen(edit app: App) {
   heading(app.editor.current.value)
   ui.separator()
   ui.with_size((width, _) => {
@@ -15,9 +28,23 @@ pub fn show(edit app: App) {
   })
 
   ui.separator()
+  if app.selected_task() is not none {
+    for line in explain.details(app.editor.current.value, app.selected) { ui.label(line) }
+  }
+
+  deadline_alarm(app)
   status(app)
-  handle_keys(edit app)
-  ui.key_help()
+}
+
+fn deadline_alarm(app: App) {
+  row = app.late_row_from(app.selected) else return
+  schedule = app.editor.current.schedule
+  others = schedule.late_rows().size - 1
+  more = if others > 0 { " (+{others} more)" } else { "" }
+  ui.label("! {explain.missed_deadline(schedule, row)}{more}", style: alarm_style)
+  ui.column(height: :at_most(2), padding: (2, 0), () => {
+    ui.text(explain.chain_in_brief(schedule, row), style: Style { color: :red })
+  })
 }
 
 fn heading(version: Version) {
@@ -42,5 +69,6 @@ fn handle_keys(edit app: App) {
   if ui.is_pressed(:char('b'), help: "baseline") { _ = app.apply(:save_baseline) }
   if ui.is_pressed(:char('u'), help: "undo") { app.undo() }
   if ui.is_pressed(:char('r')) { app.redo() }
+  if ui.is_pressed(:char('!')) { app.open_chain(app.selected) }
   if ui.is_pressed(:char('q'), help: "quit") { ui.quit() }
 }

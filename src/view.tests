@@ -1,6 +1,6 @@
 import io
 import system { FakeDisk }
-import ./samples { office_move }
+import ./samples { january, office_move }
 import ./screen { Screen, down, saved_plan }
 
 with Fs, Disk, FileInfo, FileControl = FakeDisk.new()
@@ -55,4 +55,39 @@ test "a save that fails is shown until one succeeds" {
   expect screen.press("+").contains("Not saved: another program has changed the file")
   io.remove("plan.json")
   expect not screen.press("+").contains("Not saved")
+}
+
+test "the details warn of a deadline that would break before the slack runs out" {
+  var plan = office_move()
+  plan.tasks[2].deadline = january(12)
+  var screen = Screen.new(plan)
+  expect screen.press("").contains("Critical: any slip delays the finish.")
+  expect screen.press("{down}{down}").contains("""
+    3 Pack: 4 working days, after 1 Sign lease
+    Earliest 2027-01-05 to 2027-01-11 Latest 2027-01-08 to 2027-01-13
+    Slack of 2 working days, but a slip of 2 would break a deadline.
+    Deadline Tue 2027-01-12, met
+    """)
+  expect screen.press("!").contains("No deadline is missed.")
+}
+
+test "an impossible deadline is shown with its chain, and ! goes through them all" {
+  var plan = office_move()
+  plan.tasks[2].deadline = january(7)
+  plan.tasks[3].deadline = january(15)
+  var screen = Screen.new(plan)
+  expect screen.press("{down}{down}{down}").contains("""
+    ! Task 4 misses its deadline, Fri 2027-01-15, by 1 working day (+1 more)
+    1 Sign lease → 2 Paint → wait 5 days → 4 Move in
+    """)
+  expect screen.press("!").contains("""
+    2027-01-04 project starts
+    2027-01-04 to 2027-01-04 1d 1 Sign lease
+    2027-01-05 to 2027-01-08 3d 2 Paint
+    wait 5 days
+    2027-01-14 to 2027-01-18 3d 4 Move in
+    """)
+  expect screen.press("!")
+    .starts_with("Task 3 misses its deadline, Thu 2027-01-07, by 2 working days")
+  expect screen.press("q").contains("\n! 3 Pack") and screen.app.selected == 2
 }

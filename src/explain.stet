@@ -1,0 +1,88 @@
+// Sentences about one task: its dates, its slack, and the chain that breaks its deadline.
+import unicode
+import ./calendar { Span }
+import ./columns
+import ./editor { Version }
+import ./network { Wait }
+import ./plan { Task }
+import ./schedule { Schedule }
+import ./wording { iso_date, long_date, working_days }
+
+pub const detail_rows = 4
+
+pub fn details(version: Version, row: Size) -> [Text; detail_rows] {
+  schedule = version.schedule
+  task = schedule.plan.tasks[row]
+  timing = schedule.timing(row)
+  var extras = List<Text>()
+  if task.deadline is some(deadline) {
+    verdict = if schedule.overrun(row) is none { "met" } else { "missed" }
+    extras.push("Deadline {long_date(deadline.day_number())}, {verdict}")
+  }
+
+  if columns.movement(version, row) is :moved(was) { extras.push("Baseline {range(was)}") }
+
+  [
+    "{title(task)}: {working_days(task.days)}{follows(schedule, task)}",
+    "Earliest {range(timing.earliest)}   Latest {range(timing.latest)}",
+    slack(schedule, row),
+    extras.join("   "),
+  ]
+}
+
+fn title(task: Task) -> Text { "{task.id} {task.name}" }
+
+fn range(span: Span) -> Text { "{iso_date(span.start)} to {iso_date(span.finish)}" }
+
+fn waiting(wait: Wait) -> Text { "wait {wait.with_noun("day", "days")}" }
+
+fn follows(schedule: Schedule, task: Task) -> Text {
+  names = task.after.map(link => {
+    before = schedule.plan.tasks.first_where(other => other.id == link.task)
+      else panic("a schedule has no unknown predecessors")
+    if link.wait == 0 { title(before) } else { "{title(before)} ({waiting(link.wait)})" }
+  })
+
+  if names.is_empty() { "" } else { ", after {names.join(", ")}" }
+}
+
+fn slack(schedule: Schedule, row: Size) -> Text {
+  timing = schedule.timing(row)
+  safe = schedule.safe_slip(row)
+  if timing.is_critical() {
+    "Critical: any slip delays the finish."
+  } else if safe < timing.slack {
+    "Slack of {working_days(timing.slack)}, but a slip of {safe + 1} would break a deadline."
+  } else {
+    "Can slip {working_days(timing.slack)} without delaying the finish."
+  }
+}
+
+pub fn missed_deadline(schedule: Schedule, row: Size) -> Text {
+  task = schedule.plan.tasks[row]
+  (some(deadline), some(overrun)) =
+    (task.deadline, schedule.overrun(row)) else panic("this is only asked of a late row")
+  "Task {task.id} misses its deadline, {long_date(deadline.day_number())}, by {working_days(overrun)}"
+}
+
+// As in "1 Order → wait 5 days → 2 Install".
+pub fn chain_in_brief(schedule: Schedule, row: Size) -> Text {
+  parts = schedule.chain_to(row).map(link => {
+    name = title(schedule.plan.tasks[link.row])
+    if link.wait == 0 { name } else { "{waiting(link.wait)} → {name}" }
+  })
+
+  parts.join(" → ")
+}
+
+// Has a line for the project's start, and for each task and wait from there to this row.
+pub fn chain_in_full(schedule: Schedule, row: Size) -> Text {
+  var rows: List<List<Text>> = [[iso_date(schedule.plan.start.day_number()), "", "project starts"]]
+  for link in schedule.chain_to(row) {
+    if link.wait > 0 { rows.push(["", "", waiting(link.wait)]) }
+    task = schedule.plan.tasks[link.row]
+    rows.push([range(schedule.timing(link.row).earliest), "{task.days}d", title(task)])
+  }
+
+  unicode.format_table(rows, [:left, :right])
+}
