@@ -5,11 +5,12 @@ import ./explain
 import ./page { Page }
 import ./plan { Plan, Task }
 import ./plan_file { PlanFile }
+import ./task_form { TaskForm }
 
 pub data Notice { text: Text = "", is_refusal: Bool = false }
 
 // What has the keyboard.
-pub type Mode = tasks | reading(Page)
+pub type Mode = tasks | reading(Page) | typing_task(TaskForm)
 
 pub data App {
   editor: Editor,
@@ -50,6 +51,37 @@ fn App.finish_edit(edit self, outcome: Str) {
 pub fn App.save(edit self) {
   @save_error = none
   @file.save(@editor.plan()) catch e { @save_error = "{e}" }
+}
+
+pub fn App.begin_adding(edit self) {
+  id = @editor.unused_id() else return @refuse("The task numbers have run out.")
+  @mode = :typing_task(TaskForm { id })
+}
+
+pub fn App.begin_editing(edit self) {
+  task = @selected_task() else return
+  @mode = :typing_task(TaskForm.for_task(task, @selected))
+}
+
+// If the task is refused, the form stays open with the reason.
+pub fn App.enter_task(edit self, row: Size?, task: Task) {
+  if @apply(if row is some(changed) { :replace_task(changed, task) } else { :add_task(task) }) {
+    (@selected, @mode) = (row else @editor.plan().tasks.size - 1, :tasks)
+  } else if edit @mode is :typing_task(form) {
+    form.error = replace(edit @notice, Notice {}).text
+  }
+}
+
+pub fn App.delete_selected(edit self) {
+  if @selected_task() is not none { _ = @apply(:delete_task(@selected)) }
+}
+
+// Moves the selected row up or down the table, which changes no date.
+pub fn App.move_selected(edit self, offset: Int) {
+  target = @selected + offset
+  if 0 <= target < @editor.plan().tasks.size and @apply(:swap_rows(@selected, target)) {
+    @selected = target
+  }
 }
 
 pub fn App.lengthen(edit self, change: Int) {

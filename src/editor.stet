@@ -7,7 +7,7 @@ import ./wording
 
 // An edit names a task by its row.
 pub type Edit =
-  | insert_task(row: Size, Task)
+  | add_task(Task)
   | replace_task(row: Size, Task)
   | delete_task(row: Size)
   | swap_rows(Size, Size)
@@ -68,7 +68,7 @@ pub fn Editor.apply(edit self, change: Edit) -> Text {
 fn edited(schedule: Schedule, change: Edit) -> Plan {
   var plan = copy schedule.plan
   match change {
-    :insert_task(row, task) => plan.tasks.insert(row, task)
+    :add_task(task) => plan.tasks.push(task)
     :replace_task(row, task) => plan.tasks[row] = task
     :delete_task(row) => {
       deleted = plan.tasks.remove(row)
@@ -90,7 +90,7 @@ fn edited(schedule: Schedule, change: Edit) -> Plan {
 
 fn describe(before: Plan, change: Edit) -> Text {
   match change {
-    :insert_task(_, task) => "Added task {task.id}"
+    :add_task(task) => "Added task {task.id}"
     :replace_task(row, task) if Task { ..before.tasks[row], days: task.days } == task =>
       "Task {task.id} takes {task.days.with_noun("day", "days")}"
     :replace_task(_, task) => "Changed task {task.id}"

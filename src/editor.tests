@@ -59,6 +59,6 @@ test "a new task doesn't get the number of one in the baseline" {
   _ = editor.apply(:delete_task(3))
   expect editor.unused_id() == 5
 
-  _ = editor.apply(:insert_task(0, Task { id: Int.max_value(), name: "Last", days: 1 }))
+  _ = editor.apply(:add_task(Task { id: Int.max_value(), name: "Last", days: 1 }))
   expect editor.unused_id() is none
 }

@@ -18,6 +18,18 @@ pub fn show(edit app: App) {
   }
 
   ui.key_help()
+  dialogs(edit app)
+}
+
+fn dialogs(edit app: App) {
+  if edit app.mode is :typing_task(form) {
+    row = form.row
+    match form.show() {
+      :open => {}
+      :canceled => app.mode = :tasks
+      :entered(task) => app.enter_task(row, task)
+    }
+  }
 }
 
 fn main_screen(edit app: App) {
@@ -30,6 +42,8 @@ fn main_screen(edit app: App) {
   ui.separator()
   if app.selected_task() is not none {
     for line in explain.details(app.editor.current.value, app.selected) { ui.label(line) }
+  } else {
+    ui.label("There are no tasks yet. Press a to add one.")
   }
 
   deadline_alarm(app)
@@ -64,8 +78,13 @@ fn status(app: App) {
 }
 
 fn handle_keys(edit app: App) {
-  if ui.is_pressed(:char('+'), help: "longer") or ui.is_pressed(:char('=')) { app.lengthen(1) }
-  if ui.is_pressed(:char('-'), help: "shorter") { app.lengthen(-1) }
+  if ui.is_pressed(:char('a'), help: "add") { app.begin_adding() }
+  if ui.is_pressed(:char('e'), help: "edit") or ui.is_pressed(:enter) { app.begin_editing() }
+  if ui.is_pressed(:char('d'), help: "delete") { app.delete_selected() }
+  if ui.is_pressed(:char('K')) { app.move_selected(-1) }
+  if ui.is_pressed(:char('J')) { app.move_selected(1) }
+  if ui.is_pressed(:char('+')) or ui.is_pressed(:char('=')) { app.lengthen(1) }
+  if ui.is_pressed(:char('-')) { app.lengthen(-1) }
   if ui.is_pressed(:char('b'), help: "baseline") { _ = app.apply(:save_baseline) }
   if ui.is_pressed(:char('u'), help: "undo") { app.undo() }
   if ui.is_pressed(:char('r')) { app.redo() }

@@ -1,5 +1,6 @@
 import io
 import system { FakeDisk }
+import ./plan { Plan }
 import ./samples { january, office_move }
 import ./screen { Screen, down, saved_plan }
 
@@ -90,4 +91,36 @@ test "an impossible deadline is shown with its chain, and ! goes through them al
   expect screen.press("!")
     .starts_with("Task 3 misses its deadline, Thu 2027-01-07, by 2 working days")
   expect screen.press("q").contains("\n! 3 Pack") and screen.app.selected == 2
+}
+
+test "a plan can be typed from nothing" {
+  var screen = Screen.new(Plan { start: january(4), holidays: [january(6)] })
+  expect screen.press("ed+J").contains("There are no tasks yet")
+  _ = screen.press("aSign lease\t1\raPaint\t3\t1\raPack\t4\t1\raMove in\t3\t2+5, 3\r")
+  expect saved_plan() == office_move() and screen.app.selected == 3
+}
+
+test "a mistake keeps the form open, with the cursor in its field" {
+  var screen = Screen.new(office_move())
+  expect screen.press("aClean\r").contains("Days must be a whole number")
+  expect screen.press("2\t9\r").contains("Task 5 can't follow 9")
+  expect screen.press("\x7f4\r").contains("Added task 5: the finish is 2 working days later")
+}
+
+test "Esc leaves a task as it was, after a circle has been refused" {
+  var screen = Screen.new(office_move())
+  expect screen.press("e\t\t4\r").contains("A task can't follow itself")
+  _ = screen.press("\x1b")
+  expect screen.app.mode is :tasks and screen.app.editor.plan() == office_move()
+}
+
+test "rows can be moved and deleted, and a new one is highlighted" {
+  var screen = Screen.new(office_move())
+  _ = screen.press("bKJJJJ")
+  expect screen.app.editor.plan().tasks.map(task => task.id) == [2, 3, 4, 1]
+  expect highlighted_tasks(edit screen).is_empty()
+
+  expect screen.press("d").contains("baseline, 1 deleted") and screen.app.selected == 2
+  expect screen.press("uaClean\t1\r").contains(" new\n")
+  expect highlighted_tasks(edit screen) == ["Clean"]
 }

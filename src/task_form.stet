@@ -1,0 +1,119 @@
+// The dialog in which a task is typed, and the reading of what was typed.
+import time { Date }
+import unicode
+import extra/term_ui as ui
+import ./calendar { Length, max_days }
+import ./network { Wait }
+import ./plan { Name, Predecessor, Task, TaskId }
+import ./task_table { alarm_style }
+import ./wording
+
+pub data TaskForm {
+  id: TaskId,
+  // The row that's being changed, or none for a new task.
+  row: Size? = none,
+  task: Text = "",
+  days: Text = "",
+  after: Text = "",
+  deadline: Text = "",
+  error: Text = "",
+}
+
+pub table Field | title: Str | hint: Str {
+  task          | "Task"     | "what has to be done"
+  days          | "Days"     | "working days"
+  after         | "After"    | "task numbers, as in 1 3+5"
+  deadline      | "Deadline" | "YYYY-MM-DD, or leave blank"
+}
+
+pub data Mistake { field: Field, message: Text }
+
+pub fn TaskForm.for_task(task: Task, row: Size) -> TaskForm {
+  TaskForm {
+    id: task.id,
+    row,
+    task: task.name,
+    days: "{task.days}",
+    after: wording.predecessors(task.after),
+    deadline: if task.deadline is some(date) { date.text() } else { "" },
+  }
+}
+
+pub fn TaskForm.to_task(self) -> Task {
+  name = Name.of("{unicode.trim(@task)}") else fail Mistake {
+    field: :task,
+    message: "A task needs a name, with no tabs or control characters.",
+  }
+
+  days = parse_length(@days.trim()) else fail Mistake {
+    field: :days,
+    message: "Days must be a whole number from 1 to {max_days.with_commas()}.",
+  }
+
+  after = items(@after).map(item => parse_predecessor(item) else fail Mistake {
+    field: :after,
+    message: "Can't read \"{item}\". Write a task's number, as in 3, or add a wait, as in 3+5.",
+  })
+
+  if @deadline.is_blank() { return Task { id: @id, name, days, after } }
+  deadline = Date.parse(@deadline.trim()) else fail Mistake {
+    field: :deadline,
+    message: "A deadline must be a real date, written as YYYY-MM-DD.",
+  }
+
+  Task { id: @id, name, days, after, deadline }
+}
+
+// Splits at spaces and commas.
+pub fn items(typed: Str) -> List<Text> { typed.replace(",", " ").words().map(word => "{word}") }
+
+fn parse_length(typed: Str) -> Length? { Length.of(try typed.parse_digits(10)) }
+
+fn parse_predecessor(item: Str) -> Predecessor? {
+  (number, wait) = item.cut('+')
+  Predecessor {
+    task: try TaskId.of(try number.parse_digits(10)),
+    wait: try Wait.of(try (wait else "0").parse_digits(10)),
+  }
+}
+
+pub type Outcome = open | canceled | entered(Task)
+
+pub fn TaskForm.show(edit self) -> Outcome {
+  var outcome = Outcome.open
+  title = if @row is none { "New task {@id}" } else { "Task {@id}" }
+  ui.dialog("task", title, width: :fixed(68), children: () => {
+    entered = [
+      input(:task, edit @task),
+      input(:days, edit @days),
+      input(:after, edit @after),
+      input(:deadline, edit @deadline),
+    ]
+    ui.label("")
+    ui.text("3+5 means after task 3 and a wait of 5 calendar days.", style: ui.theme().muted)
+    ui.text("Tab next field   Enter save   Esc cancel", style: ui.theme().muted)
+    if not @error.is_empty() { ui.text(@error, style: alarm_style) }
+
+    if ui.is_pressed(:escape) { outcome = :canceled }
+    if entered.has(true) {
+      outcome = Outcome.entered(@to_task()) catch mistake {
+        @error = mistake.message
+        ui.focus(mistake.field.name)
+        Outcome.open
+      }
+    }
+  })
+
+  outcome
+}
+
+// Returns true at Enter.
+fn input(field: Field, edit typed: Text) -> Bool {
+  var is_entered = false
+  ui.row(() => {
+    ui.label(field.title, width: :fixed(10))
+    is_entered = ui.text_input(field.name, edit typed, placeholder: field.hint)
+  })
+
+  is_entered
+}

@@ -1,0 +1,35 @@
+import ./model { Sketch }
+
+fn filled() -> TaskForm { TaskForm { id: 7, task: " Paint ", days: "3" } }
+
+test "predecessors are separated by spaces or commas, and may have a wait" {
+  after = [Predecessor { task: 1 }, Predecessor { task: 3, wait: 5 }, Predecessor { task: 4 }]
+  expect TaskForm { ..filled(), after: " 1, 3+5 4+0" }.to_task()
+    == Task { id: 7, name: "Paint", days: 3, after }
+}
+
+test "a mistake names its field" {
+  expect TaskForm { ..filled(), task: each("", " ", "a\tb") }.to_task() fails Mistake {
+    field: :task,
+    ..,
+  }
+}
+
+test "a length is a whole number of days that could fit the calendar" {
+  days = each("", "0", "-1", "1.5", "3652426", "99999999999999999999")
+  expect TaskForm { ..filled(), days }.to_task() fails Mistake { field: :days, .. }
+}
+
+test "a link that could be misread is refused" {
+  after = each("0", "x", "2 +5", "2+", "2+-1", "2-1", "2+1+1", "2+3652426")
+  expect TaskForm { ..filled(), after }.to_task() fails Mistake { field: :after, .. }
+}
+
+test "a deadline is a real date" {
+  deadline = each("2027-02-29", "1/2/2027", "soon")
+  expect TaskForm { ..filled(), deadline }.to_task() fails Mistake { field: :deadline, .. }
+}
+
+test "opening a task and saving it changes nothing" (sketch: Sketch) {
+  for row, task in sketch.plan().tasks { expect TaskForm.for_task(task, row).to_task() == task }
+}
