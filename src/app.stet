@@ -1,16 +1,23 @@
 // The state of the interface, and what the user can do to it. Each edit is saved as it's made.
+import time { Date }
 import ./calendar { Length }
 import ./editor { Edit, Editor }
 import ./explain
 import ./page { Page }
 import ./plan { Plan, Task }
 import ./plan_file { PlanFile }
+import ./prompt { Prompt, Question }
 import ./task_form { TaskForm }
 
 pub data Notice { text: Text = "", is_refusal: Bool = false }
 
 // What has the keyboard.
-pub type Mode = tasks | reading(Page) | typing_task(TaskForm)
+pub type Mode =
+  | tasks
+  | reading(Page)
+  | typing_task(TaskForm)
+  | holidays(selected: Size)
+  | asking(Prompt)
 
 pub data App {
   editor: Editor,
@@ -29,7 +36,7 @@ pub fn App.new(take file: PlanFile, take plan: Plan) -> App {
 
 pub fn App.selected_task(self) -> read Task? { @editor.plan().tasks.get(@selected) }
 
-// Returns false if the edit is refused. Either way, the notice says what happened.
+// Returns false if the edit is refused. Either way, the screen says what happened.
 pub fn App.apply(edit self, change: Edit) -> Bool {
   outcome = @editor.apply(change) catch problem {
     @refuse(problem.message())
@@ -40,7 +47,14 @@ pub fn App.apply(edit self, change: Edit) -> Bool {
   true
 }
 
-pub fn App.refuse(edit self, reason: Str) { @notice = Notice { text: reason, is_refusal: true } }
+// Puts the reason where the user is looking.
+fn App.refuse(edit self, reason: Str) {
+  match edit @mode {
+    :typing_task(form) => form.error = reason
+    :asking(prompt) => prompt.error = reason
+    :tasks | :reading(_) | :holidays(_) => @notice = Notice { text: reason, is_refusal: true }
+  }
+}
 
 fn App.finish_edit(edit self, outcome: Str) {
   @notice = Notice { text: outcome }
@@ -67,8 +81,6 @@ pub fn App.begin_editing(edit self) {
 pub fn App.enter_task(edit self, row: Size?, task: Task) {
   if @apply(if row is some(changed) { :replace_task(changed, task) } else { :add_task(task) }) {
     (@selected, @mode) = (row else @editor.plan().tasks.size - 1, :tasks)
-  } else if edit @mode is :typing_task(form) {
-    form.error = replace(edit @notice, Notice {}).text
   }
 }
 
@@ -89,6 +101,41 @@ pub fn App.lengthen(edit self, change: Int) {
   days = Length.of(task.days + change) else return @refuse("A task takes at least 1 working day.")
   _ = @apply(:replace_task(@selected, Task { ..task, days }))
 }
+
+pub fn App.ask(edit self, question: Question) {
+  typed = match question {
+    :start => @editor.plan().start.text()
+    :holidays => ""
+  }
+
+  @mode = :asking(Prompt { question, typed })
+}
+
+pub fn App.answer(edit self, question: Question, typed: Str) {
+  match question {
+    :start => @enter_start(typed)
+    :holidays => @enter_holidays(typed)
+  }
+}
+
+fn App.enter_start(edit self, typed: Str) {
+  date = Date.parse(typed.trim()) else return @refuse(not_a_date(typed))
+  if @apply(:set_start(date)) { @mode = :tasks }
+}
+
+fn App.enter_holidays(edit self, typed: Str) {
+  var dates = List<Date>()
+  for item in task_form.items(typed) {
+    dates.push(Date.parse(item) else return @refuse(not_a_date(item)))
+  }
+
+  first = dates.first() else return @refuse("Type a date, as YYYY-MM-DD.")
+  if @apply(:add_holidays(dates)) {
+    @mode = :holidays(@editor.plan().holidays.find(first) else panic("it was just added"))
+  }
+}
+
+fn not_a_date(typed: Str) -> Text { "\"{typed}\" isn't a real date, written as YYYY-MM-DD." }
 
 pub fn App.undo(edit self) {
   outcome = @editor.undo()

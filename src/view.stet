@@ -17,7 +17,7 @@ pub fn show(edit app: App) {
     handle_keys(edit app)
   }
 
-  ui.key_help()
+  if app.mode is :tasks | :reading(_) { ui.key_help() } else { ui.label("") }
   dialogs(edit app)
 }
 
@@ -30,6 +30,34 @@ fn dialogs(edit app: App) {
       :entered(task) => app.enter_task(row, task)
     }
   }
+
+  if edit app.mode is :asking(prompt) {
+    match prompt.show() {
+      :open => {}
+      :canceled => app.mode = if prompt.question == :holidays { :holidays(0) } else { :tasks }
+      :entered => app.answer(prompt.question, prompt.typed)
+    }
+  }
+
+  if app.mode is :holidays(selected) { holiday_dialog(edit app, selected) }
+}
+
+fn holiday_dialog(edit app: App, was_selected: Size) {
+  ui.dialog("holiday list", "Holidays", width: :fixed(40), children: () => {
+    holidays = app.editor.plan().holidays
+    selected = ui.list("dates", holidays.size, was_selected, height: :fixed(8), item: at => {
+      ui.label(wording.long_date(holidays[at].day_number()))
+    })
+
+    app.mode = :holidays(selected)
+    if ui.is_pressed(:char('a'), help: "add") { app.ask(:holidays) }
+    if holidays.get(selected) is some(date) and ui.is_pressed(:char('d'), help: "delete") {
+      _ = app.apply(:remove_holiday(date))
+    }
+
+    if ui.is_pressed(:escape, help: "back") or ui.is_pressed(:char('q')) { app.mode = :tasks }
+    ui.key_help()
+  })
 }
 
 fn main_screen(edit app: App) {
@@ -85,6 +113,8 @@ fn handle_keys(edit app: App) {
   if ui.is_pressed(:char('J')) { app.move_selected(1) }
   if ui.is_pressed(:char('+')) or ui.is_pressed(:char('=')) { app.lengthen(1) }
   if ui.is_pressed(:char('-')) { app.lengthen(-1) }
+  if ui.is_pressed(:char('s'), help: "start") { app.ask(:start) }
+  if ui.is_pressed(:char('h'), help: "holidays") { app.mode = :holidays(0) }
   if ui.is_pressed(:char('b'), help: "baseline") { _ = app.apply(:save_baseline) }
   if ui.is_pressed(:char('u'), help: "undo") { app.undo() }
   if ui.is_pressed(:char('r')) { app.redo() }

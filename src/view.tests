@@ -124,3 +124,22 @@ test "rows can be moved and deleted, and a new one is highlighted" {
   expect screen.press("uaClean\t1\r").contains(" new\n")
   expect highlighted_tasks(edit screen) == ["Clean"]
 }
+
+test "the start can be changed, but only to a date that leaves room for the work" {
+  var screen = Screen.new(office_move())
+  expect screen.press("s9\r").contains(`"2027-01-049" isn't a real date`)
+  expect screen.press("\x159999-12-30\r").contains("would run past the year 9999")
+  expect screen.press("\x152027-01-09\r").contains("1 Sign lease 1 Jan 11 Jan 11")
+  expect saved_plan()?.start == january(9)
+}
+
+test "holidays can be added and deleted" {
+  var screen = Screen.new(office_move())
+  expect screen.press("h").contains("Wed 2027-01-06")
+  expect screen.press("a2027-01-15 nope\r").contains(`"nope" isn't a real date`)
+  expect screen.press("\x152027-01-15, 2027-01-14\r").contains("2 working days later")
+  _ = screen.press("d")
+  expect saved_plan()?.holidays == [january(6), january(14)]
+  _ = screen.press("dddq")
+  expect screen.app.editor.plan().holidays.is_empty() and screen.app.mode is :tasks
+}

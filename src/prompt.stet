@@ -1,0 +1,24 @@
+// A dialog that asks for one line.
+import extra/term_ui as ui
+import ./task_table { alarm_style }
+
+pub table Question | title: Str      | hint: Str {
+  start            | "Project start" | "YYYY-MM-DD"
+  holidays         | "Add holidays"  | "YYYY-MM-DD, or several with spaces between"
+}
+
+pub data Prompt { question: Question, typed: Text = "", error: Text = "" }
+
+pub type Outcome = open | canceled | entered
+
+pub fn Prompt.show(edit self) -> Outcome {
+  var outcome = Outcome.open
+  ui.dialog(@question.name, @question.title, width: :fixed(68), children: () => {
+    if ui.text_input("answer", edit @typed, placeholder: @question.hint) { outcome = :entered }
+    if ui.is_pressed(:escape) { outcome = :canceled }
+    ui.text("Enter accept   Ctrl-U clear   Esc cancel", style: ui.theme().muted)
+    if not @error.is_empty() { ui.text(@error, style: alarm_style) }
+  })
+
+  outcome
+}
