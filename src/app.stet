@@ -1,5 +1,6 @@
 // The state of the interface, and what the user can do to it. Each edit is saved as it's made.
 import time { Date }
+import ./bars
 import ./calendar { Length }
 import ./editor { Edit, Editor }
 import ./explain
@@ -162,4 +163,8 @@ pub fn App.open_chain(edit self, first: Size) {
   schedule = @editor.current.schedule
   page = Page.new(explain.missed_deadline(schedule, row), explain.chain_in_full(schedule, row))
   (@selected, @mode) = (row, :reading(page))
+}
+
+pub fn App.open_bars(edit self, columns: Size) {
+  @mode = :reading(Page.new("Bars", bars.chart(@editor.current.schedule, columns)))
 }

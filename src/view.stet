@@ -65,6 +65,7 @@ fn main_screen(edit app: App) {
   ui.separator()
   ui.with_size((width, _) => {
     app.selected = task_table.show(app.editor.current.value, app.selected, width)
+    if ui.is_pressed(:char('g')) { app.open_bars(width) }
   })
 
   ui.separator()

@@ -143,3 +143,8 @@ test "holidays can be added and deleted" {
   _ = screen.press("dddq")
   expect screen.app.editor.plan().holidays.is_empty() and screen.app.mode is :tasks
 }
+
+test "g shows the bars" {
+  var screen = Screen.new(office_move())
+  expect screen.press("g").contains("3 Pack = == =..")
+}

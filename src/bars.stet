@@ -1,0 +1,67 @@
+// Draws a schedule as text bars, with a row for each task.
+import time { DayNumber }
+import unicode
+import extra/tui
+import ./calendar { Boundary, first_day }
+import ./schedule { Schedule }
+import ./wording
+
+// The room for a task's number and name, and the gap after them.
+const label_columns = 22
+const gap_columns = 2
+
+// At a day to a mark, the ruler has a date on every other Monday.
+const marks_per_date = 14
+
+const legend = "# critical work   = other work   . slack   ! work past its deadline"
+
+// A mark stands for as many calendar days as it takes to fit the bars into `columns`.
+pub fn chart(schedule: Schedule, columns: Size) -> Text {
+  finish = schedule.finish else return "There are no tasks.\n"
+  start = schedule.plan.start
+  first = max(start.day_number() - (start.weekday() - 1), first_day)
+  days = finish - first + 1
+  days_per_mark = days.ceil_div(max(columns - label_columns - gap_columns, marks_per_date))
+  marks = List.filled_by(days.ceil_div(days_per_mark), at => DayNumber(first + at * days_per_mark))
+
+  var rows: List<List<Text>> = [["", ruler(marks)]]
+  for row, task in schedule.plan.tasks {
+    var bar = ""
+    for from in marks {
+      bar.push_char(mark(schedule, row, from, min(from + days_per_mark, finish + 1)))
+    }
+
+    rows.push([tui.truncate("{task.id} {task.name}", label_columns), "{bar.trim_end()}"])
+  }
+
+  scale = "Each mark is {days_per_mark.with_noun("calendar day", "calendar days")}."
+  "{unicode.format_table(rows, [])}\n{legend}\n{scale} Days off are blank.\n"
+}
+
+fn ruler(marks: [DayNumber]) -> Text {
+  var dates = ""
+  for at in 0..marks.size by marks_per_date {
+    dates = "{dates.pad_end(at)}|{wording.iso_date(marks[at])}"
+  }
+
+  dates
+}
+
+// Chooses the mark for the days `from..to`.
+fn mark(schedule: Schedule, row: Size, from: Boundary, to: Boundary) -> Char {
+  timing = schedule.timing(row)
+  (work_from, work_to) = (max(from, timing.earliest.start), min(to, timing.earliest.finish + 1))
+  if has_working_day(schedule, work_from, work_to) {
+    is_late = schedule.plan.tasks[row].deadline is some(deadline)
+      and has_working_day(schedule, max(work_from, deadline.day_number() + 1), work_to)
+    return if is_late { '!' } else if timing.is_critical() { '#' } else { '=' }
+  }
+
+  (slack_from, slack_to) =
+    (max(from, timing.earliest.finish + 1), min(to, timing.latest.finish + 1))
+  if has_working_day(schedule, slack_from, slack_to) { '.' } else { ' ' }
+}
+
+fn has_working_day(schedule: Schedule, from: Boundary, to: Boundary) -> Bool {
+  from < to and schedule.calendar().working_days(from, to) > 0
+}

@@ -1,0 +1,39 @@
+import ./model { Sketch }
+import ./plan { Plan, Task }
+import ./samples { january, office_move }
+
+test "bars show work, slack and lateness, and leave days off blank" {
+  var plan = office_move()
+  plan.tasks[3].deadline = january(15)
+  expect chart(Schedule.new(plan), 80).starts_with("""
+                  |2027-01-04   |2027-01-18
+    1 Sign lease  #
+    2 Paint        # ##
+    3 Pack         = ==  =..
+    4 Move in               ##  !
+
+    """)
+}
+
+test "a long project is scaled to fit, and a short task still has a mark" {
+  tasks = [Task { id: 1, name: "Long", days: 2_000_000 }, Task { id: 2, name: "Short", days: 1 }]
+  lines = chart(Schedule.new(Plan { start: january(4), tasks }), 80).lines().map(line => "{line}")
+  expect lines[1] == "1 Long   {"#".repeat(56)}" and lines[2] == "2 Short  ={".".repeat(55)}"
+}
+
+test "at a day to a mark, a bar has the task's days and its slack, all on working days" (
+  sketch: Sketch,
+) {
+  plan = sketch.plan()
+  text = chart(Schedule.new(plan), 1000)
+  lines = text.lines()
+  for row, task in plan.tasks {
+    bar = lines[row + 1].last_bytes(lines[row + 1].size - "1 Job 1  ".size)
+    expect bar.count("#") + bar.count("=") + bar.count("!") == task.days
+    expect bar.count(".") == model.slack(plan, task.id)
+    for at, char in bar.bytes {
+      date = plan.start.monday().plus_days(at) else panic("a sketch is short")
+      expect char == ' ' or model.is_working(plan, date)
+    }
+  }
+}
