@@ -4,6 +4,7 @@ import ./bars
 import ./calendar { Length }
 import ./editor { Edit, Editor }
 import ./explain
+import ./export
 import ./page { Page }
 import ./plan { Plan, Task }
 import ./plan_file { PlanFile }
@@ -27,6 +28,7 @@ pub data App {
   selected: Size = 0,
   mode: Mode = :tasks,
   notice: Notice = Notice {},
+  export_name: Text = "schedule.txt",
   // Why the file doesn't hold the plan that's on the screen.
   save_error: Text? = none,
 }
@@ -107,6 +109,7 @@ pub fn App.ask(edit self, question: Question) {
   typed = match question {
     :start => @editor.plan().start.text()
     :holidays => ""
+    :export => @export_name
   }
 
   @mode = :asking(Prompt { question, typed })
@@ -116,6 +119,7 @@ pub fn App.answer(edit self, question: Question, typed: Str) {
   match question {
     :start => @enter_start(typed)
     :holidays => @enter_holidays(typed)
+    :export => @export_to(typed.trim())
   }
 }
 
@@ -134,6 +138,13 @@ fn App.enter_holidays(edit self, typed: Str) {
   if @apply(:add_holidays(dates)) {
     @mode = :holidays(@editor.plan().holidays.find(first) else panic("it was just added"))
   }
+}
+
+fn App.export_to(edit self, name: Str) {
+  if name.is_empty() or name.contains("/") { return @refuse("Type a file name, with no slash.") }
+  export.save(@editor.current.value, "./{name}") catch e { return @refuse("Not exported: {e}") }
+  @export_name = name
+  (@notice, @mode) = (Notice { text: "Exported to {name}." }, :tasks)
 }
 
 fn not_a_date(typed: Str) -> Text { "\"{typed}\" isn't a real date, written as YYYY-MM-DD." }

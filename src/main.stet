@@ -1,4 +1,4 @@
-// slack PLAN
+// slack PLAN [--print]
 //
 // A task table that works out dates and slack. Each edit is saved in PLAN as it's made.
 import cli
@@ -10,12 +10,16 @@ import time { Date }
 import zone
 import extra/term_ui as ui
 import ./app { App }
+import ./export
 import ./plan { Plan }
 import ./plan_file
 import ./view
 
 // Works out a project's dates and slack. PLAN is a JSON file, which the first edit creates.
-data Options { plan: cli.File }
+data Options {
+  plan: cli.File,
+  print: Bool,  // print the schedule with its bars, and exit
+}
 
 Options is cli.Cli { plan as "PLAN" }
 
@@ -29,9 +33,13 @@ fn today() -> Date {
   local.to_local(Clock.now()).date
 }
 
-fn load(path: Path) -> App {
+fn load(path: Path, may_be_new: Bool) -> App {
   (file, saved) = plan_file.open(path) catch e {
     fail Failure { message: "can't read the plan: {e}" }
+  }
+
+  if saved is none and not may_be_new {
+    fail Failure { message: "there's no such plan: {path.display()}" }
   }
 
   plan = saved else Plan { start: today() }
@@ -56,7 +64,12 @@ fn run_on_screen(edit app: App) -> ui.Ending {
 }
 
 fn run(options: Options) -> u8 {
-  var app = load(options.plan.path())
+  var app = load(options.plan.path(), may_be_new: not options.print)
+  if options.print {
+    Console.print(export.text(app.editor.current.value).trim_end())
+    return 0
+  }
+
   match run_on_screen(edit app) {
     :quit => 0
     :interrupted => 130  // as a shell reports Ctrl-C

@@ -3,6 +3,7 @@ import sockets { FakeSignals }
 import system { FakeDisk, FakeEnv, FakeLog, FakeStdin, FakeStdout }
 import unix { FakeTerminal }
 import ./samples { office_move }
+import ./screen { saved_plan }
 
 with Env = FakeEnv { vars: Map(), arguments: ["plan.json"] },
   Fs, Disk, FileInfo, FileControl = FakeDisk.new(),
@@ -20,7 +21,7 @@ test "q quits, and the terminal is put back" {
   Stdin.after(2s, "q")
   expect main() == 0 and Terminal.mode is :normal
   expect Stdout.out.contains("Sign lease")
-  expect load("plan.json").editor.plan().tasks[0].days == 2
+  expect saved_plan().map(plan => plan.tasks[0].days) == 2
 }
 
 test "Ctrl-C isn't a success" {
@@ -53,4 +54,14 @@ test "a file that isn't a workable plan is left alone" {
   io.save("plan.json", contents)
   expect main() == 1 and Log.lines.any(line => line.contains(reason))
   expect io.read_text("plan.json") == contents
+}
+
+test "--print needs a plan, but no terminal" {
+  run_as_written()
+  Terminal.attached = false
+  Env.arguments = ["plan.json", "--print"]
+  expect main() == 1 and Log.lines.any(line => line.contains("there's no such plan"))
+
+  io.save("plan.json", plan_file.encode(office_move()))
+  expect main() == 0 and Stdout.out.starts_with("PROJECT DATES AND SLACK\n")
 }

@@ -117,6 +117,7 @@ fn handle_keys(edit app: App) {
   if ui.is_pressed(:char('s'), help: "start") { app.ask(:start) }
   if ui.is_pressed(:char('h'), help: "holidays") { app.mode = :holidays(0) }
   if ui.is_pressed(:char('b'), help: "baseline") { _ = app.apply(:save_baseline) }
+  if ui.is_pressed(:char('x'), help: "export") { app.ask(:export) }
   if ui.is_pressed(:char('u'), help: "undo") { app.undo() }
   if ui.is_pressed(:char('r')) { app.redo() }
   if ui.is_pressed(:char('!')) { app.open_chain(app.selected) }

@@ -148,3 +148,14 @@ test "g shows the bars" {
   var screen = Screen.new(office_move())
   expect screen.press("g").contains("3 Pack = == =..")
 }
+
+test "an export replaces an earlier one, but no other file" {
+  var screen = Screen.new(office_move())
+  expect screen.press("x\r").contains("Exported to schedule.txt.")
+  _ = screen.press("+x\r")
+  expect io.read_text("schedule.txt").contains("Finish    Wed 2027-01-20")
+
+  expect screen.press("x\x15plan.json\r").contains("isn't an earlier export")
+  expect screen.press("\x15../up.txt\r").contains("no slash")
+  expect saved_plan() == screen.app.editor.plan()
+}

@@ -1,0 +1,66 @@
+// The schedule as a plain text document: the table, the bars, and any missed deadlines.
+import io
+import unicode
+import ./bars
+import ./columns { Column }
+import ./editor { Version }
+import ./explain
+import ./wording { long_date }
+
+// Every export begins with this line, which is how an earlier one is recognized.
+const first_line = "PROJECT DATES AND SLACK\n"
+const page_columns = 124
+const time_to_wait = 2s
+
+pub fn text(version: Version) -> Text {
+  schedule = version.schedule
+  var sections: List<Text> = [first_line + summary(version), task_table(version)]
+  sections.push(bars.chart(schedule, page_columns))
+  for row in schedule.late_rows() {
+    sections.push(
+      "! {explain.missed_deadline(schedule, row)}\n{explain.chain_in_full(schedule, row)}"
+    )
+  }
+
+  sections.join("\n")
+}
+
+fn summary(version: Version) -> Text {
+  plan = version.schedule.plan
+  var rows: List<List<Text>> = [["Start", long_date(plan.start.day_number())]]
+  if version.schedule.finish is some(finish) {
+    rows.push(["Finish", "{long_date(finish)} ({version.against_baseline().lower_ascii()})"])
+  }
+
+  if not plan.holidays.is_empty() {
+    rows.push(["Holidays", plan.holidays.map(date => date.text()).join(" ")])
+  }
+
+  unicode.format_table(rows, [])
+}
+
+fn task_table(version: Version) -> Text {
+  var rows: List<List<Text>> = [Column.all.map(column => "{column.title}")]
+  for row in 0..version.schedule.plan.tasks.size {
+    rows.push(Column.all.map(column => columns.cell(version, row, column, wording.iso_date)))
+  }
+
+  alignments = Column.all.map(column => if column.is_number { unicode.Align.right } else { :left })
+  unicode.format_table(rows, alignments)
+    + "\n* critical   ! misses its deadline   3+5 after task 3 and a wait of 5 calendar days\n"
+}
+
+pub data NotAnExport {}
+
+NotAnExport is Shown {
+  fn text(self) -> LogLine { "that file isn't an earlier export, so choose another name" }
+}
+
+// Replaces nothing but an earlier export, so a mistyped name can't destroy the plan or other work.
+pub fn save(version: Version, path: Path) {
+  contents = text(version)
+  io.update(path, wait: time_to_wait, f: found => {
+    if found is some(bytes) and not bytes.starts_with(first_line) { fail NotAnExport {} }
+    copy contents.bytes
+  })
+}

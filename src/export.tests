@@ -1,0 +1,45 @@
+import ./editor { Editor }
+import ./plan { Task }
+import ./samples { january, office_move }
+
+test "an export has the table, the bars and the chain of a missed deadline" {
+  var editor = Editor.new(office_move())
+  _ = editor.apply(:save_baseline)
+  _ = editor.apply(:replace_task(3, Task {
+    ..editor.plan().tasks[3],
+    days: 4,
+    deadline: january(18),
+  }))
+
+  expect text(editor.current.value) == """
+    PROJECT DATES AND SLACK
+    Start     Mon 2027-01-04
+    Finish    Tue 2027-01-19 (1 day after baseline)
+    Holidays  2027-01-06
+
+        #  Task        Days  After  Start       End         Start by    End by      Slack  Deadline    Moved
+    *   1  Sign lease     1         2027-01-04  2027-01-04  2027-01-04  2027-01-04      0
+    *   2  Paint          3  1      2027-01-05  2027-01-08  2027-01-05  2027-01-08      0
+        3  Pack           4  1      2027-01-05  2027-01-11  2027-01-08  2027-01-13      2
+    *!  4  Move in        4  2+5 3  2027-01-14  2027-01-19  2027-01-14  2027-01-19      0  2027-01-18     +1
+
+    * critical   ! misses its deadline   3+5 after task 3 and a wait of 5 calendar days
+
+                  |2027-01-04   |2027-01-18
+    1 Sign lease  #
+    2 Paint        # ##
+    3 Pack         = ==  =..
+    4 Move in               ##  #!
+
+    # critical work   = other work   . slack   ! work past its deadline
+    Each mark is 1 calendar day. Days off are blank.
+
+    ! Task 4 misses its deadline, Mon 2027-01-18, by 1 working day
+    2027-01-04                    project starts
+    2027-01-04 to 2027-01-04  1d  1 Sign lease
+    2027-01-05 to 2027-01-08  3d  2 Paint
+                                  wait 5 days
+    2027-01-14 to 2027-01-19  4d  4 Move in
+
+    """
+}
