@@ -1,6 +1,5 @@
 // The state of the interface, and what the user can do to it. Each edit is saved as it's made.
 import time { Date }
-import ./bars
 import ./calendar { Length }
 import ./editor { Edit, Editor }
 import ./explain
@@ -172,10 +171,9 @@ pub fn App.open_chain(edit self, first: Size) {
   }
 
   schedule = @editor.current.schedule
-  page = Page.new(explain.missed_deadline(schedule, row), explain.chain_in_full(schedule, row))
-  (@selected, @mode) = (row, :reading(page))
+  (title, chain) = (explain.missed_deadline(schedule, row), explain.chain_in_full(schedule, row))
+  @selected = row
+  @open_page(title, chain)
 }
 
-pub fn App.open_bars(edit self, columns: Size) {
-  @mode = :reading(Page.new("Bars", bars.chart(@editor.current.schedule, columns)))
-}
+pub fn App.open_page(edit self, title: Str, text: Str) { @mode = :reading(Page.new(title, text)) }

@@ -108,7 +108,7 @@ fn describe(before: Plan, change: Edit) -> Text {
   }
 }
 
-pub fn effect_on_finish(before: Schedule, after: Schedule) -> Text {
+fn effect_on_finish(before: Schedule, after: Schedule) -> Text {
   finish = after.finish else return "there are no tasks"
   was = before.finish else return "the finish is {wording.long_date(finish)}"
   if was == finish { return "the finish stays {wording.long_date(finish)}" }
@@ -130,6 +130,20 @@ pub fn Editor.redo(edit self) -> Text {
   outcome = "Redone ({next.description}): {effect_on_finish(@current.schedule, next.schedule)}."
   @past.push(replace(edit @current, next))
   outcome
+}
+
+// Lists this session's edits, the latest first, with a > beside each that moved the finish.
+pub fn Editor.history(self) -> Text {
+  if @past.is_empty() { return "There have been no edits in this session." }
+
+  var lines = "", after = @current
+  for before in reverse @past {
+    mark = if before.schedule.finish == after.schedule.finish { " " } else { ">" }
+    lines.add("{mark} {after.description}: {effect_on_finish(before.schedule, after.schedule)}.\n")
+    after = before
+  }
+
+  lines
 }
 
 // Returns a number for a new task, or none if a file has used the largest. It skips the baseline's

@@ -2,10 +2,30 @@
 import extra/term_ui as ui
 import extra/tui { Run, Style }
 import ./app { App }
+import ./bars
 import ./editor { Version }
 import ./explain
 import ./task_table { alarm_style, moved_style }
 import ./wording
+
+const help = """
+  Up, Down   choose a task                  b   save the dates as the baseline
+  a          add a task                     l   list the edits and their effects
+  e, Enter   edit the task                  !   show the next missed deadline
+  + -        a day longer or shorter        g   show the bars
+  d          delete the task                x   export to a text file
+  K J        move the row up or down        s   set the project's start
+  u r        undo, redo                     h   list, add and delete holidays
+  q          quit (each edit is saved as it's made)
+
+  *          critical: the task has no slack
+  !          the task misses its deadline
+  After      the tasks it follows; 3+5 is task 3, then 5 calendar days' wait
+  Start, End          the earliest dates
+  Start by, End by    the latest dates that don't delay the finish
+  Slack      the working days it can slip without delaying the finish
+  Moved      the working days that its end has moved since the baseline
+  """
 
 // This runs again after every key, so it changes the state only inside a handler.
 pub fn show(edit app: App) {
@@ -65,7 +85,9 @@ fn main_screen(edit app: App) {
   ui.separator()
   ui.with_size((width, _) => {
     app.selected = task_table.show(app.editor.current.value, app.selected, width)
-    if ui.is_pressed(:char('g')) { app.open_bars(width) }
+    if ui.is_pressed(:char('g')) {
+      app.open_page("Bars", bars.chart(app.editor.current.schedule, width))
+    }
   })
 
   ui.separator()
@@ -109,17 +131,22 @@ fn status(app: App) {
 fn handle_keys(edit app: App) {
   if ui.is_pressed(:char('a'), help: "add") { app.begin_adding() }
   if ui.is_pressed(:char('e'), help: "edit") or ui.is_pressed(:enter) { app.begin_editing() }
-  if ui.is_pressed(:char('d'), help: "delete") { app.delete_selected() }
+  if ui.is_pressed(:char('d')) { app.delete_selected() }
   if ui.is_pressed(:char('K')) { app.move_selected(-1) }
   if ui.is_pressed(:char('J')) { app.move_selected(1) }
   if ui.is_pressed(:char('+')) or ui.is_pressed(:char('=')) { app.lengthen(1) }
   if ui.is_pressed(:char('-')) { app.lengthen(-1) }
-  if ui.is_pressed(:char('s'), help: "start") { app.ask(:start) }
+  if ui.is_pressed(:char('s')) { app.ask(:start) }
   if ui.is_pressed(:char('h'), help: "holidays") { app.mode = :holidays(0) }
   if ui.is_pressed(:char('b'), help: "baseline") { _ = app.apply(:save_baseline) }
   if ui.is_pressed(:char('x'), help: "export") { app.ask(:export) }
   if ui.is_pressed(:char('u'), help: "undo") { app.undo() }
   if ui.is_pressed(:char('r')) { app.redo() }
   if ui.is_pressed(:char('!')) { app.open_chain(app.selected) }
+  if ui.is_pressed(:char('l')) {
+    app.open_page("Edits (> moved the finish)", app.editor.history())
+  }
+
+  if ui.is_pressed(:char('?'), help: "help") { app.open_page("Help", help) }
   if ui.is_pressed(:char('q'), help: "quit") { ui.quit() }
 }

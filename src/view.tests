@@ -159,3 +159,20 @@ test "an export replaces an earlier one, but no other file" {
   expect screen.press("\x15../up.txt\r").contains("no slash")
   expect saved_plan() == screen.app.editor.plan()
 }
+
+test "l lists the edits, and marks those that moved the finish" {
+  var screen = Screen.new(office_move())
+  expect screen.press("{down}{down}++++ul").contains("""
+    > Task 3 takes 7 days: the finish is 1 working day later, Tue 2027-01-19.
+    Task 3 takes 6 days: the finish stays Mon 2027-01-18.
+    Task 3 takes 5 days: the finish stays Mon 2027-01-18.
+    """)
+  expect not screen.press("").contains("8 days")
+}
+
+test "the line of keys and the help both fit a standard terminal" {
+  var screen = Screen.new(office_move())
+  expect screen.press("").contains("? help q quit")
+  text = screen.press("?")
+  expect text.contains("since the baseline") and not text.contains("…")
+}
