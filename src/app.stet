@@ -1,4 +1,4 @@
-// The state of the interface, and what the user can do to it. Each edit is saved as it's made.
+// The state of the interface, and what the user can do to it.
 import time { Date }
 import ./calendar { Length }
 import ./editor { Edit, Editor }
@@ -28,7 +28,9 @@ pub data App {
   mode: Mode = :tasks,
   notice: Notice = Notice {},
   export_name: Text = "schedule.txt",
-  // Why the file doesn't hold the plan that's on the screen.
+  // There's an edit that no save has been tried for.
+  is_save_due: Bool = false,
+  // Why the last save failed.
   save_error: Text? = none,
 }
 
@@ -40,12 +42,13 @@ pub fn App.selected_task(self) -> read Task? { @editor.plan().tasks.get(@selecte
 
 // Returns false if the edit is refused. Either way, the screen says what happened.
 pub fn App.apply(edit self, change: Edit) -> Bool {
+  edit_count = @editor.past.size
   outcome = @editor.apply(change) catch problem {
     @refuse(problem.message())
     return false
   }
 
-  @finish_edit(outcome)
+  @finish_edit(outcome, edit_count)
   true
 }
 
@@ -58,14 +61,14 @@ fn App.refuse(edit self, reason: Str) {
   }
 }
 
-fn App.finish_edit(edit self, outcome: Str) {
+fn App.finish_edit(edit self, outcome: Str, earlier_edit_count: Size) {
   @notice = Notice { text: outcome }
   @selected = min(@selected, max(@editor.plan().tasks.size - 1, 0))
-  @save()
+  if @editor.past.size != earlier_edit_count { @is_save_due = true }
 }
 
 pub fn App.save(edit self) {
-  @save_error = none
+  (@is_save_due, @save_error) = (false, none)
   @file.save(@editor.plan()) catch e { @save_error = "{e}" }
 }
 
@@ -149,13 +152,15 @@ fn App.export_to(edit self, name: Str) {
 fn not_a_date(typed: Str) -> Text { "\"{typed}\" isn't a real date, written as YYYY-MM-DD." }
 
 pub fn App.undo(edit self) {
+  edit_count = @editor.past.size
   outcome = @editor.undo()
-  @finish_edit(outcome)
+  @finish_edit(outcome, edit_count)
 }
 
 pub fn App.redo(edit self) {
+  edit_count = @editor.past.size
   outcome = @editor.redo()
-  @finish_edit(outcome)
+  @finish_edit(outcome, edit_count)
 }
 
 // Returns the first row that misses its deadline, from this one down and then from the top.

@@ -63,6 +63,18 @@ fn run_on_screen(edit app: App) -> ui.Ending {
   ending
 }
 
+// Keeps a plan that couldn't be saved in its own file, and says where it is.
+fn rescue(plan: Plan) -> Text {
+  contents = plan_file.encode(plan)
+  name = "unsaved-{Clock.now().ms()}.json"
+  io.save_new("./{name}", contents) catch _ {
+    Console.print(contents)
+    return "Your version is printed above."
+  }
+
+  "Your version is in {name}."
+}
+
 fn run(options: Options) -> u8 {
   var app = load(options.plan.path(), may_be_new: not options.print)
   if options.print {
@@ -70,7 +82,13 @@ fn run(options: Options) -> u8 {
     return 0
   }
 
-  match run_on_screen(edit app) {
+  ending = run_on_screen(edit app)
+  if app.is_save_due or app.save_error is not none { app.save() }
+  if app.save_error is some(reason) {
+    fail Failure { message: "can't save the plan: {reason}. {rescue(app.editor.plan())}" }
+  }
+
+  match ending {
     :quit => 0
     :interrupted => 130  // as a shell reports Ctrl-C
   }

@@ -65,3 +65,12 @@ test "--print needs a plan, but no terminal" {
   io.save("plan.json", plan_file.encode(office_move()))
   expect main() == 0 and Stdout.out.starts_with("PROJECT DATES AND SLACK\n")
 }
+
+test "a plan that can't be saved anywhere is printed at the end" {
+  run_as_written()
+  Fs.free_bytes = 0
+  Stdin.after(1s, "aPaint\t3\r")
+  Stdin.after(2s, "q")
+  expect main() == 1
+  expect Stdout.out.contains("Not saved") and Stdout.out.contains(`"name": "Paint"`)
+}

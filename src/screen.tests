@@ -23,6 +23,8 @@ pub fn Screen.render(edit self) -> Frame {
 // Returns the screen's text after these keys, with each run of spaces made into one.
 pub fn Screen.press(edit self, keys: Str) -> Text {
   @session.send_keys(keys)
+  _ = @render()
+  @session.advance(view.save_delay)
   @render().text().lines().map(line => line.words().list().join(" ")).join("\n")
 }
 

@@ -27,6 +27,8 @@ const help = """
   Moved      the working days that its end has moved since the baseline
   """
 
+pub const save_delay = 50ms
+
 // This runs again after every key, so it changes the state only inside a handler.
 pub fn show(edit app: App) {
   if edit app.mode is :reading(page) {
@@ -39,6 +41,10 @@ pub fn show(edit app: App) {
 
   if app.mode is :tasks | :reading(_) { ui.key_help() } else { ui.label("") }
   dialogs(edit app)
+
+  // A save is an event of its own. If it ran in the edit's, a panic would take the edit back after
+  // the file had changed.
+  if app.is_save_due and ui.every("save", save_delay) { app.save() }
 }
 
 fn dialogs(edit app: App) {

@@ -43,6 +43,7 @@ test "an edit highlights the rows that moved against the baseline" {
 
 test "each edit is saved, and one that's refused isn't" {
   var screen = Screen.new(office_move())
+  expect screen.press("u").contains("nothing to undo")
   expect screen.press("-").contains("at least 1 working day") and saved_plan() is none
   _ = screen.press("+")
   expect saved_plan() == screen.app.editor.plan()

@@ -1,0 +1,59 @@
+// These tests run copies of the real program on a simulated machine.
+import json
+import extra/tui
+import server/scenarios { HostProcess, becomes_true, read_file, start_command }
+import ./main as program
+import ./plan { Plan }
+import ./plan_file
+import ./samples { office_move }
+
+fn with_plan(scene: fn()) {
+  contents = plan_file.encode(office_move())
+  scenarios.run(program.main, autostart: false, files: [("plan.json", contents)], scene)
+}
+
+// Types the keys, and returns whether the screen comes to show the text.
+fn shows_after(process: HostProcess, keys: Str, expected: Str) -> Bool {
+  process.type_text(keys)
+  becomes_true(5s, () => {
+    var pane = tui.Pane.new(80, 24, 0)
+    _ = pane.push(process.terminal_output().bytes)
+    pane.frame(0).text().contains(expected)
+  })
+}
+
+fn first_length(name: Str) -> Int {
+  json.decode<Plan>(read_file(name) else panic("{name} is missing")).tasks[0].days
+}
+
+test "two people who edit one plan both keep their work" with scenarios {
+  with_plan(() => {
+    first = start_command("plan.json", has_terminal: true)
+    second = start_command("plan.json", has_terminal: true)
+    expect shows_after(first, "", "Paint") and shows_after(second, "", "Paint")
+    expect shows_after(first, "+", "takes 2 days")
+    expect shows_after(second, "b++", "Not saved")
+
+    second.type_text("q")
+    expect second.wait_for_exit(5s) == 1
+    rescued =
+      second.terminal_output().cut_text("Your version is in ").1 else panic("it wasn't kept")
+    expect first_length("plan.json") == 2
+    expect first_length(rescued.trim().trim_suffix(".")) == 3
+  })
+}
+
+test "a crash, a power cut or a failing disk leaves the old plan or the new" with scenarios {
+  with_plan(() => {
+    process = start_command("plan.json", has_terminal: true)
+    expect shows_after(process, "", "Paint")
+    exit_code = simulate(() => {
+      process.type_text("+q")
+      process.wait_for_exit(10m)
+    })
+
+    scenarios.power_loss()
+    length = first_length("plan.json")
+    expect length == 2 or (length == 1 and exit_code != 0)
+  })
+}
