@@ -148,7 +148,8 @@ fn handle_keys(edit app: App) {
   if ui.is_pressed(:char('x'), help: "export") { app.ask(:export) }
   if ui.is_pressed(:char('u'), help: "undo") { app.undo() }
   if ui.is_pressed(:char('r')) { app.redo() }
-  if ui.is_pressed(:char('!')) { app.open_chain(app.selected) }
+  chain_help = if app.late_row_from(0) is none { "" } else { "chain" }
+  if ui.is_pressed(:char('!'), help: chain_help) { app.open_chain(app.selected) }
   if ui.is_pressed(:char('l')) {
     app.open_page("Edits (> moved the finish)", app.editor.history())
   }

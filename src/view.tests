@@ -1,6 +1,7 @@
 import io
 import system { FakeDisk }
 import ./plan { Plan }
+import ./plan_file
 import ./samples { january, office_move }
 import ./screen { Screen, down, saved_plan }
 
@@ -82,6 +83,7 @@ test "an impossible deadline is shown with its chain, and ! goes through them al
     ! Task 4 misses its deadline, Fri 2027-01-15, by 1 working day (+1 more)
     1 Sign lease → 2 Paint → wait 5 days → 4 Move in
     """)
+  expect screen.press("").ends_with("! chain ? help q quit")
   expect screen.press("!").contains("""
     2027-01-04 project starts
     2027-01-04 to 2027-01-04 1d 1 Sign lease
@@ -176,4 +178,32 @@ test "the line of keys and the help both fit a standard terminal" {
   expect screen.press("").contains("? help q quit")
   text = screen.press("?")
   expect text.contains("since the baseline") and not text.contains("…")
+}
+
+// Whole entries are among these, since single keys would seldom get through a dialog.
+const gestures: List<Text> = [
+  "a", "e", "d", "+", "-", "K", "J", "u", "r", "b", "s", "h", "x", "g", "l", "!", "?", "\r", "\t",
+  "\x1b", "\x1b[A", "\x1b[B", "\x1b[C", "\x15", "2", " 1+9", "2027-01-12", "0000-01-01",
+  "9999-12-31", "a家具\t2\t\t2027-01-04\r", "e\t\t\t\x152027-01-08\r", "ha2027-01-05\rq",
+  "s\x150000-01-01\r",
+]
+
+// Each gesture draws the screen several times, so thousands of them would take minutes.
+type Choices = List<u8> where it.size <= 100
+
+test "after any keys, a task is selected and the file holds the plan" (choices: Choices) {
+  io.save("plan.json", plan_file.encode(office_move()))
+  var screen = Screen.new(office_move())
+  for choice in choices {
+    _ = screen.press(gestures[choice % gestures.size])
+    plan = screen.app.editor.plan()
+    expect screen.app.selected < max(plan.tasks.size, 1) and saved_plan() == plan
+  }
+}
+
+test "a screen of any size can be drawn" (columns: u8, rows: u8, choice: u8) {
+  var plan = office_move()
+  plan.tasks[3].deadline = january(5)
+  var screen = Screen.new(plan, (Int(columns), Int(rows)))
+  _ = screen.press(gestures[choice % gestures.size])
 }

@@ -1,7 +1,8 @@
 // Types into the built program, PROGRAM, on a terminal of its own, and checks what it draws.
 //
-// Keep this to starting, a key or two and quitting. Test whole screens with a ui.Session.
+// It makes a plan from nothing, and exports it. Whole screens are tested in src/view.tests.
 import exec
+import io
 import net
 import settings
 import tasks
@@ -29,11 +30,17 @@ fn main() {
   terminal = Exec.stream(child, :input) else panic("it has no terminal")
   var screen = tui.Pane.new(80, 24, 0)
   wait_for(terminal, edit screen, "Start")
-  terminal.add("b".bytes)
-  wait_for(terminal, edit screen, "Saved the baseline")
+  terminal.add("aPaint\t3\r".bytes)
+  wait_for(terminal, edit screen, "Added task 1")
+  terminal.add("b+".bytes)
+  wait_for(terminal, edit screen, "1 day after baseline")
+  terminal.add("x\r".bytes)
+  wait_for(terminal, edit screen, "Exported")
   terminal.add("q".bytes)
 
   // Read to the end, since it can't end while the terminal's buffer is full.
   while tasks.limit_waits(10s, () => terminal.next()) is not none {}
   if not exec.wait_for_end(child) is :exited(0) { panic("it didn't end cleanly") }
+  if not io.read_text("plan.json").contains(`"days": 4`) { panic("the edit wasn't saved") }
+  if not io.read_text("schedule.txt").contains("1 Paint") { panic("the export has no bar") }
 }

@@ -1,0 +1,43 @@
+#!/usr/bin/env python3
+"""Prints a chain of 50,000 tasks that spans centuries, and checks every date by walking the days."""
+import datetime
+import json
+import os
+import subprocess
+
+COUNT = 50_000
+DAY = datetime.timedelta(days=1)
+start = datetime.date(2027, 1, 4)
+holidays = {start + DAY * offset for offset in range(3, 200_000, 17)}
+
+
+def first_working(date):
+    while date.weekday() > 4 or date in holidays:
+        date += DAY
+    return date
+
+
+tasks, expected, ready = [], {}, start
+for number in range(1, COUNT + 1):
+    days, wait = number % 3 + 1, number % 4
+    after = [{"task": number - 1, "wait": wait}] if number > 1 else []
+    begin = end = first_working(ready + DAY * wait if after else ready)
+    for _ in range(days - 1):
+        end = first_working(end + DAY)
+    tasks.append({"id": number, "name": "Job", "days": days, "after": after})
+    expected[number], ready = f"{begin}  {end}", end + DAY
+
+# The last task is a day late, and comes first in the table.
+tasks[-1]["deadline"] = str(end - DAY)
+with open("plan.json", "w") as file:
+    json.dump({"start": str(start), "holidays": [*map(str, holidays)], "tasks": tasks[::-1]}, file)
+
+output = subprocess.check_output([os.environ["PROGRAM"], "plan.json", "--print"], text=True)
+sections = output.split("\n\n")
+rows = sections[1].splitlines()[1:]
+assert len(rows) == COUNT
+for number, row in zip(range(COUNT, 0, -1), rows):
+    assert expected[number] in row, row
+
+assert sections[-1].startswith(f"! Task {COUNT} misses its deadline"), sections[-1][:200]
+assert sections[-1].count(" Job") == COUNT
