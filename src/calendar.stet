@@ -63,10 +63,7 @@ pub proof fn tally_never_falls(calendar: Calendar, earlier: Int, later: Int) {
 
   decreases later - earlier
 
-  if earlier < later {
-    tally_never_falls(calendar, earlier, later - 1)
-    tally_counts_working_days(calendar, later - 1)
-  }
+  if earlier < later { tally_never_falls(calendar, earlier, later - 1) }
 }
 
 fn Calendar.count_before(self, day: Boundary) -> Int {

@@ -87,9 +87,6 @@ pub proof fn nothing_is_earlier(network: Network, prompt: [Span], other: [Span],
     nothing_is_earlier(network, prompt, other, link.from)
   }
 
-  prove network.allows_step(prompt, at) and network.allows_step(other, at)
-  prove network.calendar.tally(prompt[at].start) <= network.calendar.tally(other[at].start)
-
   calendar.order_follows_tally(network.calendar, prompt[at], other[at], network.steps[at].length)
 }
 
@@ -128,7 +125,6 @@ fn Network.latest(self, earliest: [Span], limits: [DayNumber]) -> List<Span> {
         and every link in @steps[done].after { dues[link.from] + link.wait < spans[done].start }
     }
 
-    prove @allows_step(earliest, at)
     span = @calendar.last_span(dues[at], step.length) else panic("the earliest dates fit")
     spans[at] = span
     make_room(edit dues, step.after, span.start)
@@ -197,7 +193,6 @@ pub fn Network.timings(self, earliest: [Span], limits: [DayNumber]) -> List<Timi
       latest[at] == earliest[at]
     }
   } by {
-    prove @allows_step(earliest, at) and @allows_step(latest, at)
     calendar.order_follows_tally(@calendar, latest[at], earliest[at], @steps[at].length)
     calendar.order_follows_tally(@calendar, earliest[at], latest[at], @steps[at].length)
   }
@@ -247,7 +242,6 @@ pub fn Network.chain_to(self, earliest: [Span], last: Size) -> List<ChainLink> {
   var backward = List<ChainLink>(), at = last
   while @driver(earliest, at) is some(link) {
     decreases at
-    invariant at < earliest.size
     invariant if backward.size == 0 {
       at == last
     } else {
@@ -281,7 +275,6 @@ fn Network.driver(self, earliest: [Span], at: Size) -> Link? {
     @starts_promptly(earliest[at], @start)
   }
 
-  prove @allows_step(earliest, at)
   for link in @steps[at].after {
     ready = earliest[link.from].finish + link.wait + 1
     if @calendar.working_days(ready, earliest[at].start) == 0 { return link }
