@@ -1,9 +1,10 @@
 # Notes
 
 ## Open questions
-- **Should a deadline reduce slack?** The spec measures slack against the project's finish, so here a deadline changes no date, no slack and no critical mark.
+- **Should a deadline reduce slack?** The spec measures slack against the project's finish, so here a deadline changes no date, no slack and no critical mark. The selected task's details warn when a deadline would break before its slack runs out.
 - **One calendar or several?** The spec says "working calendars", but names only weekends and listed holidays. Each plan has one calendar: Monday to Friday, less its own holidays.
 - **Can a task take no time, as a milestone does?** The spec doesn't say. Here a task takes at least one working day.
+- **Has a row moved if only its slack has?** Here it hasn't. The baseline holds each task's earliest start and end, since one late task changes the latest dates of almost every row.
 
 ## Rules that must always hold
 1. No work lands on a weekend or a listed holiday, and each task gets exactly its number of working days.
@@ -13,3 +14,17 @@
 5. Every impossible deadline is shown, with a chain of tasks that really breaks it.
 6. A row is highlighted exactly when it has moved against the saved baseline.
 7. My plan is never lost: a refused edit changes nothing, a crash leaves a whole file, and a file that someone else has changed isn't overwritten.
+
+## Other rules
+- A wait belongs to one link. It begins the day after the earlier task ends, and the next task starts on the first working day after it.
+- If a wait could run through a weekend or a holiday instead, the tasks before it have slack. So the critical tasks may not reach back to the start, and a task in a missed deadline's chain may have slack.
+- A task that ends on its deadline meets it. A plan with an impossible deadline is accepted, and shown as such.
+- If several chains break a deadline equally, the one through the first-listed predecessor is shown.
+- Slack, lateness and movement are counted in working days, on today's list of holidays. Moved says "start" if only a task's start has moved, and "new" if it isn't in the baseline.
+- A new plan starts on today's local date. If the start is a day off, work begins on the next working day.
+- Deleting a task removes the links to it. The tasks that followed it don't inherit its predecessors.
+- A task keeps its number. A new one gets the next after the highest in the table or the baseline.
+- There's one baseline, which is saved with the plan. Saving it is an edit, and can be undone. Undo and the list of edits last only for the session.
+- A plan file with an unknown field, a bad value or a circle isn't opened.
+- A save that fails is shown in red, and is tried again at the next edit and at exit. If it still fails, the plan goes to unsaved-NUMBER.json in the working folder, or else is printed, and the exit code is 1.
+- An export goes in the working folder, and replaces only an earlier export. Its bars have a mark for each calendar day, or for several if the project is longer than 100 days.
