@@ -50,12 +50,27 @@ pub spec fn Network.is_prompt(self, spans: [Span]) -> Bool {
 pub fn Network.earliest(self) -> List<Span> {
   claim if succeeds { @allows(result) and @is_prompt(result) }
 
+  // **No good plan is refused.** It fails only if there are no dates at all that would do.
+  claim if fails {
+    every other: List<Span> { not @allows(other) }
+  }
+
   var spans = List<Span>()
   for at, step in @steps {
     invariant spans.size == at and @is_prompt(spans)
     invariant every done in 0..at { @allows_step(spans, done) }
 
     ready = ready_day(@start, step.after, spans)
+    prove every other: List<Span> {
+      if @allows(other) {
+        ready <= other[at].start and @calendar.fits(other[at], step.length)
+      }
+    } by {
+      prove every link in step.after { spans[link.from].finish <= other[link.from].finish } by {
+        nothing_is_earlier(self, spans, other, link.from)
+      }
+    }
+
     if ready > last_day { fail PastCalendar {} }
     spans.push(@calendar.first_span(ready, step.length) else fail PastCalendar {})
   }
@@ -75,8 +90,10 @@ fn ready_day(start: DayNumber, after: [Link], spans: [Span]) -> Int {
 }
 
 // No way of carrying out the project starts or finishes a step sooner than a prompt one does.
+// `prompt` may have only the first steps.
 pub proof fn nothing_is_earlier(network: Network, prompt: [Span], other: [Span], at: Size) {
-  require network.allows(prompt), network.is_prompt(prompt), network.allows(other)
+  require every done in 0..prompt.size { network.allows_step(prompt, done) }
+  require network.is_prompt(prompt), network.allows(other)
   require at < prompt.size
   claim prompt[at].start <= other[at].start and prompt[at].finish <= other[at].finish
   decreases at

@@ -26,6 +26,15 @@ test "work or a wait that outlasts the calendar is refused" {
   expect from_monday(steps).earliest() fails PastCalendar {}
 }
 
+test "work can end on the calendar's last day, even after a wait, but not a day later" {
+  // The last day is a Friday, so this starts on the Monday before it.
+  last_week = Network { calendar: Calendar.new([]), start: last_day - 4, steps: [] }
+  (wait, length) = each((0, 4), (3, 1))
+  steps = [Step { length: 1 }, Step { length, after: [Link { from: 0, wait }] }]
+  expect Network { ..last_week, steps }.earliest()[1].finish == last_day
+  expect Network { ..last_week, steps, start: last_day - 3 }.earliest() fails PastCalendar {}
+}
+
 fn slacks(network: Network) -> List<Size> {
   network.timings_to_finish(network.earliest()).map(timing => timing.slack)
 }
