@@ -230,6 +230,11 @@ pub fn Network.timings_to_finish(self, earliest: [Span]) -> List<Timing> {
     any span in earliest { timing.latest.finish <= span.finish }
   }
 
+  claim every timing in result {
+    timing.slack == @calendar.tally(timing.latest.start) - @calendar.tally(timing.earliest.start)
+  }
+
+  claim every timing in result { timing.is_critical() == (timing.latest == timing.earliest) }
   claim every other: List<Span> {
     if @allows(other)
         and finish_of(earliest) is some(end)
