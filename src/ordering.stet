@@ -1,0 +1,187 @@
+// Turns a plan's rows into a network's steps, in an order in which each follows only earlier ones.
+import graph { Graph }
+import time { DayNumber }
+import ./calendar { Boundary, Calendar, Span, tally_counts_working_days }
+import ./network { Link, Network, Step }
+import ./plan { Plan, Task, TaskId }
+import ./problem { Problem }
+import ./rules
+
+// Translates between the plan's rows and the network's steps.
+pub data Order { row_of_step: List<Size>, step_of_row: List<Size> }
+
+// Each of `count` rows has a step of its own.
+pub spec fn Order.pairs(self, count: Int) -> Bool {
+  @row_of_step.size == count
+    and @step_of_row.size == count
+    and (every at, row in @row_of_step { row < count and @step_of_row[row] == at })
+    and (every row, at in @step_of_row { at < count and @row_of_step[at] == row })
+}
+
+pub spec fn has_unique_ids(plan: Plan) -> Bool {
+  every a, first in plan.tasks {
+    every b, second in plan.tasks {
+      if first.id == second.id { a == b }
+    }
+  }
+}
+
+// The calendar has just the plan's days off.
+pub spec fn is_calendar_of(plan: Plan, calendar: Calendar) -> Bool {
+  every day: DayNumber { calendar.works_on(day) == rules.works_on(plan, day) }
+}
+
+// The step has the task's length, and its links in the order that they were typed.
+pub spec fn is_step_of(plan: Plan, order: Order, task: Task, step: Step) -> Bool {
+  step.length == task.days and step.after.size == task.after.size and every i, link in step.after {
+    link.wait == task.after[i].wait
+      and link.from < order.row_of_step.size
+      and order.row_of_step[link.from] < plan.tasks.size
+      and plan.tasks[order.row_of_step[link.from]].id == task.after[i].task
+  }
+}
+
+// The network has all that the user typed about dates, and nothing else.
+pub spec fn is_network_of(plan: Plan, network: Network, order: Order) -> Bool {
+  is_calendar_of(plan, network.calendar)
+    and network.start == plan.start.day_number()
+    and has_unique_ids(plan)
+    and order.pairs(plan.tasks.size)
+    and network.steps.size == plan.tasks.size
+    and every at, step in network.steps {
+      is_step_of(plan, order, plan.tasks[order.row_of_step[at]], step)
+    }
+}
+
+pub fn network_of(plan: Plan) -> (Network, Order) {
+  claim if succeeds { is_network_of(plan, result.0, result.1) }
+
+  // **A refusal is true.** That a circle is real is only tested, as `graph` doesn't claim it.
+  claim if fails :repeated_id(id) { plan.tasks.count(task => task.id == id) > 1 }
+  claim if fails :unknown_predecessor(id, missing) {
+    plan.tasks.any(task => task.id == id and task.after.any(before => before.task == missing))
+      and not plan.tasks.any(task => task.id == missing)
+  }
+
+  claim never fails :past_calendar
+
+  links = links_by_row(plan)
+  order = put_in_order(plan, links)
+  steps = order.row_of_step.map(row => Step {
+    length: plan.tasks[row].days,
+    after: links[row].map(link => Link { from: order.step_of_row[link.from], wait: link.wait }),
+  })
+
+  (Network { calendar: calendar_of(plan), start: plan.start.day_number(), steps }, order)
+}
+
+fn calendar_of(plan: Plan) -> Calendar {
+  claim is_calendar_of(plan, result)
+
+  Calendar.new(plan.holidays.map(date => date.day_number()))
+}
+
+// Returns each row's links, with rows in place of task numbers.
+fn links_by_row(plan: Plan) -> List<List<Link>> {
+  claim if succeeds { has_unique_ids(plan) and result.size == plan.tasks.size }
+  claim if succeeds {
+    every row, task in plan.tasks {
+      result[row].size == task.after.size and every i, link in result[row] {
+        link.wait == task.after[i].wait
+          and link.from < plan.tasks.size
+          and plan.tasks[link.from].id == task.after[i].task
+      }
+    }
+  }
+
+  var row_of_id = Map<TaskId, Size>()
+  for row, task in plan.tasks {
+    invariant every done in 0..row { row_of_id.get(plan.tasks[done].id) == done }
+    invariant every id, done in row_of_id { done < row and plan.tasks[done].id == id }
+
+    if row_of_id.has(task.id) { fail Problem.repeated_id(task.id) }
+    row_of_id[task.id] = row
+  }
+
+  plan.tasks.map(task => task.after.map(before => Link {
+    from: row_of_id.get(before.task) else fail Problem.unknown_predecessor(task.id, before.task),
+    wait: before.wait,
+  }))
+}
+
+fn put_in_order(plan: Plan, links: [List<Link>]) -> Order {
+  claim if succeeds { result.pairs(links.size) }
+
+  follows = Graph.of_lists(links.map(after => after.map(link => Int(link.from))))
+  sorted = follows.reverse_toposort() catch cycle {
+    fail Problem.circle(cycle.nodes.map(row => plan.tasks[row].id))
+  }
+
+  row_of_step = sorted.map(row => Size(row))
+  prove every row in 0..links.size { row_of_step.has(row) }
+  Order { step_of_row: inverse(row_of_step), row_of_step }
+}
+
+fn inverse(rows: [Size]) -> List<Size> {
+  proved require every row in rows { row < rows.size }
+  proved require every row in 0..rows.size { rows.has(row) }
+  claim result.size == rows.size
+  claim every row, at in result { at < rows.size and rows[at] == row }
+  claim every at, row in rows { result[row] == at }
+
+  var steps = List.filled(rows.size, Size(0))
+  for at, row in rows {
+    invariant steps.size == rows.size
+    invariant every done in 0..at {
+      steps[rows[done]] < at and rows[steps[rows[done]]] == rows[done]
+    }
+
+    steps[row] = at
+  }
+
+  prove every row, at in steps { at < rows.size and rows[at] == row }
+  proof pigeonhole_in_range(steps, at => at, 0, rows.size)
+  steps
+}
+
+pub proof fn calendar_counts_right(plan: Plan, calendar: Calendar, from: Boundary, to: Boundary) {
+  require is_calendar_of(plan, calendar)
+  claim rules.working_days(plan, from, to) == max(calendar.tally(to) - calendar.tally(from), 0)
+  decreases to - from
+
+  if from < to {
+    calendar_counts_right(plan, calendar, from, to - 1)
+    tally_counts_working_days(calendar, to - 1)
+  }
+}
+
+// Dates that the plan allows are just those that its network does.
+pub proof fn rules_agree(
+  plan: Plan,
+  network: Network,
+  order: Order,
+  by_row: [Span],
+  by_step: [Span],
+) {
+  require is_network_of(plan, network, order)
+  require by_row.size == plan.tasks.size, by_step.size == plan.tasks.size
+  require every row, at in order.step_of_row { by_row[row] == by_step[at] }
+  claim rules.allows(plan, by_row) == network.allows(by_step)
+
+  prove every row, task in plan.tasks {
+    rules.fits(plan, task, by_row[row]) == network.calendar.fits(by_row[row], task.days)
+  } by {
+    calendar_counts_right(plan, network.calendar, by_row[row].start, by_row[row].finish + 1)
+  }
+
+  // Without this step, the proof takes a long search.
+  prove every at, step in network.steps {
+    if rules.allows(plan, by_row) { network.allows_step(by_step, at) }
+  } by {
+    spec task = plan.tasks[order.row_of_step[at]]
+    prove every i, link in step.after {
+      rules.is_over(plan, by_row, task.after[i], by_step[at].start)
+        and by_step[link.from] == by_row[order.row_of_step[link.from]]
+    }
+  }
+}
