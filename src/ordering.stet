@@ -2,7 +2,7 @@
 import graph { Graph }
 import time { DayNumber }
 import ./calendar { Boundary, Calendar, Span, tally_counts_working_days }
-import ./network { Link, Network, Step }
+import ./network { Link, Network, Step, nothing_is_earlier }
 import ./plan { Plan, Task, TaskId }
 import ./problem { Problem }
 import ./rules
@@ -16,6 +16,20 @@ pub spec fn Order.pairs(self, count: Int) -> Bool {
     and @step_of_row.size == count
     and (every at, row in @row_of_step { row < count and @step_of_row[row] == at })
     and (every row, at in @step_of_row { at < count and @row_of_step[at] == row })
+}
+
+// These are the same dates, in the two orders.
+pub spec fn Order.matches(self, by_row: [Span], by_step: [Span]) -> Bool {
+  @pairs(by_row.size)
+    and by_step.size == by_row.size
+    and every row, at in @step_of_row { by_row[row] == by_step[at] }
+}
+
+pub spec fn Order.by_step(self, by_row: [Span]) -> [Span] {
+  require @pairs(by_row.size)
+  claim @matches(by_row, result)
+
+  @row_of_step.map(row => by_row[row])
 }
 
 pub spec fn has_unique_ids(plan: Plan) -> Bool {
@@ -164,8 +178,7 @@ pub proof fn rules_agree(
   by_step: [Span],
 ) {
   require is_network_of(plan, network, order)
-  require by_row.size == plan.tasks.size, by_step.size == plan.tasks.size
-  require every row, at in order.step_of_row { by_row[row] == by_step[at] }
+  require order.matches(by_row, by_step)
   claim rules.allows(plan, by_row) == network.allows(by_step)
 
   prove every row, task in plan.tasks {
@@ -183,5 +196,62 @@ pub proof fn rules_agree(
       rules.is_over(plan, by_row, task.after[i], by_step[at].start)
         and by_step[link.from] == by_row[order.row_of_step[link.from]]
     }
+  }
+}
+
+pub proof fn earliest_carries_over(
+  plan: Plan,
+  network: Network,
+  order: Order,
+  by_row: [Span],
+  by_step: [Span],
+) {
+  require is_network_of(plan, network, order), order.matches(by_row, by_step)
+  require network.allows(by_step), network.is_prompt(by_step)
+  claim rules.are_earliest(plan, by_row)
+
+  rules_agree(plan, network, order, by_row, by_step)
+  prove every other: List<Span> {
+    if rules.allows(plan, other) {
+      every row, span in by_row {
+        span.start <= other[row].start and span.finish <= other[row].finish
+      }
+    }
+  } by {
+    rules_agree(plan, network, order, other, order.by_step(other))
+    prove every row, span in by_row {
+      span.start <= other[row].start and span.finish <= other[row].finish
+    } by {
+      nothing_is_earlier(network, by_step, order.by_step(other), order.step_of_row[row])
+    }
+  }
+}
+
+pub proof fn latest_carries_over(
+  plan: Plan,
+  network: Network,
+  order: Order,
+  by_row: [Span],
+  by_step: [Span],
+  finish: DayNumber,
+) {
+  require is_network_of(plan, network, order), order.matches(by_row, by_step)
+  require network.allows(by_step), rules.ends_by(by_step, finish)
+  require every other: List<Span> {
+    if network.allows(other) and rules.ends_by(other, finish) {
+      every at, span in other { span.start <= by_step[at].start }
+    }
+  }
+
+  claim rules.are_latest(plan, by_row, finish)
+
+  rules_agree(plan, network, order, by_row, by_step)
+  prove every other: List<Span> {
+    if rules.allows(plan, other) and rules.ends_by(other, finish) {
+      every row, span in by_row { other[row].start <= span.start }
+    }
+  } by {
+    rules_agree(plan, network, order, other, order.by_step(other))
+    prove rules.ends_by(order.by_step(other), finish)
   }
 }

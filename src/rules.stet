@@ -1,6 +1,7 @@
 // The spec's rules for a plan's dates, in terms of what the user typed: its rows, task numbers and
 // holidays. Only claims use these, so they're as plain as can be, and call nothing of the
 // scheduler. Each list of dates has a span for each row.
+import time { DayNumber }
 import ./calendar { Span, is_weekday }
 import ./plan { Plan, Predecessor, Task }
 
@@ -37,5 +38,35 @@ pub spec fn allows(plan: Plan, dates: [Span]) -> Bool {
 pub spec fn is_over(plan: Plan, dates: [Span], before: Predecessor, day: Int) -> Bool {
   dates.size == plan.tasks.size and every row, task in plan.tasks {
     if task.id == before.task { dates[row].finish + before.wait < day }
+  }
+}
+
+// The plan allows these dates, and no others that it allows have a task sooner.
+pub spec fn are_earliest(plan: Plan, dates: [Span]) -> Bool {
+  allows(plan, dates) and every other: List<Span> {
+    if allows(plan, other) {
+      every row, span in dates {
+        span.start <= other[row].start and span.finish <= other[row].finish
+      }
+    }
+  }
+}
+
+// The last day of any work, or none if there's no work.
+pub spec fn is_finish(dates: [Span], finish: DayNumber?) -> Bool {
+  day = finish else return dates.is_empty()
+  ends_by(dates, day) and any span in dates { span.finish == day }
+}
+
+pub spec fn ends_by(dates: [Span], day: Int) -> Bool {
+  every span in dates { span.finish <= day }
+}
+
+// **Rule 3.** On these dates the project ends by `finish`, and it can't if any task starts later.
+pub spec fn are_latest(plan: Plan, dates: [Span], finish: Int) -> Bool {
+  allows(plan, dates) and ends_by(dates, finish) and every other: List<Span> {
+    if allows(plan, other) and ends_by(other, finish) {
+      every row, span in dates { other[row].start <= span.start }
+    }
   }
 }

@@ -1,33 +1,124 @@
 // A plan together with the dates that follow from it. This has `network` work them out, and puts
 // its answers back in the order of the plan's rows.
-import time { DayNumber }
+import time { Date, DayNumber }
 import ./calendar { Calendar, Span }
 import ./network { Network, Timing, Wait, finish_of, meets }
-import ./ordering { Order }
+import ./ordering {
+  Order, calendar_counts_right, earliest_carries_over, is_network_of, latest_carries_over,
+  rules_agree,
+}
 import ./plan { Plan }
 import ./problem { Problem }
+import ./rules
 
 pub type Schedule {
   pub readonly plan: Plan,
   // The last day of work, or none if there are no tasks.
   pub readonly finish: DayNumber?,
+  // These two have an item for each row.
+  pub readonly timings: List<Timing>,
+  safe_slips: List<Size>,
   network: Network,
-  // These three are in the order of the network's steps.
-  earliest: List<Span>,
-  timings: List<Timing>,
-  timings_to_deadlines: List<Timing>,
   order: Order,
+  earliest_by_step: List<Span>,
 }
-  claim @network.allows(@earliest) and @network.is_prompt(@earliest)
+  // **Rules 1 and 2.** The earliest dates keep to the plan, and none could be sooner.
+  claim @timings.size == @plan.tasks.size
+  claim rules.are_earliest(@plan, earliest_of(@timings))
+  claim rules.is_finish(earliest_of(@timings), @finish)
+
+  // **Rule 3.** Slack is the working days up to the latest start that doesn't delay the finish.
+  claim if @finish is some(day) { rules.are_latest(@plan, latest_of(@timings), day) }
+  claim every timing in @timings {
+    timing.slack == rules.working_days(@plan, timing.earliest.start, timing.latest.start)
+  }
+
+  // **Rule 4.** A task is critical exactly when it has no slack, and then its dates can't change.
+  claim every timing in @timings {
+    timing.is_critical() == (timing.slack == 0)
+      and timing.is_critical() == (timing.latest == timing.earliest)
+  }
+
+  // Chains are traced in the network.
+  claim is_network_of(@plan, @network, @order)
+  claim @network.allows(@earliest_by_step) and @network.is_prompt(@earliest_by_step)
+  claim every row, at in @order.step_of_row { @timings[row].earliest == @earliest_by_step[at] }
+
+pub spec fn earliest_of(timings: [Timing]) -> [Span] { timings.map(timing => timing.earliest) }
+
+pub spec fn latest_of(timings: [Timing]) -> [Span] { timings.map(timing => timing.latest) }
 
 pub fn Schedule.new(take plan: Plan) -> Schedule {
+  claim if succeeds { result.plan == plan }
+
+  // **No good plan is refused.** If its tasks can be put in order, it fails only if no dates would
+  // do.
+  claim if ordering.network_of(plan) fails problem { fails problem }
+  claim if fails and ordering.network_of(plan) succeeds {
+    fails :past_calendar and every dates: List<Span> { not rules.allows(plan, dates) }
+  }
+
   (network, order) = ordering.network_of(plan)
-  earliest = network.earliest() catch _ { fail Problem.past_calendar }
+  earliest = network.earliest() catch _ {
+    prove every dates: List<Span> { not rules.allows(plan, dates) } by {
+      if rules.allows(plan, dates) {
+        rules_agree(plan, network, order, dates, order.by_step(dates))
+      }
+    }
+
+    fail Problem.past_calendar
+  }
+
   deadlines = order.row_of_step.map(row => plan.tasks[row].deadline.map(date => date.day_number()))
-  timings = network.timings_to_finish(earliest)
-  timings_to_deadlines = network.timings(earliest, keepable_limits(earliest, deadlines))
+  to_finish = network.timings_to_finish(earliest)
+  to_deadlines = network.timings(earliest, keepable_limits(earliest, deadlines))
+  timings = order.step_of_row.map(at => to_finish[at])
   finish = finish_of(earliest)
-  Schedule { plan, finish, network, earliest, timings, timings_to_deadlines, order }
+
+  proof earliest_carries_over(plan, network, order, earliest_of(timings), earliest)
+  prove if finish is some(day) { rules.are_latest(plan, latest_of(timings), day) } by {
+    if finish is some(last) {
+      latest_carries_over(plan, network, order, latest_of(timings), latest_of(to_finish), last)
+    }
+  }
+
+  prove every timing in timings {
+    timing.slack == rules.working_days(plan, timing.earliest.start, timing.latest.start)
+  } by {
+    calendar_counts_right(plan, network.calendar, timing.earliest.start, timing.latest.start)
+  }
+
+  safe_slips = order.step_of_row.map(at => to_deadlines[at].slack)
+  Schedule { plan, finish, timings, safe_slips, network, order, earliest_by_step: earliest }
+}
+
+// Nobody is told to start or finish on a Saturday, a Sunday or one of their holidays.
+pub proof fn no_date_is_a_day_off(schedule: Schedule, row: Size, date: Date) {
+  require row < schedule.timings.size
+
+  spec timing = schedule.timing(row)
+  claim if date.weekday() > 5 or schedule.plan.holidays.has(date) {
+    every span in [timing.earliest, timing.latest] {
+      span.start != date.day_number() and span.finish != date.day_number()
+    }
+  }
+
+  calendar.weekdays_are_monday_to_friday(date)
+}
+
+// However the rest is rearranged, a task that slips by more than its slack makes the project late.
+pub proof fn slipping_further_delays_the_finish(schedule: Schedule, dates: List<Span>, row: Size) {
+  require row < schedule.timings.size, rules.allows(schedule.plan, dates)
+
+  spec timing = schedule.timing(row)
+  claim if rules.working_days(schedule.plan, timing.earliest.start, dates[row].start)
+      > timing.slack {
+    schedule.finish is some(finish) and any span in dates { span.finish > finish }
+  }
+
+  spec calendar_in_use = schedule.network.calendar
+  calendar_counts_right(schedule.plan, calendar_in_use, timing.earliest.start, dates[row].start)
+  calendar_counts_right(schedule.plan, calendar_in_use, timing.earliest.start, timing.latest.start)
 }
 
 // Limits each step to the project's finish, and to its own deadline unless that's already missed.
@@ -47,13 +138,11 @@ fn keepable_limits(earliest: [Span], deadlines: [DayNumber?]) -> List<DayNumber>
 
 pub fn Schedule.calendar(self) -> read Calendar { @network.calendar }
 
-pub fn Schedule.timing(self, row: Size) -> Timing { @timings[@order.step_of_row[row]] }
+pub fn Schedule.timing(self, row: Size) -> Timing { @timings[row] }
 
 // How many working days a task can slip before it delays the finish or breaks a deadline that's
 // being met. That's less than its slack if the deadline would go first.
-pub fn Schedule.safe_slip(self, row: Size) -> Size {
-  @timings_to_deadlines[@order.step_of_row[row]].slack
-}
+pub fn Schedule.safe_slip(self, row: Size) -> Size { @safe_slips[row] }
 
 // By how many working days a task misses its deadline, or none if it doesn't.
 pub fn Schedule.overrun(self, row: Size) -> Int? {
@@ -76,7 +165,7 @@ pub data ChainRow { row: Size, wait: Wait }
 
 // Returns the tasks that keep this one from finishing sooner, from the project's start to itself.
 pub fn Schedule.chain_to(self, row: Size) -> List<ChainRow> {
-  chain = @network.chain_to(@earliest, @order.step_of_row[row])
+  chain = @network.chain_to(@earliest_by_step, @order.step_of_row[row])
   chain.map(link => ChainRow { row: @order.row_of_step[link.at], wait: link.wait })
 }
 
