@@ -257,7 +257,7 @@ pub fn Network.chain_to(self, earliest: [Span], last: Size) -> List<ChainLink> {
   proved require @allows(earliest) and @is_prompt(earliest)
 
   // **The chain is the cause.** It begins as the project does, and has no idle working day.
-  claim result.size > 0 and result[result.size - 1].at == last
+  claim result.size > 0 and result[result.size - 1].at == last and result[0].wait == 0
   claim @starts_promptly(earliest[result[0].at], @start)
   claim every i in 1..result.size { @drives(earliest, result[i - 1].at, result[i]) }
 

@@ -70,3 +70,12 @@ pub spec fn are_latest(plan: Plan, dates: [Span], finish: Int) -> Bool {
     }
   }
 }
+
+// **Rule 5.** The task has a deadline, and no dates that the plan allows would meet it.
+pub spec fn has_impossible_deadline(plan: Plan, row: Int) -> Bool {
+  0 <= row < plan.tasks.size
+    and plan.tasks[row].deadline is some(deadline)
+    and every dates: List<Span> {
+      if allows(plan, dates) { dates[row].finish > deadline.day_number() }
+    }
+}

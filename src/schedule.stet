@@ -2,7 +2,7 @@
 // its answers back in the order of the plan's rows.
 import time { Date, DayNumber }
 import ./calendar { Calendar, Span }
-import ./network { Network, Timing, Wait, finish_of, meets }
+import ./network { ChainLink, Network, Timing, Wait, finish_of, meets }
 import ./ordering {
   Order, calendar_counts_right, earliest_carries_over, is_network_of, latest_carries_over,
   rules_agree,
@@ -10,6 +10,8 @@ import ./ordering {
 import ./plan { Plan }
 import ./problem { Problem }
 import ./rules
+
+part deadlines
 
 pub type Schedule {
   pub readonly plan: Plan,
@@ -143,31 +145,6 @@ pub fn Schedule.timing(self, row: Size) -> Timing { @timings[row] }
 // How many working days a task can slip before it delays the finish or breaks a deadline that's
 // being met. That's less than its slack if the deadline would go first.
 pub fn Schedule.safe_slip(self, row: Size) -> Size { @safe_slips[row] }
-
-// By how many working days a task misses its deadline, or none if it doesn't.
-pub fn Schedule.overrun(self, row: Size) -> Int? {
-  deadline = (try @plan.tasks[row].deadline).day_number()
-  finish = @timing(row).earliest.finish
-  if finish > deadline { @calendar().working_days(deadline + 1, finish + 1) } else { none }
-}
-
-pub fn Schedule.late_rows(self) -> List<Size> {
-  var rows = List<Size>()
-  for row in 0..@plan.tasks.size {
-    if @overrun(row) is not none { rows.push(row) }
-  }
-
-  rows
-}
-
-// A task of a chain, and the wait that comes before it.
-pub data ChainRow { row: Size, wait: Wait }
-
-// Returns the tasks that keep this one from finishing sooner, from the project's start to itself.
-pub fn Schedule.chain_to(self, row: Size) -> List<ChainRow> {
-  chain = @network.chain_to(@earliest_by_step, @order.step_of_row[row])
-  chain.map(link => ChainRow { row: @order.row_of_step[link.at], wait: link.wait })
-}
 
 // Counts the working days by which a finish has moved, which is negative if it's now sooner.
 pub fn Schedule.finish_shift(self, from: DayNumber, to: DayNumber) -> Int {

@@ -1,0 +1,125 @@
+// Finds the deadlines that can't be met, and the chain of tasks that breaks each.
+part of schedule
+
+// By how many working days a task misses its deadline, or none if it doesn't.
+pub fn Schedule.overrun(self, row: Size) -> Int? {
+  claim (result is not none) == rules.has_impossible_deadline(@plan, row)
+  claim if result is some(days) {
+    @plan.tasks[row].deadline is some(deadline)
+      and days
+        == rules.working_days(@plan, deadline.day_number() + 1, @timing(row).earliest.finish + 1)
+      and days > 0
+  }
+
+  deadline = (try @plan.tasks[row].deadline).day_number()
+  finish = @timing(row).earliest.finish
+  proof calendar_counts_right(@plan, @network.calendar, deadline + 1, finish + 1)
+  prove rules.allows(@plan, earliest_of(@timings)) and earliest_of(@timings)[row].finish == finish
+  if finish > deadline { @calendar().working_days(deadline + 1, finish + 1) } else { none }
+}
+
+pub fn Schedule.late_rows(self) -> List<Size> {
+  // **None is left out,** and none is a false alarm. Each is listed once, from the top down.
+  claim every row: Size { result.has(row) == rules.has_impossible_deadline(@plan, row) }
+  claim every i in 1..result.size { result[i - 1] < result[i] }
+
+  var rows = List<Size>()
+  for row in 0..@plan.tasks.size {
+    invariant every done in rows { done < row and rules.has_impossible_deadline(@plan, done) }
+    invariant every done in 0..row {
+      if rules.has_impossible_deadline(@plan, done) { rows.has(done) }
+    }
+
+    invariant every i in 1..rows.size { rows[i - 1] < rows[i] }
+
+    if @overrun(row) is not none { rows.push(row) }
+  }
+
+  rows
+}
+
+// A task of a chain, and the wait that comes before it.
+pub data ChainRow { row: Size, wait: Wait }
+
+// The user has typed each of these links, with just that wait.
+pub spec fn is_chain(plan: Plan, chain: [ChainRow]) -> Bool {
+  chain.size > 0
+    and chain[0].wait == 0
+    and (every link in chain { link.row < plan.tasks.size })
+    and every i in 1..chain.size {
+      any before in plan.tasks[chain[i].row].after {
+        before.task == plan.tasks[chain[i - 1].row].id and before.wait == chain[i].wait
+      }
+    }
+}
+
+// These dates, one for each task of the chain, would do if the project had no other tasks or links.
+pub spec fn allows_alone(plan: Plan, chain: [ChainRow], dates: [Span]) -> Bool {
+  dates.size == chain.size and every i, link in chain {
+    link.row < plan.tasks.size
+      and rules.fits(plan, plan.tasks[link.row], dates[i])
+      and if i == 0 {
+        plan.start.day_number() <= dates[i].start
+      } else {
+        dates[i - 1].finish + link.wait < dates[i].start
+      }
+  }
+}
+
+// Returns the tasks that keep this one from finishing sooner, from the project's start to itself.
+pub fn Schedule.chain_to(self, row: Size) -> List<ChainRow> {
+  claim is_chain(@plan, result) and result[result.size - 1].row == row
+
+  // **The chain is the cause.** With every other task deleted, this one could finish no sooner.
+  claim every dates: List<Span> {
+    if allows_alone(@plan, result, dates) {
+      dates[dates.size - 1].finish >= @timing(row).earliest.finish
+    }
+  }
+
+  steps = @network.chain_to(@earliest_by_step, @order.step_of_row[row])
+  chain = steps.map(link => ChainRow { row: @order.row_of_step[link.at], wait: link.wait })
+  prove every dates: List<Span> {
+    if allows_alone(@plan, chain, dates) {
+      dates[dates.size - 1].finish >= @timing(row).earliest.finish
+    }
+  } by {
+    chain_holds_back(self, steps, chain, dates, steps.size - 1)
+  }
+
+  chain
+}
+
+proof fn chain_holds_back(
+  schedule: Schedule,
+  steps: [ChainLink],
+  chain: [ChainRow],
+  dates: [Span],
+  i: Size,
+) {
+  spec (plan, network, earliest) = (schedule.plan, schedule.network, schedule.earliest_by_step)
+
+  require i < steps.size, chain.size == steps.size, allows_alone(plan, chain, dates)
+  require every k, link in steps {
+    link.at < earliest.size
+      and chain[k].row == schedule.order.row_of_step[link.at]
+      and chain[k].wait == link.wait
+  }
+
+  require network.starts_promptly(earliest[steps[0].at], network.start)
+  require every k in 1..steps.size { network.drives(earliest, steps[k - 1].at, steps[k]) }
+
+  claim earliest[steps[i].at].finish <= dates[i].finish
+
+  decreases i
+
+  if i > 0 { chain_holds_back(schedule, steps, chain, dates, i - 1) }
+  calendar_counts_right(plan, network.calendar, dates[i].start, dates[i].finish + 1)
+  prove network.allows_step(earliest, steps[i].at)
+  calendar.order_follows_tally(
+    network.calendar,
+    earliest[steps[i].at],
+    dates[i],
+    network.steps[steps[i].at].length,
+  )
+}
