@@ -1,6 +1,8 @@
+import ./changes { Changes }
+import ./editor { Editor }
 import ./model { Sketch }
 import ./plan { Plan, Task }
-import ./samples { day, office_move, span }
+import ./samples { day, january, office_move, span }
 
 fn with_baseline(plan: Plan) -> Plan { Plan { ..plan, baseline: capture(Schedule.new(plan)) } }
 
@@ -30,5 +32,54 @@ test "a row has moved exactly when the slow planner's dates have" (sketch: Sketc
   for at, task in after.tasks {
     is_same = model.dates_of(before, task.id) == model.dates_of(after, task.id)
     expect (comparison.movements[at] is :moved(_)) == not is_same
+  }
+}
+
+fn movements_after(change: fn(edit Plan)) -> List<Movement> {
+  var plan = with_baseline(office_move())
+  change(edit plan)
+  (compare(Schedule.new(plan)) else panic("it has a baseline")).movements
+}
+
+test "a row has moved if it's earlier, or if only its start is different" {
+  expect movements_after((edit plan) => plan.tasks[3].days = 2)
+    == [:unmoved, :unmoved, :unmoved, :moved(span(14, 18))]
+
+  // Packing starts two days later, and ends as it did.
+  expect movements_after((edit plan) => (plan.tasks[2].after[0].wait, plan.tasks[2].days) = (2, 3))
+    == [:unmoved, :unmoved, :moved(span(5, 11)), :unmoved]
+}
+
+test "a row hasn't moved if only its slack has, or if a holiday misses it" {
+  expect movements_after((edit plan) => plan.tasks[3].after.truncate(1))
+    == List.filled(4, Movement.unmoved)
+  expect movements_after((edit plan) => plan.holidays.push(january(12)))
+    == List.filled(4, Movement.unmoved)
+}
+
+fn as_span(dates: (Date, Date)) -> Span {
+  Span { start: dates.0.day_number(), finish: dates.1.day_number() }
+}
+
+test "after edits of any kind, the comparison is the slow planner's" (
+  sketch: Sketch,
+  changes: Changes,
+) {
+  var editor = Editor.new(with_baseline(sketch.plan())), saved = sketch.plan()
+  for change in changes.filter_map(change => change) {
+    unused_id = editor.unused_id() else panic("a sketch has small numbers")
+    _ = editor.apply(change.edit_for(editor.plan(), unused_id) else continue)
+    plan = editor.plan()
+    if change is :save_baseline { saved = plan }
+
+    (before, now) = (model.carry_out(saved), model.carry_out(plan))
+    expect editor.current.comparison == Comparison {
+      movements: plan.tasks.map(task => {
+        was = before.get(task.id) else return Movement.added
+        if now.get(task.id) == was { :unmoved } else { :moved(as_span(was)) }
+      }),
+      deleted: before.count((id, _) => not now.has(id)),
+      finish: model.finish(saved).map(date => date.day_number()),
+    }
   }
 }

@@ -11,7 +11,6 @@ pub data Sketch { start: Few, holidays: List<Offset>, tasks: [TaskSketch?; 8] }
 
 // Builds a plan with no circles, whose rows are in any order. It runs over a new year.
 pub fn Sketch.plan(self) -> Plan {
-  origin = Date.of(2026, 12, 14) else panic("it's a date")
   var tasks = List<Task>()
   for count, sketch in @tasks.filter_map(sketch => sketch) {
     var after = List<Predecessor>()
@@ -21,13 +20,17 @@ pub fn Sketch.plan(self) -> Plan {
       }
     }
 
-    deadline = sketch.deadline.map(offset => later(origin, offset))
+    deadline = sketch.deadline.map(offset => sketch_date(offset))
     task = Task { id: count + 1, name: "Job {count + 1}", days: sketch.days + 1, after, deadline }
     tasks.insert(sketch.row % (count + 1), task)
   }
 
-  holidays = @holidays.map(offset => later(origin, offset))
-  Plan { start: later(origin, @start), holidays, tasks }
+  holidays = @holidays.map(offset => sketch_date(offset))
+  Plan { start: sketch_date(@start), holidays, tasks }
+}
+
+pub fn sketch_date(offset: Offset) -> Date {
+  later(Date.of(2026, 12, 14) else panic("it's a date"), offset)
 }
 
 fn later(date: Date, days: Int) -> Date { date.plus_days(days) else panic("a sketch is short") }
