@@ -6,6 +6,11 @@ import ./plan { SavedDates, TaskId }
 import ./schedule { Schedule }
 
 pub fn capture(schedule: Schedule) -> List<SavedDates> {
+  claim result.size == schedule.plan.tasks.size
+  claim every row, dates in result {
+    dates.task == schedule.plan.tasks[row].id and span_of(dates) == schedule.timing(row).earliest
+  }
+
   List.filled_by(schedule.plan.tasks.size, row => {
     span = schedule.timing(row).earliest
     SavedDates {
@@ -14,6 +19,10 @@ pub fn capture(schedule: Schedule) -> List<SavedDates> {
       finish: Date.from_day_number(span.finish),
     }
   })
+}
+
+pub spec fn span_of(dates: SavedDates) -> Span {
+  Span { start: dates.start.day_number(), finish: dates.finish.day_number() }
 }
 
 // `moved` has the task's dates in the baseline.
@@ -28,11 +37,49 @@ pub data Comparison {
   finish: DayNumber?,
 }
 
+// **Rule 6.** How a task with these earliest dates has moved. If a file that was edited by hand has
+// it twice in the baseline, the last entry counts.
+pub spec fn movement_since(saved: [SavedDates], id: TaskId, now: Span) -> Movement {
+  dates = saved.last_where(entry => entry.task == id) else return :added
+  if dates.start.day_number() == now.start and dates.finish.day_number() == now.finish {
+    :unmoved
+  } else {
+    :moved(span_of(dates))
+  }
+}
+
+// There's a comparison if there's a baseline, and it has the right movement for each row.
+pub spec fn describes(comparison: Comparison?, schedule: Schedule) -> Bool {
+  saved = schedule.plan.baseline else return comparison is none
+  comparison is some(found)
+    and found.movements.size == schedule.plan.tasks.size
+    and every row, task in schedule.plan.tasks {
+      found.movements[row] == movement_since(saved, task.id, schedule.timings[row].earliest)
+    }
+}
+
+// Whatever was edited after the baseline was saved, a row is left plain exactly when the user saw a
+// task with that number and those dates at the time.
+pub proof fn only_what_was_seen_is_unmoved(then: Schedule, now: Schedule, row: Size) {
+  require now.plan.baseline == capture(then), row < now.plan.tasks.size
+  claim compare(now) is some(comparison)
+    and (comparison.movements[row] is :unmoved) == any was, task in then.plan.tasks {
+      task.id == now.plan.tasks[row].id and then.timing(was).earliest == now.timing(row).earliest
+    }
+}
+
 // Returns none if no baseline has been saved.
 pub fn compare(schedule: Schedule) -> Comparison? {
+  claim describes(result, schedule)
+
   saved = try schedule.plan.baseline
   var spans = Map<TaskId, Span>()
-  for dates in saved {
+  for at, dates in saved {
+    invariant every id: TaskId {
+      spans.get(id)
+        == saved[..at].last_where(entry => entry.task == id).map(entry => span_of(entry))
+    }
+
     spans[dates.task] = Span { start: dates.start.day_number(), finish: dates.finish.day_number() }
   }
 

@@ -2,6 +2,7 @@
 import time { DayNumber }
 import ./baseline { Movement }
 import ./editor { Version }
+import ./rules
 import ./wording
 
 pub table Column | title: Str | is_number: Bool {
@@ -20,6 +21,12 @@ pub table Column | title: Str | is_number: Bool {
 }
 
 pub fn cell(version: Version, row: Size, column: Column, date: fn(DayNumber) -> Text) -> Text {
+  // **The marks are true.** A * means no slack, and a ! means a deadline that can't be met.
+  claim if column == :marks {
+    result.has('*') == (version.schedule.timing(row).slack == 0)
+      and result.has('!') == rules.has_impossible_deadline(version.schedule.plan, row)
+  }
+
   task = version.schedule.plan.tasks[row]
   timing = version.schedule.timing(row)
   match column {
@@ -42,6 +49,14 @@ pub fn cell(version: Version, row: Size, column: Column, date: fn(DayNumber) -> 
 }
 
 pub fn movement(version: Version, row: Size) -> Movement {
+  spec schedule = version.schedule
+  claim if schedule.plan.baseline is some(saved) {
+    result
+      == baseline.movement_since(saved, schedule.plan.tasks[row].id, schedule.timing(row).earliest)
+  } else {
+    result is :unmoved
+  }
+
   if version.comparison is some(comparison) { comparison.movements[row] } else { :unmoved }
 }
 

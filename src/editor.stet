@@ -17,7 +17,12 @@ pub type Edit =
   | save_baseline
 
 // The plan after one edit, and all that's worked out from it.
-pub data Version { schedule: Schedule, comparison: Comparison?, description: Text }
+pub type Version {
+  pub readonly schedule: Schedule,
+  pub readonly comparison: Comparison?,
+  description: Text,
+}
+  claim baseline.describes(@comparison, @schedule)
 
 fn Version.new(take plan: Plan, description: Str) -> Version {
   schedule = Schedule.new(plan)

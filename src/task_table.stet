@@ -50,6 +50,14 @@ fn alignment(column: Column) -> ui.Align {
 }
 
 fn style(version: Version, row: Size, column: Column) -> Style {
+  require row < version.schedule.plan.tasks.size
+
+  // **Only a row that has moved is highlighted,** in all but the cells that may be red.
+  claim if result == moved_style { columns.movement(version, row) != :unmoved }
+  claim if columns.movement(version, row) != :unmoved and column is not :marks | :deadline {
+    result == moved_style
+  }
+
   if column == :marks or (column == :deadline and version.schedule.overrun(row) is not none) {
     alarm_style
   } else if columns.movement(version, row) != :unmoved {
