@@ -51,6 +51,11 @@ fn working_days_later(plan: Plan, from: Date, days: Int) -> Date {
   date
 }
 
+// Counts the working days after `from`, up to and including `to`.
+pub fn working_days_after(plan: Plan, from: Date, to: Date) -> Int {
+  later(from, 1).through(to).count(date => is_working(plan, date))
+}
+
 // Returns each task's start and finish, if one of them slips by some working days. A sketch's task
 // follows only lower numbers.
 pub fn carry_out(plan: Plan, slipping: Int = 0, slip: Int = 0) -> Map<TaskId, (Date, Date)> {

@@ -1,0 +1,111 @@
+// These tests read what's really drawn, for generated plans, and compare it with the slow planner.
+import system { FakeDisk }
+import ./changes { Changes }
+import ./export
+import ./model { Sketch }
+import ./plan { Plan, Task }
+import ./samples { office_move }
+import ./screen { Screen, down }
+
+with Fs, Disk, FileInfo, FileControl = FakeDisk.new()
+
+// There's room for every column and every row of a sketch.
+const large_screen = (240, 32)
+
+// The heading, a rule and the columns' titles come first.
+const first_row = 3
+
+// What the Moved column should say, which is nothing if the row hasn't moved.
+fn moved(plan: Plan, saved: Plan?, task: Task) -> Text {
+  (old_start, old_end) = model.carry_out(saved else return "").get(task.id) else return "new"
+  (start, end) = model.dates_of(plan, task.id)
+  if end.is_after(old_end) { return "+{model.working_days_after(plan, old_end, end)}" }
+  if end.is_before(old_end) { return "-{model.working_days_after(plan, end, old_end)}" }
+  if start == old_start { "" } else { "start" }
+}
+
+fn expected_line(plan: Plan, saved: Plan?, task: Task) -> Text {
+  slack = model.slack(plan, task.id)
+  (start, end) = model.dates_of(plan, task.id)
+  (start_by, end_by) = model.dates_of(plan, task.id, slip: slack)
+  critical = if slack == 0 { "*" } else { "" }
+  late = if model.late_tasks(plan).has(task.id) { "!" } else { "" }
+  after = task.after.map(link => "{link.task}+{link.wait}").map(text => "{text.trim_suffix("+0")}")
+  deadline = task.deadline.map(date => date.text()) else ""
+  squeezed(
+    "{critical}{late} {task.id} {task.name} {task.days} {after.join(" ")} {start} {end} "
+      + "{start_by} {end_by} {slack} {deadline} {moved(plan, saved, task)}"
+  )
+}
+
+fn squeezed(line: Str) -> Text { line.words().list().join(" ") }
+
+test "after edits of any kind, every row is right on the screen and in an export" (
+  sketch: Sketch,
+  has_baseline: Bool,
+  changes: Changes,
+) {
+  var screen = Screen.new(sketch.plan(), large_screen), saved: Plan? = none
+  if has_baseline and screen.app.apply(:save_baseline) { saved = sketch.plan() }
+  for change in changes.filter_map(change => change) {
+    unused_id = screen.app.editor.unused_id() else panic("a sketch has small numbers")
+    expect screen.app.apply(change.edit_for(screen.app.editor.plan(), unused_id) else continue)
+    if change is :save_baseline { saved = screen.app.editor.plan() }
+  }
+
+  plan = copy screen.app.editor.plan()
+  frame = screen.render()
+  (text, runs) = (frame.text(), frame.runs())
+  exported = export.text(screen.app.editor.current.value).lines().map(line => squeezed(line))
+  for row, task in plan.tasks {
+    expected = expected_line(plan, saved, task)
+    expect squeezed(text.lines()[first_row + row]) == expected and exported.has(expected)
+
+    is_yellow =
+      runs[first_row + row].any(run => run.style.color == :yellow and not run.text.is_blank())
+    expect is_yellow == not moved(plan, saved, task).is_empty()
+  }
+}
+
+fn alarm(plan: Plan, task: Task) -> Text {
+  deadline = task.deadline else panic("it's late")
+  days = model.working_days_after(plan, deadline, model.dates_of(plan, task.id).1)
+  "Task {task.id} misses its deadline, {wording.long_date(deadline.day_number())}, by {days} working day"
+}
+
+test "every missed deadline is on the screen, under ! and in an export, and no other" (
+  sketch: Sketch,
+  selected: u8,
+) {
+  plan = sketch.plan()
+  late = plan.tasks.filter(task => model.late_tasks(plan).has(task.id))
+  var screen = Screen.new(plan, large_screen)
+  table_text = screen.press(down.repeat(selected % 8))
+  expect late.count(task => table_text.contains("! {alarm(plan, task)}")) == min(late.size, 1)
+  expect table_text.contains("misses its deadline") == not late.is_empty()
+  expect table_text.contains("(+{late.size - 1} more)") == (late.size > 1)
+
+  exported = export.text(screen.app.editor.current.value)
+  expect exported.count("misses its deadline,") == late.size
+
+  // From any row, as many presses as there are missed deadlines show each one's chain.
+  pages = late.map(_ => screen.press("!"))
+  for task in late {
+    (start, end) = model.dates_of(plan, task.id)
+    last_link = "{start} to {end} {task.days}d {task.id} {task.name}"
+    expect pages.any(page => page.starts_with(alarm(plan, task)) and page.contains(last_link))
+    expect exported.contains("! {alarm(plan, task)}")
+  }
+}
+
+test "a row that's earlier is highlighted, and so is one whose start alone has moved" {
+  var screen = Screen.new(office_move())
+  expect screen.press("b{down}{down}e\t\x153\t+2\r")
+    .contains("Jan 07 Jan 11 Jan 11 Jan 13 2 start\n")
+  text = screen.press("{down}-")
+  expect text.contains("1 day before baseline") and text.contains("Jan 14 Jan 15 0 -1\n")
+
+  runs = screen.render().runs()
+  rows = runs[first_row..first_row + 4]
+  expect rows.map(row => row.any(run => run.style.color == :yellow)) == [false, false, true, true]
+}
