@@ -10,7 +10,7 @@ const time_to_wait = 2s
 pub type PlanFile {
   pub readonly path: Path,
   // Digests of the contents that may be replaced: the last that were read or saved, and those of
-  // any saves that have failed since, as a save can fail after the file has changed.
+  // any saves that the disk has failed since, as a save can fail after the file has changed.
   own_digests: List<[u8; 32]> = [],
 }
 
@@ -35,6 +35,7 @@ pub fn encode(plan: Plan) -> Text { json.pretty(json.encode(plan)) + "\n" }
 pub fn PlanFile.save(edit self, plan: Plan) {
   contents = encode(plan)
   digest = sha256.sha256(contents)
+  earlier_count = @own_digests.size
   @own_digests.push_unique(digest)
   io.update(@path, wait: time_to_wait, f: found => {
     if found is some(bytes) and not @own_digests.has(sha256.sha256(bytes)) {
@@ -42,7 +43,11 @@ pub fn PlanFile.save(edit self, plan: Plan) {
     }
 
     copy contents.bytes
-  })
+  }) catch ChangedElsewhere(refusal) {
+    // Nothing was written, so if the file ever has these contents, they're someone else's.
+    @own_digests.truncate(earlier_count)
+    fail refusal
+  }
 
   @own_digests = [digest]
 }

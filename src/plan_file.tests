@@ -61,3 +61,44 @@ test "whatever fails, the file is whole, and the next save isn't taken for a con
   Disk.restart(0)
   expect saved() == starting_on(7)
 }
+
+test "a save that was refused gives no right to replace the same plan from someone else" {
+  io.save("plan.json", encode(office_move()))
+  var mine = opened(), theirs = opened()
+  theirs.save(starting_on(11))
+  expect mine.save(starting_on(12)) fails ChangedElsewhere {}
+
+  theirs.save(starting_on(12))
+  expect mine.save(starting_on(13)) fails ChangedElsewhere {}
+  expect saved() == starting_on(12)
+}
+
+// With so few plans, the copies often save the same one.
+type Day = Int where 4 <= it <= 6
+type Who = Int where 0 <= it <= 2
+type Move = save(Who, Day) | reopen(Who) | delete_file
+
+test "a copy replaces only what it last read or saved, or the very plan that it's saving" (
+  moves: List<Move>,
+) {
+  var files = [opened(), opened(), opened()]
+  var last_seen: [Plan?; 3] = [none, none, none], on_disk: Plan? = none
+  for move in moves {
+    match move {
+      :save(who, day)
+          if on_disk is none or on_disk == last_seen[who] or on_disk == starting_on(day) => {
+        files[who].save(starting_on(day))
+        on_disk = starting_on(day)
+        last_seen[who] = on_disk
+      }
+      :save(who, day) => expect files[who].save(starting_on(day)) fails ChangedElsewhere {}
+      :reopen(who) => (files[who], last_seen[who]) = (opened(), on_disk)
+      :delete_file => {
+        io.remove("plan.json")
+        on_disk = none
+      }
+    }
+
+    expect saved() == on_disk
+  }
+}
