@@ -20,19 +20,21 @@ pub type Mode =
   | holidays(selected: Size)
   | asking(Prompt)
 
-pub data App {
-  editor: Editor,
+pub type App {
+  pub readonly editor: Editor,
   file: PlanFile,
   // A row of the table, or 0 if it's empty.
-  selected: Size = 0,
-  mode: Mode = :tasks,
-  notice: Notice = Notice {},
+  pub selected: Size = 0,
+  pub mode: Mode = :tasks,
+  pub readonly notice: Notice = Notice {},
   export_name: Text = "schedule.txt",
   // There's an edit that no save has been tried for.
-  is_save_due: Bool = false,
+  pub readonly is_save_due: Bool = false,
   // Why the last save failed.
-  save_error: Text? = none,
+  pub readonly save_error: Text? = none,
 }
+  // **No edit is forgotten.** Whatever changes the plan leaves a save due.
+  claim every method { @editor.plan() == (old @editor).plan() or @is_save_due }
 
 pub fn App.new(take file: PlanFile, take plan: Plan) -> App {
   App { editor: Editor.new(plan), file }
@@ -42,6 +44,8 @@ pub fn App.selected_task(self) -> read Task? { @editor.plan().tasks.get(@selecte
 
 // Returns false if the edit is refused. Either way, the screen says what happened.
 pub fn App.apply(edit self, change: Edit) -> Bool {
+  claim result or (identical(@editor, old @editor) and @is_save_due == old @is_save_due)
+
   edit_count = @editor.past.size
   outcome = @editor.apply(change) catch problem {
     @refuse(problem.message())

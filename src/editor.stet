@@ -25,6 +25,8 @@ pub type Version {
   claim baseline.describes(@comparison, @schedule)
 
 fn Version.new(take plan: Plan, description: Str) -> Version {
+  claim if succeeds { result.schedule.plan == plan } else { Schedule.new(plan) fails }
+
   schedule = Schedule.new(plan)
   Version { comparison: baseline.compare(schedule), schedule, description }
 }
@@ -59,6 +61,10 @@ pub fn Editor.apply(edit self, change: Edit) -> Text {
   // **Nothing is lost.** A refused edit changes nothing, and any other can be undone.
   claim if fails { identical(self, old self) }
   claim identical(self, old self) or identical(@past, old @past + [old @current])
+
+  // **An edit is made** unless the plan that it leads to can't be scheduled.
+  spec wanted = edited((old @current).schedule, change)
+  claim if succeeds { @plan() == wanted } else { Schedule.new(wanted) fails }
 
   plan = edited(@current.schedule, change)
   if plan == @plan() { return "Nothing changed." }
@@ -123,6 +129,13 @@ fn effect_on_finish(before: Schedule, after: Schedule) -> Text {
 }
 
 pub fn Editor.undo(edit self) -> Text {
+  // It goes back by just one version, and keeps the one that it leaves.
+  claim if (old @past).is_empty() {
+    identical(self, old self)
+  } else {
+    identical(@past + [@current], old @past) and identical(@undone, old @undone + [old @current])
+  }
+
   previous = @past.pop() else return "There's nothing to undo."
   outcome =
     "Undone ({@current.description}): {effect_on_finish(@current.schedule, previous.schedule)}."
@@ -131,6 +144,12 @@ pub fn Editor.undo(edit self) -> Text {
 }
 
 pub fn Editor.redo(edit self) -> Text {
+  claim if (old @undone).is_empty() {
+    identical(self, old self)
+  } else {
+    identical(@undone + [@current], old @undone) and identical(@past, old @past + [old @current])
+  }
+
   next = @undone.pop() else return "There's nothing to redo."
   outcome = "Redone ({next.description}): {effect_on_finish(@current.schedule, next.schedule)}."
   @past.push(replace(edit @current, next))

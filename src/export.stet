@@ -58,6 +58,8 @@ NotAnExport is Shown {
 
 // Replaces nothing but an earlier export, so a mistyped name can't destroy the plan or other work.
 pub fn save(version: Version, path: Path) {
+  claim never uses files except [io.update]
+
   contents = text(version)
   io.update(path, wait: time_to_wait, f: found => {
     if found is some(bytes) and not bytes.starts_with(first_line) { fail NotAnExport {} }

@@ -15,6 +15,9 @@ import ./plan { Plan }
 import ./plan_file
 import ./view
 
+// A file can only be replaced by one of these two saves, which both check what was there.
+claim never uses files except [files.read, plan_file.PlanFile.save, export.save, io.save_new]
+
 // Works out a project's dates and slack. PLAN is a JSON file, which the first edit creates.
 data Options {
   plan: cli.File,

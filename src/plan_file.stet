@@ -33,6 +33,10 @@ pub fn open(path: Path) -> (PlanFile, Plan?) {
 pub fn encode(plan: Plan) -> Text { json.pretty(json.encode(plan)) + "\n" }
 
 pub fn PlanFile.save(edit self, plan: Plan) {
+  // `update` replaces the whole file or none of it, and takes turns with other copies.
+  claim never uses files except [io.update]
+  claim if succeeds { io.update returned _ }
+
   contents = encode(plan)
   digest = sha256.sha256(contents)
   earlier_count = @own_digests.size
