@@ -62,3 +62,40 @@ test "a new task doesn't get the number of one in the baseline" {
   _ = editor.apply(:add_task(Task { id: Int.max_value(), name: "Last", days: 1 }))
   expect editor.unused_id() is none
 }
+
+test "each edit changes just what it names" {
+  var editor = Editor.new(office_move()), expected = office_move()
+  clean = Task { id: 9, name: "Clean", days: 2, after: [Predecessor { task: 4, wait: 1 }] }
+  match each(0..5) {
+    0 => {
+      _ = editor.apply(:add_task(clean))
+      expected.tasks.push(clean)
+    }
+    1 => {
+      _ = editor.apply(:swap_rows(0, 3))
+      expected.tasks = [3, 1, 2, 0].map(row => office_move().tasks[row])
+    }
+    2 => {
+      _ = editor.apply(:delete_task(2))
+      expected.tasks = [0, 1, 3].map(row => office_move().tasks[row])
+      expected.tasks[2].after = [Predecessor { task: 2, wait: 5 }]
+    }
+    3 => {
+      _ = editor.apply(:set_start(january(9)))
+      expected.start = january(9)
+    }
+    else => {
+      _ = editor.apply(:remove_holiday(january(6)))
+      expected.holidays = []
+    }
+  }
+
+  expect editor.plan() == expected
+}
+
+test "a plan can lose its last task, even with a baseline" {
+  var editor = Editor.new(Plan { start: january(4), tasks: office_move().tasks[..1] })
+  _ = editor.apply(:save_baseline)
+  expect editor.apply(:delete_task(0)) == "Deleted task 1: there are no tasks."
+  expect editor.current.against_baseline() == "Baseline saved, 1 deleted"
+}

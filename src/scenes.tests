@@ -1,11 +1,13 @@
 // These tests run copies of the real program on a simulated machine.
 import json
+import tasks
 import extra/tui
 import server/scenarios { HostProcess, becomes_true, read_file, start_command }
 import ./main as program
 import ./plan { Plan }
 import ./plan_file
 import ./samples { office_move }
+import ./view
 
 fn with_plan(scene: fn()) {
   contents = plan_file.encode(office_move())
@@ -26,6 +28,12 @@ fn first_length(name: Str) -> Int {
   json.decode<Plan>(read_file(name) else panic("{name} is missing")).tasks[0].days
 }
 
+fn rescue_name(process: HostProcess) -> Text {
+  output = process.terminal_output()
+  rest = output.cut_text("Your version is in ").1 else panic("it wasn't kept")
+  rest.trim().trim_suffix(".")
+}
+
 test "two people who edit one plan both keep their work" with scenarios {
   with_plan(() => {
     first = start_command("plan.json", has_terminal: true)
@@ -36,10 +44,8 @@ test "two people who edit one plan both keep their work" with scenarios {
 
     second.type_text("q")
     expect second.wait_for_exit(5s) == 1
-    rescued =
-      second.terminal_output().cut_text("Your version is in ").1 else panic("it wasn't kept")
     expect first_length("plan.json") == 2
-    expect first_length(rescued.trim().trim_suffix(".")) == 3
+    expect first_length(rescue_name(second)) == 3
   })
 }
 
@@ -55,5 +61,46 @@ test "a crash, a power cut or a failing disk leaves the old plan or the new" wit
     scenarios.power_loss()
     length = first_length("plan.json")
     expect length == 2 or (length == 1 and exit_code != 0)
+  })
+}
+
+// The save comes a moment after the edit, so each of these ends the program before it.
+type WayOut = quit | ctrl_c | terminated | hung_up
+
+fn edit_and_leave(process: HostProcess, way: WayOut) {
+  process.type_text("+")
+  expect tasks.sleep(view.save_delay / 5) is :woke
+  expect first_length("plan.json") != 2
+  match way {
+    :quit => process.type_text("q")
+    :ctrl_c => process.type_text("\x03")
+    :terminated => process.signal(:term)
+    :hung_up => process.signal(:hup)
+  }
+
+  expect process.wait_for_exit(10s) is not none
+}
+
+test "an edit is saved, however the program ends just after it" with scenarios {
+  way = each(WayOut.all)
+  with_plan(() => {
+    process = start_command("plan.json", has_terminal: true)
+    expect shows_after(process, "", "Paint")
+    edit_and_leave(process, way)
+    expect first_length("plan.json") == 2
+  })
+}
+
+test "if the file has changed, both plans are kept, however the program ends" with scenarios {
+  way = each(WayOut.all)
+  with_plan(() => {
+    process = start_command("plan.json", has_terminal: true)
+    expect shows_after(process, "", "Paint")
+    var theirs = office_move()
+    theirs.tasks[0].days = 9
+    scenarios.write_file("plan.json", plan_file.encode(theirs))
+
+    edit_and_leave(process, way)
+    expect first_length("plan.json") == 9 and first_length(rescue_name(process)) == 2
   })
 }
