@@ -30,8 +30,6 @@ pub fn Schedule.late_rows(self) -> List<Size> {
       if rules.has_impossible_deadline(@plan, done) { rows.has(done) }
     }
 
-    invariant every i in 1..rows.size { rows[i - 1] < rows[i] }
-
     if @overrun(row) is not none { rows.push(row) }
   }
 
@@ -90,6 +88,7 @@ pub fn Schedule.chain_to(self, row: Size) -> List<ChainRow> {
   chain
 }
 
+// Each task of a traced chain finishes no sooner on its own than it does in the schedule.
 proof fn chain_holds_back(
   schedule: Schedule,
   steps: [ChainLink],
@@ -115,7 +114,6 @@ proof fn chain_holds_back(
 
   if i > 0 { chain_holds_back(schedule, steps, chain, dates, i - 1) }
   calendar_counts_right(plan, network.calendar, dates[i].start, dates[i].finish + 1)
-  prove network.allows_step(earliest, steps[i].at)
   calendar.order_follows_tally(
     network.calendar,
     earliest[steps[i].at],

@@ -264,12 +264,15 @@ pub fn Network.chain_to(self, earliest: [Span], last: Size) -> List<ChainLink> {
   var backward = List<ChainLink>(), at = last
   while @driver(earliest, at) is some(link) {
     decreases at
+
+    // What's been traced so far leads from `at` to `last`.
     invariant if backward.size == 0 {
       at == last
     } else {
       backward[0].at == last and @drives(earliest, at, backward[backward.size - 1])
     }
 
+    // Each of its steps is held back by the one that was found after it.
     invariant every i in 1..backward.size { @drives(earliest, backward[i].at, backward[i - 1]) }
 
     backward.push(ChainLink { at, wait: link.wait })

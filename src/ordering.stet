@@ -132,10 +132,10 @@ fn put_in_order(plan: Plan, links: [List<Link>]) -> Order {
   }
 
   row_of_step = sorted.map(row => Size(row))
-  prove every row in 0..links.size { row_of_step.has(row) }
   Order { step_of_row: inverse(row_of_step), row_of_step }
 }
 
+// Returns where each row is in a list that has them all.
 fn inverse(rows: [Size]) -> List<Size> {
   proved require every row in rows { row < rows.size }
   proved require every row in 0..rows.size { rows.has(row) }
@@ -145,7 +145,6 @@ fn inverse(rows: [Size]) -> List<Size> {
 
   var steps = List.filled(rows.size, Size(0))
   for at, row in rows {
-    invariant steps.size == rows.size
     invariant every done in 0..at {
       steps[rows[done]] < at and rows[steps[rows[done]]] == rows[done]
     }
@@ -153,11 +152,12 @@ fn inverse(rows: [Size]) -> List<Size> {
     steps[row] = at
   }
 
-  prove every row, at in steps { at < rows.size and rows[at] == row }
+  // No row is listed twice, as every row is there and the list has no room to spare.
   proof pigeonhole_in_range(steps, at => at, 0, rows.size)
   steps
 }
 
+// The calendar's quick count is the one that's made a day at a time.
 pub proof fn calendar_counts_right(plan: Plan, calendar: Calendar, from: Boundary, to: Boundary) {
   require is_calendar_of(plan, calendar)
   claim rules.working_days(plan, from, to) == max(calendar.tally(to) - calendar.tally(from), 0)
@@ -165,6 +165,8 @@ pub proof fn calendar_counts_right(plan: Plan, calendar: Calendar, from: Boundar
 
   if from < to {
     calendar_counts_right(plan, calendar, from, to - 1)
+
+    // Both counts go up by one if the last day is a working day.
     tally_counts_working_days(calendar, to - 1)
   }
 }
@@ -199,6 +201,7 @@ pub proof fn rules_agree(
   }
 }
 
+// The network's earliest dates are the plan's.
 pub proof fn earliest_carries_over(
   plan: Plan,
   network: Network,
@@ -218,6 +221,7 @@ pub proof fn earliest_carries_over(
       }
     }
   } by {
+    // The other dates, put in the order of the steps, are ones that the network allows.
     rules_agree(plan, network, order, other, order.by_step(other))
     prove every row, span in by_row {
       span.start <= other[row].start and span.finish <= other[row].finish
@@ -227,6 +231,7 @@ pub proof fn earliest_carries_over(
   }
 }
 
+// The network's latest dates are the plan's.
 pub proof fn latest_carries_over(
   plan: Plan,
   network: Network,
@@ -245,13 +250,11 @@ pub proof fn latest_carries_over(
 
   claim rules.are_latest(plan, by_row, finish)
 
-  rules_agree(plan, network, order, by_row, by_step)
   prove every other: List<Span> {
     if rules.allows(plan, other) and rules.ends_by(other, finish) {
       every row, span in by_row { other[row].start <= span.start }
     }
   } by {
     rules_agree(plan, network, order, other, order.by_step(other))
-    prove rules.ends_by(order.by_step(other), finish)
   }
 }

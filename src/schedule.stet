@@ -117,10 +117,6 @@ pub proof fn slipping_further_delays_the_finish(schedule: Schedule, dates: List<
       > timing.slack {
     schedule.finish is some(finish) and any span in dates { span.finish > finish }
   }
-
-  spec calendar_in_use = schedule.network.calendar
-  calendar_counts_right(schedule.plan, calendar_in_use, timing.earliest.start, dates[row].start)
-  calendar_counts_right(schedule.plan, calendar_in_use, timing.earliest.start, timing.latest.start)
 }
 
 // Limits each step to the project's finish, and to its own deadline unless that's already missed.
