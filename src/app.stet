@@ -8,6 +8,7 @@ import ./page { Page }
 import ./plan { Plan, Task }
 import ./plan_file { PlanFile }
 import ./prompt { Prompt, Question }
+import ./schedule { Schedule }
 import ./task_form { TaskForm }
 
 pub data Notice { text: Text = "", is_refusal: Bool = false }
@@ -45,6 +46,9 @@ pub fn App.selected_task(self) -> read Task? { @editor.plan().tasks.get(@selecte
 // Returns false if the edit is refused. Either way, the screen says what happened.
 pub fn App.apply(edit self, change: Edit) -> Bool {
   claim result or (identical(@editor, old @editor) and @is_save_due == old @is_save_due)
+
+  spec wanted = editor.edited((old @editor).current.schedule, change)
+  claim if result { @editor.plan() == wanted } else { Schedule.new(wanted) fails }
 
   edit_count = @editor.past.size
   outcome = @editor.apply(change) catch problem {

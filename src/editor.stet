@@ -76,7 +76,7 @@ pub fn Editor.apply(edit self, change: Edit) -> Text {
   outcome
 }
 
-fn edited(schedule: Schedule, change: Edit) -> Plan {
+pub fn edited(schedule: Schedule, change: Edit) -> Plan {
   var plan = copy schedule.plan
   match change {
     :add_task(task) => plan.tasks.push(task)
