@@ -21,19 +21,33 @@ The example misses its last deadline by a day. Press `!` to see the chain that b
 In After, `1 3+5` means after task 1, and after task 3 and a wait of 5 calendar days. Start and End are the earliest dates, and Start by and End by are the latest. `*` marks a critical task, and `!` a missed deadline. The table has a Deadline column from 96 columns wide, and years from 120. The lines below it always have both for the selected task.
 
 ## What's proved
-These hold for any calendar, and any tasks once they've been put in order (src/calendar.stet and src/network.stet):
+These hold for every plan that's accepted. They're stated in terms of the rows, task numbers, waits and holidays that you entered (src/rules.stet), and claimed of `Schedule`, from which the screen and the export get every date that's worked out.
 - On both its earliest and its latest dates, a task starts and ends on working days, and spans exactly its number of them. Weekends and listed holidays never count.
-- No task starts before the project does, or before its predecessors and their waits are over. No schedule that keeps those rules has a task sooner than its earliest dates.
-- Slack is the working days from the earliest start to the latest. Every task can use all of it without delaying the finish, and no schedule that finishes on time starts a task later.
-- A task is critical exactly when its earliest and latest dates are the same, which is when it has no slack.
-- The chain that's traced for a task runs along real links from the project's start to that task, and each of its tasks starts on the first working day that the one before allows.
+- No task starts before the project does, or before the tasks that it follows and their waits are over. No schedule that keeps those rules has a task sooner than its earliest dates. The finish is the last of the earliest ends.
+- Slack is the working days from the earliest start to the latest. Every task can use all of it without delaying the finish, and a task that slips further makes the project late, whatever the others do.
+- A task is critical exactly when it has no slack, which is when its earliest and latest dates are the same. Its cell of marks has a `*` just then.
+- A deadline is listed as missed, and its cell of marks has a `!`, exactly when no schedule could meet it. The overrun is the working days from the deadline to the task's earliest end.
+- The chain that's traced for a task ends at that task, and runs along links that you entered, with their waits. If the project had only that chain, the task could finish no sooner.
+- A baseline holds each task's earliest dates. A row gets the highlight's style exactly when there's a baseline, and the task's earliest start or end differs from it or the task isn't in it. That leaves out the marks and the Deadline cell, which may be red instead.
 
-It's also proved that an edit that's refused leaves the plan and its undo history as they were.
+These hold for edits and refusals:
+- An edit is made unless the plan that it leads to can't be scheduled. One that's refused leaves the plan and its undo history as they were. Undo and redo each go by one version, and keep the one that they leave.
+- Whatever changes the plan leaves a save due.
+- A plan is refused as running past the year 9999 only if no dates would do, and for a repeated or an unknown task number only if it has one.
+
+The compiler also checks that only the plan's save and the export can replace a file, each through `io.update`, which replaces it whole.
+
+The proofs take the claims of Stet's own libraries as given, such as those on dates and on sorting a graph. They're about calls that return, and don't rule out a panic.
+
+## What's checked as it runs
+- That the tasks have been put in an order in which each follows only earlier ones, each time that a plan is scheduled.
+- Numbers, names and dates, as they're typed or read from a file.
 
 ## What's only tested
-- Putting the table's rows in order for that code and reading its answers back, finding missed deadlines, the baseline's highlights and the bars. These are compared on generated plans with a slow planner that walks day by day (src/model.tests).
-- Which plans are refused: a circle, an unknown task, or work past the year 9999.
-- The screen, the keys, undo and the export.
-- Saving, with simulated crashes, power cuts, disk faults and several copies at once.
+- That a plan that's refused for a circle has that circle. This is tried on every way of linking four tasks.
+- That what's drawn or exported is what was worked out. After generated edits of every kind, each row's text and highlight are compared with a slow planner that walks day by day (src/model.tests). On generated plans, so are the alarms for missed deadlines, and the bars.
+- The number in the Moved column, the baseline's finish and its count of deleted tasks, and the warning that a deadline would break before the slack runs out. These use that planner too.
+- Reading what's typed, the keys, and what each kind of edit does to the plan.
+- Saving: that a save that's due is made, even at q, Ctrl-C, SIGTERM or SIGHUP, and that it doesn't replace someone else's changes. That's tried with simulated crashes, power cuts, disk faults and several copies at once.
 
-test/ drives the built program on a terminal, and checks the earliest dates of a plan with 50,000 tasks. Numbers, names and dates are checked as they're typed or read from a file.
+test/ drives the built program on a terminal, and checks the earliest dates of a plan with 50,000 tasks.
