@@ -73,6 +73,32 @@ test "a save that was refused gives no right to replace the same plan from someo
   expect saved() == starting_on(12)
 }
 
+// Runs `work` while another program has its turn at the file, and is slow to give it up.
+fn while_busy<E>(work: fn() fails E) {
+  _ = tasks.all(
+    () => {
+      _ = tasks.sleep(1s)
+      work()
+    },
+    () => io.update("plan.json", _ => {
+      _ = tasks.sleep(time_to_wait * 2)
+      fail ChangedElsewhere {}
+    }) catch ChangedElsewhere(_) {},
+  )
+}
+
+test "a save that never got its turn gives no right to replace the same plan from someone else" {
+  io.save("plan.json", encode(office_move()))
+  var mine = opened(), theirs = opened()
+  while_busy(() => {
+    expect mine.save(starting_on(12)) fails io.Error { reason: :busy, .. }
+  })
+
+  theirs.save(starting_on(12))
+  expect mine.save(office_move()) fails ChangedElsewhere {}
+  expect saved() == starting_on(12)
+}
+
 // With so few plans, the copies often save the same one.
 type Day = Int where 4 <= it <= 6
 type Who = Int where 0 <= it <= 2
