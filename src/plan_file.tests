@@ -1,3 +1,4 @@
+import clock { FakeRandom }
 import sim
 import system { FakeDisk }
 import tasks
@@ -102,11 +103,25 @@ test "a save that never got its turn gives no right to replace the same plan fro
 // With so few plans, the copies often save the same one.
 type Day = Int where 4 <= it <= 6
 type Who = Int where 0 <= it <= 2
-type Move = save(Who, Day) | reopen(Who) | delete_file
+type Obstacle = busy | full_disk
+type Move = save(Who, Day) | fail_to_save(Who, Day, Obstacle) | reopen(Who) | delete_file
+
+// The save writes nothing, and so it must earn no right to the file.
+fn fail_to_save(edit file: PlanFile, plan: Plan, obstacle: Obstacle) {
+  match obstacle {
+    :busy => while_busy(() => { expect file.save(plan) fails _ })
+    :full_disk => {
+      free_bytes = Fs.free_bytes
+      Fs.free_bytes = 0
+      expect file.save(plan) fails _
+      Fs.free_bytes = free_bytes
+    }
+  }
+}
 
 test "a copy replaces only what it last read or saved, or the very plan that it's saving" (
   moves: List<Move>,
-) {
+) with Random = FakeRandom.new() {
   var files = [opened(), opened(), opened()]
   var last_seen: [Plan?; 3] = [none, none, none], on_disk: Plan? = none
   for move in moves {
@@ -118,6 +133,10 @@ test "a copy replaces only what it last read or saved, or the very plan that it'
         last_seen[who] = on_disk
       }
       :save(who, day) => expect files[who].save(starting_on(day)) fails ChangedElsewhere {}
+      // A plan that the file already holds needs no writing, so it wouldn't fail.
+      :fail_to_save(who, day, obstacle) => if on_disk != starting_on(day) {
+        fail_to_save(edit files[who], starting_on(day), obstacle)
+      }
       :reopen(who) => (files[who], last_seen[who]) = (opened(), on_disk)
       :delete_file => {
         io.remove("plan.json")
