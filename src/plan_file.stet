@@ -10,7 +10,7 @@ const time_to_wait = 2s
 pub type PlanFile {
   pub readonly path: Path,
   // Digests of the contents that may be replaced: the last that were read or saved, and those of
-  // any saves that the disk has failed since, as a save can fail after the file has changed.
+  // any saves since then that failed, but may have changed the file first.
   own_digests: List<[u8; 32]> = [],
 }
 
@@ -32,26 +32,31 @@ pub fn open(path: Path) -> (PlanFile, Plan?) {
 
 pub fn encode(plan: Plan) -> Text { json.pretty(json.encode(plan)) + "\n" }
 
-pub fn PlanFile.save(edit self, plan: Plan) {
+pub fn PlanFile.save(edit self, plan: Plan, wait: Duration = time_to_wait) {
   // `update` replaces the whole file or none of it, and takes turns with other copies.
-  claim never uses files except [io.update]
+  claim never uses files except [files.read, io.update]
   claim if succeeds { io.update returned _ }
 
   contents = encode(plan)
   digest = sha256.sha256(contents)
-  earlier_count = @own_digests.size
-  @own_digests.push_unique(digest)
-  io.update(@path, wait: time_to_wait, f: found => {
-    if found is some(bytes) and not @own_digests.has(sha256.sha256(bytes)) {
+  io.update(@path, wait: wait, f: found => {
+    if found is some(bytes) and bytes != contents.bytes and not @is_own(bytes) {
       fail ChangedElsewhere {}
     }
 
     copy contents.bytes
-  }) catch ChangedElsewhere(refusal) {
-    // Nothing was written, so if the file ever has these contents, they're someone else's.
-    @own_digests.truncate(earlier_count)
-    fail refusal
+  }) catch io.Error(e) {
+    if @may_hold(contents) { @own_digests.push_unique(digest) }
+    fail e
   }
 
   @own_digests = [digest]
+}
+
+fn PlanFile.is_own(self, contents: [u8]) -> Bool { @own_digests.has(sha256.sha256(contents)) }
+
+// A file that can't be read may hold anything.
+fn PlanFile.may_hold(self, contents: Str) -> Bool {
+  found = io.read(@path) catch e { return e.reason is not :missing }
+  found == contents.bytes
 }

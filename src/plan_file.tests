@@ -109,7 +109,7 @@ type Move = save(Who, Day) | fail_to_save(Who, Day, Obstacle) | reopen(Who) | de
 // The save writes nothing, and so it must earn no right to the file.
 fn fail_to_save(edit file: PlanFile, plan: Plan, obstacle: Obstacle) {
   match obstacle {
-    :busy => while_busy(() => { expect file.save(plan) fails _ })
+    :busy => while_busy(() => { expect file.save(plan, wait: 1ms) fails _ })
     :full_disk => {
       free_bytes = Fs.free_bytes
       Fs.free_bytes = 0
