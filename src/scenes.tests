@@ -104,3 +104,18 @@ test "if the file has changed, both plans are kept, however the program ends" wi
     expect first_length("plan.json") == 9 and first_length(rescue_name(process)) == 2
   })
 }
+
+test "edits that can't go in the plan's file outlive a power cut" with scenarios {
+  with_plan(() => {
+    process = start_command("plan.json", has_terminal: true)
+    expect shows_after(process, "", "Paint")
+    scenarios.write_file("plan.json", "someone else's")
+    expect shows_after(process, "+", "Not saved")
+    expect shows_after(process, "aWater the plants\t1\r", "Added task 5")
+    expect tasks.sleep(1s) is :woke
+
+    scenarios.power_loss()
+    expect read_file("plan.json") == "someone else's"
+    expect scenarios.count_files_containing("Water the plants") == 1
+  })
+}
