@@ -13,6 +13,9 @@ import ./task_form { TaskForm }
 
 pub data Notice { text: Text = "", is_refusal: Bool = false }
 
+// Why a save failed, and the spare file that has the plan instead, unless that failed too.
+pub data SaveError { reason: Text, kept_in: Text? }
+
 // What has the keyboard.
 pub type Mode =
   | tasks
@@ -24,6 +27,7 @@ pub type Mode =
 pub type App {
   pub readonly editor: Editor,
   file: PlanFile,
+  spare: PlanFile? = none,
   // A row of the table, or 0 if it's empty.
   pub selected: Size = 0,
   pub mode: Mode = :tasks,
@@ -31,8 +35,8 @@ pub type App {
   export_name: Text = "schedule.txt",
   // There's an edit that no save has been tried for.
   pub readonly is_save_due: Bool = false,
-  // Why the last save failed.
-  pub readonly save_error: Text? = none,
+  // This is none unless the last save failed.
+  pub readonly save_error: SaveError? = none,
 }
   // **No edit is forgotten.** Whatever changes the plan leaves a save due.
   claim every method { @editor.plan() == (old @editor).plan() or @is_save_due }
@@ -77,7 +81,27 @@ fn App.finish_edit(edit self, outcome: Str, earlier_edit_count: Size) {
 
 pub fn App.save(edit self) {
   (@is_save_due, @save_error) = (false, none)
-  @file.save(@editor.plan()) catch e { @save_error = "{e}" }
+  @file.save(@editor.plan()) catch e {
+    @save_error = SaveError { reason: "{e}", kept_in: @save_spare() }
+  }
+}
+
+// Returns the file's name, or none if it can't be saved. A session keeps to one spare file for as
+// long as it can.
+fn App.save_spare(edit self) -> Text? {
+  if edit @spare is some(spare) and keep_in(edit spare, @editor.plan()) is some(name) {
+    return name
+  }
+
+  var fresh = plan_file.spare()
+  name = try keep_in(edit fresh, @editor.plan())
+  @spare = fresh
+  name
+}
+
+fn keep_in(edit spare: PlanFile, plan: Plan) -> Text? {
+  spare.save(plan) catch _ { return none }
+  "{spare.path.display().trim_prefix("./")}"
 }
 
 pub fn App.begin_adding(edit self) {

@@ -16,7 +16,7 @@ import ./plan_file
 import ./view
 
 // A file can only be replaced by one of these two saves, which both check what was there.
-claim never uses files except [files.read, plan_file.PlanFile.save, export.save, io.save_new]
+claim never uses files except [files.read, plan_file.PlanFile.save, export.save]
 
 // Works out a project's dates and slack. PLAN is a JSON file, which the first edit creates.
 data Options {
@@ -66,16 +66,11 @@ fn run_on_screen(edit app: App) -> ui.Ending {
   ending
 }
 
-// Keeps a plan that couldn't be saved in its own file, and says where it is.
-fn rescue(plan: Plan) -> Text {
-  contents = plan_file.encode(plan)
-  name = "unsaved-{Clock.now().ms()}.json"
-  io.save_new("./{name}", contents) catch _ {
-    Console.print(contents)
-    return "Your version is printed above."
-  }
-
-  "Your version is in {name}."
+// Says where a plan that couldn't be saved is. If no file has it, this prints it.
+fn rescue(plan: Plan, kept_in: Text?) -> Text {
+  if kept_in is some(name) { return "Your version is in {name}." }
+  Console.print(plan_file.encode(plan))
+  "Your version is printed above."
 }
 
 fn run(options: Options) -> u8 {
@@ -87,8 +82,9 @@ fn run(options: Options) -> u8 {
 
   ending = run_on_screen(edit app)
   if app.is_save_due or app.save_error is not none { app.save() }
-  if app.save_error is some(reason) {
-    fail Failure { message: "can't save the plan: {reason}. {rescue(app.editor.plan())}" }
+  if app.save_error is some(error) {
+    whereabouts = rescue(app.editor.plan(), error.kept_in)
+    fail Failure { message: "can't save the plan: {error.reason}. {whereabouts}" }
   }
 
   match ending {

@@ -30,6 +30,9 @@ pub fn open(path: Path) -> (PlanFile, Plan?) {
   (PlanFile { path, own_digests: [sha256.sha256(contents)] }, json.decode_strict<Plan>(contents))
 }
 
+// A new file in the working folder, for a plan that can't be saved in its own.
+pub fn spare() -> PlanFile { PlanFile { path: "unsaved-{Clock.now().ms()}.json" } }
+
 pub fn encode(plan: Plan) -> Text { json.pretty(json.encode(plan)) + "\n" }
 
 pub fn PlanFile.save(edit self, plan: Plan, wait: Duration = time_to_wait) {

@@ -130,7 +130,11 @@ fn heading(version: Version) {
 }
 
 fn status(app: App) {
-  if app.save_error is some(reason) { ui.text("Not saved: {reason}", style: alarm_style) }
+  if app.save_error is some(error) {
+    ui.text("Not saved: {error.reason}", style: alarm_style)
+    if error.kept_in is some(name) { ui.text("Kept in {name}.", style: alarm_style) }
+  }
+
   ui.text(app.notice.text, style: if app.notice.is_refusal { alarm_style } else { Style {} })
 }
 

@@ -1,5 +1,6 @@
 import io
 import system { FakeDisk }
+import tasks
 import ./plan { Plan }
 import ./plan_file
 import ./samples { january, office_move }
@@ -58,6 +59,21 @@ test "a save that fails is shown until one succeeds" {
   expect screen.press("+").contains("Not saved: another program has changed the file")
   io.remove("plan.json")
   expect not screen.press("+").contains("Not saved")
+}
+
+test "while saves fail, one spare file keeps up with the edits, and the screen names it" {
+  var screen = Screen.new(office_move())
+  io.save("plan.json", "someone else's")
+  _ = screen.press("+")
+  expect tasks.sleep(1s) is :woke
+  text = screen.press("+")
+  ["plan.json", spare] = io.list_names(".") else panic("there should be just one spare")
+  expect text.contains("Kept in {spare}.")
+  expect plan_file.open("./{spare}").1 == screen.app.editor.plan()
+
+  // The spare is now out of date, so it mustn't be offered.
+  Fs.free_bytes = 0
+  expect not screen.press("+").contains("Kept in")
 }
 
 test "the details warn of a deadline that would break before the slack runs out" {
