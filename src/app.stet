@@ -80,6 +80,11 @@ fn App.finish_edit(edit self, outcome: Str, earlier_edit_count: Size) {
 }
 
 pub fn App.save(edit self) {
+  // **No save fails in silence.** With no error to show, the plan was saved at the first try.
+  claim if @save_error is none {
+    PlanFile.save(_, @editor.plan()) returned _ and PlanFile.save never failed
+  }
+
   (@is_save_due, @save_error) = (false, none)
   @file.save(@editor.plan()) catch e {
     @save_error = SaveError { reason: "{e}", kept_in: @save_spare() }
