@@ -179,6 +179,14 @@ test "an export replaces an earlier one, but no other file" {
   expect saved_plan() == screen.app.editor.plan()
 }
 
+test "an export can't take the name of a plan that hasn't been saved yet" {
+  var screen = Screen.new(Plan { start: january(4) })
+  expect screen.press("x\x15plan.json\r").contains("That's the plan's own file")
+  _ = screen.press("\x1b")
+  _ = screen.press("aPaint\t3\r")
+  expect saved_plan() == screen.app.editor.plan()
+}
+
 test "l lists the edits, and marks those that moved the finish" {
   var screen = Screen.new(office_move())
   expect screen.press("{down}{down}++++ul").contains("""
