@@ -181,7 +181,10 @@ fn App.enter_holidays(edit self, typed: Str) {
 
 fn App.export_to(edit self, name: Str) {
   if name.is_empty() or name.contains("/") { return @refuse("Type a file name, with no slash.") }
-  export.save(@editor.current.value, "./{name}") catch e { return @refuse("Not exported: {e}") }
+  export.save(@editor.current.value, "./{name}", plan_path: @file.path) catch e {
+    return @refuse("Not exported: {e}")
+  }
+
   @export_name = name
   (@notice, @mode) = (Notice { text: "Exported to {name}." }, :tasks)
 }

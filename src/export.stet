@@ -57,8 +57,12 @@ NotAnExport is Shown {
 }
 
 // Replaces nothing but an earlier export, so a mistyped name can't destroy the plan or other work.
-pub fn save(version: Version, path: Path) {
-  claim never uses files except [io.update]
+pub fn save(version: Version, path: Path, plan_path: Path) {
+  claim never uses files except [files.read, io.update]
+
+  // The plan may have no file yet. If its folder is out of reach, an export can't land there.
+  is_plan = io.is_within(path, plan_path) catch _ { false }
+  if is_plan { fail NotAnExport {} }
 
   contents = text(version)
   io.update(path, wait: time_to_wait, f: found => {

@@ -181,7 +181,7 @@ test "an export replaces an earlier one, but no other file" {
 
 test "an export can't take the name of a plan that hasn't been saved yet" {
   var screen = Screen.new(Plan { start: january(4) })
-  expect screen.press("x\x15plan.json\r").contains("That's the plan's own file")
+  expect screen.press("x\x15plan.json\r").contains("isn't an earlier export")
   _ = screen.press("\x1b")
   _ = screen.press("aPaint\t3\r")
   expect saved_plan() == screen.app.editor.plan()
