@@ -2,9 +2,11 @@
 """Presses keys in a plan of 50,000 tasks, and checks that its links don't slow them down much."""
 import fcntl
 import json
+import math
 import os
 import pty
 import resource
+import signal
 import struct
 import subprocess
 import termios
@@ -12,7 +14,15 @@ import termios
 COUNT = 50_000
 # Work that grows with the square of COUNT takes far more times as long than this.
 MAX_SLOWDOWN = 20
-KEYS = b"+-" * 5
+# These make edits of each kind, and open and close each page and dialog.
+KEYS = b"b+-urJKdu" b"gqlq?q!q" b"e\rs\rha2027-01-05\rdq" b"aNew\t1\r"
+
+# Each gives the tasks that task n follows.
+SHAPES = {
+    "one follows all": lambda n: range(2, COUNT + 1) if n == 1 else [],
+    "all follow one": lambda n: [] if n == 1 else [1],
+    "one long chain": lambda n: [n + 1] if n < COUNT else [],
+}
 
 
 def cpu_seconds():
@@ -20,19 +30,26 @@ def cpu_seconds():
     return usage.ru_utime + usage.ru_stime
 
 
-def time_keys(predecessors):
-    """Returns the processor time of a session. Task 1 is selected as it opens."""
+def time_keys(name, predecessors, limit):
+    """Returns the processor time of a session, which is ended at `limit` seconds of it."""
     tasks = [
         {"id": n, "name": "Job", "days": 1, "after": [{"task": other} for other in predecessors(n)]}
         for n in range(1, COUNT + 1)
     ]
+    # Task 1 is selected as the plan opens, and has a chain to show.
+    tasks[0]["deadline"] = "2027-01-01"
     with open("screen.json", "w") as file:
         json.dump({"start": "2027-01-04", "tasks": tasks}, file)
 
     terminal, its_end = pty.openpty()
     fcntl.ioctl(its_end, termios.TIOCSWINSZ, struct.pack("HHHH", 24, 80, 0, 0))
     before = cpu_seconds()
-    program = subprocess.Popen([os.environ["PROGRAM"], "screen.json"], stdin=its_end, stdout=its_end)
+    program = subprocess.Popen(
+        [os.environ["PROGRAM"], "screen.json"],
+        stdin=its_end,
+        stdout=its_end,
+        preexec_fn=lambda: resource.setrlimit(resource.RLIMIT_CPU, (limit, limit)),
+    )
     os.close(its_end)
     output = b""
     while b"quit" not in output:
@@ -46,10 +63,14 @@ def time_keys(predecessors):
         pass
 
     os.close(terminal)
-    assert program.wait() == 0
+    assert program.wait() == 0, f"{name}: it failed, or took over {limit} s"
+    with open("screen.json") as file:
+        assert json.load(file)["tasks"][-1]["name"] == "New", f"{name}: a key went astray"
+
     return cpu_seconds() - before
 
 
-unlinked = time_keys(lambda n: [])
-seconds = time_keys(lambda n: range(2, COUNT + 1) if n == 1 else [])
-assert seconds < unlinked * MAX_SLOWDOWN, f"{seconds:.1f} s, against {unlinked:.1f} s with no links"
+signal.alarm(300)  # A key that went astray could leave the program waiting for ever.
+unlinked = time_keys("no links", lambda n: [], limit=60)
+for name, predecessors in SHAPES.items():
+    time_keys(name, predecessors, limit=math.ceil(unlinked * MAX_SLOWDOWN))
