@@ -23,7 +23,7 @@ pub fn details(version: Version, row: Size) -> [Text; detail_rows] {
   if columns.movement(version, row) is :moved(was) { extras.push("Baseline {range(was)}") }
 
   [
-    "{title(task)}: {working_days(task.days)}{follows(schedule, task)}",
+    "{title(task)}: {working_days(task.days)}{follows(schedule, row)}",
     "Earliest {range(timing.earliest)}   Latest {range(timing.latest)}",
     slack(schedule, row),
     extras.join("   "),
@@ -36,10 +36,9 @@ fn range(span: Span) -> Text { "{iso_date(span.start)} to {iso_date(span.finish)
 
 fn waiting(wait: Wait) -> Text { "wait {wait.with_noun("day", "days")}" }
 
-fn follows(schedule: Schedule, task: Task) -> Text {
-  names = task.after.map(link => {
-    before = schedule.plan.tasks.first_where(other => other.id == link.task)
-      else panic("a schedule has no unknown predecessors")
+fn follows(schedule: Schedule, row: Size) -> Text {
+  names = schedule.links_to(row).map(link => {
+    before = schedule.plan.tasks[link.row]
     if link.wait == 0 { title(before) } else { "{title(before)} ({waiting(link.wait)})" }
   })
 

@@ -138,6 +138,22 @@ pub fn Schedule.calendar(self) -> read Calendar { @network.calendar }
 
 pub fn Schedule.timing(self, row: Size) -> Timing { @timings[row] }
 
+// The row of a task that's followed, and the wait after it.
+pub data RowLink { row: Size, wait: Wait }
+
+// Returns what a task follows, in the order that it was typed.
+pub fn Schedule.links_to(self, row: Size) -> List<RowLink> {
+  spec typed = @plan.tasks[row].after
+  claim result.size == typed.size and every i, link in result {
+    link.row < @plan.tasks.size
+      and @plan.tasks[link.row].id == typed[i].task
+      and link.wait == typed[i].wait
+  }
+
+  step = @network.steps[@order.step_of_row[row]]
+  step.after.map(link => RowLink { row: @order.row_of_step[link.from], wait: link.wait })
+}
+
 // How many working days a task can slip before it delays the finish or breaks a deadline that's
 // being met. That's less than its slack if the deadline would go first.
 pub fn Schedule.safe_slip(self, row: Size) -> Size { @safe_slips[row] }
