@@ -1,5 +1,5 @@
 import ./editor { Editor }
-import ./plan { Task }
+import ./plan { Plan, Predecessor, Task }
 import ./samples { january, office_move }
 
 test "an export has the table, the bars and the chain of a missed deadline" {
@@ -42,4 +42,17 @@ test "an export has the table, the bars and the chain of a missed deadline" {
     2027-01-14 to 2027-01-19  4d  4 Move in
 
     """
+}
+
+test "a task that follows many others doesn't widen every row" {
+  jobs = List.filled_by(60, at => Task { id: at + 1, name: "Job", days: 1 })
+  last = Task {
+    id: 61,
+    name: "Move",
+    days: 1,
+    after: jobs.map(job => Predecessor { task: job.id }),
+  }
+
+  editor = Editor.new(Plan { start: january(4), tasks: jobs + [last] })
+  expect text(editor.current.value).lines().all(line => line.size <= 140)
 }
