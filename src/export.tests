@@ -1,4 +1,5 @@
 import ./editor { Editor }
+import ./network { Wait }
 import ./plan { Plan, Predecessor, Task }
 import ./samples { january, office_move }
 
@@ -55,4 +56,33 @@ test "a task that follows many others doesn't widen every row" {
 
   editor = Editor.new(Plan { start: january(4), tasks: jobs + [last] })
   expect text(editor.current.value).lines().all(line => line.size <= 140)
+}
+
+test "however many links there are, the table stays narrow, and has each in its task's rows" (
+  link_counts: [u8; 3],
+  wait: Wait,
+) {
+  jobs = List.filled_by(255, at => Task { id: at + 1, name: "Job", days: 1 })
+  followers = List.filled_by(link_counts.size, at => Task {
+    id: 1000 + at,
+    name: "Move",
+    days: 1,
+    after: jobs[..link_counts[at]].map(job => Predecessor { task: job.id, wait: wait / 2 }),
+  })
+
+  plan = Plan { start: january(4), tasks: followers + jobs }
+  exported = task_table(Editor.new(plan).current.value)
+  lines = exported.lines()
+  expect lines.all(line => line.size <= 140)
+
+  // Read the After column back. A line with no name goes on with the task above it.
+  from = lines[0].find_bytes("After") else panic("it's a heading")
+  to = lines[0].find_bytes("Start") else panic("it's a heading")
+  var cells = List<Text>()
+  for line in lines[1..].filter(line => not line.is_empty() and not line.contains("critical")) {
+    cell = line[from..min(to, line.size)].trim()
+    if line[..from].is_blank() { cells[cells.size - 1].add(" {cell}") } else { cells.push(cell) }
+  }
+
+  expect cells == plan.tasks.map(task => wording.predecessors(task.after))
 }
