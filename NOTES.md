@@ -30,4 +30,4 @@
 - A save goes ahead if the file is missing, or holds what this copy last read or saved, or the very plan that's being saved. For this, a save that fails counts as made if the file then holds its plan, or can't be read to tell.
 - A save that fails is shown in red, and is tried again at the next edit and at exit. Each time that it fails, the plan goes to unsaved-NUMBER.json in the working folder. A session keeps to one such file unless that can't be replaced, and never deletes it.
 - If the save still fails at exit, the exit code is 1, and a plan that no file would take is printed.
-- An export goes in the working folder, and replaces only an earlier export. Its bars have a mark for each calendar day, or for several if the project is longer than 100 days.
+- An export goes in the working folder, replaces only an earlier export, and can't take the plan's name. An After that's over 40 characters runs on to more lines. Its bars have a mark for each calendar day, or for several if the project is longer than 100 days.

@@ -1,6 +1,7 @@
 // The schedule as a plain text document: the table, the bars, and any missed deadlines.
 import io
 import unicode
+import unicode/wrapping
 import ./bars
 import ./columns { Column }
 import ./editor { Version }
@@ -10,6 +11,9 @@ import ./wording { long_date }
 // Every export begins with this line, which is how an earlier one is recognized.
 const first_line = "PROJECT DATES AND SLACK\n"
 const page_columns = 124
+
+// Every row is as wide as the longest After, so a longer one than this is wrapped.
+const after_columns = 40.0
 const time_to_wait = 2s
 
 pub fn text(version: Version) -> Text {
@@ -41,13 +45,23 @@ fn summary(version: Version) -> Text {
 
 fn task_table(version: Version) -> Text {
   var rows: List<List<Text>> = [Column.all.map(column => "{column.title}")]
-  for row in 0..version.schedule.plan.tasks.size {
-    rows.push(Column.all.map(column => columns.cell(version, row, column, wording.iso_date)))
-  }
+  for row in 0..version.schedule.plan.tasks.size { rows.append(task_lines(version, row)) }
 
   alignments = Column.all.map(column => if column.is_number { unicode.Align.right } else { :left })
   unicode.format_table(rows, alignments)
     + "\n* critical   ! misses its deadline   3+5 after task 3 and a wait of 5 calendar days\n"
+}
+
+// Returns a line with a task's cells, and then any that its After runs on to.
+fn task_lines(version: Version, row: Size) -> List<List<Text>> {
+  var cells = Column.all.map(column => columns.cell(version, row, column, wording.iso_date))
+  after = Int(Column.after)
+  parts = wrapping.at_spaces(cells[after], after_columns, link => F64(link.size))
+  cells[after] = parts.first() else ""
+
+  var lines: List<List<Text>> = [cells]
+  for at in 1..parts.size { lines.push(List.filled(after, Text()) + [parts[at]]) }
+  lines
 }
 
 pub data NotAnExport {}

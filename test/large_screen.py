@@ -14,8 +14,8 @@ import termios
 COUNT = 50_000
 # Work that grows with the square of COUNT takes far more times as long than this.
 MAX_SLOWDOWN = 20
-# These make edits of each kind, and open and close each page and dialog.
-KEYS = b"b+-urJKdu" b"gqlq?q!q" b"e\rs\rha2027-01-05\rdq" b"aNew\t1\r"
+# These make edits of each kind, open and close each page and dialog, and export.
+KEYS = b"b+-urJKdu" b"gqlq?q!q" b"e\rs\rha2027-01-05\rdq" b"x\x15screen.txt\r" b"aNew\t1\r"
 
 # Each gives the tasks that task n follows.
 SHAPES = {
