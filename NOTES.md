@@ -5,6 +5,10 @@
 - **One calendar or several?** The spec says "working calendars", but names only weekends and listed holidays. Each plan has one calendar: Monday to Friday, less its own holidays.
 - **Can a task take no time, as a milestone does?** The spec doesn't say. Here a task takes at least one working day.
 - **Has a row moved if only its slack has?** Here it hasn't. The baseline holds each task's earliest start and end, since one late task changes the latest dates of almost every row.
+- **May a plan be opened through a link that leads out of the working folder?** Here it's refused, as `shared/plan.json` is if `shared` links to another disk, and its real path has to be given. Allowing it takes `may edit anything` in package.stet, which drops the run-time limit on files.
+- **Should an export ask before it replaces an earlier one?** Here it doesn't, even if that came from another plan or has had notes added. Every plan offers the name schedule.txt.
+- **Which holidays count when a date has moved?** Here it's today's list. So an end that comes forward from a Monday that's now a holiday to the Friday before shows as "-0" and "0 days before baseline". Calendar days would avoid that, but wouldn't match slack.
+- **Should undo have a limit?** Here it has none, and each edit keeps a whole schedule: about 0.2 MB for 500 tasks, and 19 MB for 50,000.
 
 ## Rules that must always hold
 1. No work lands on a weekend or a listed holiday, and each task gets exactly its number of working days.

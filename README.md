@@ -7,7 +7,7 @@ A task table for the terminal. Enter tasks, their lengths in working days, the t
     tmp/main tmp/move.json                        # opens a plan, or begins one if there's no such file
     tmp/main tmp/move.json --print                # prints the table and its bars
 
-The example misses its last deadline by a day. Press `!` to see the chain that breaks it, and Esc to go back. Press `b` to save a baseline, move to task 8 and press `-`: the finish comes forward, and the deadline is met. Each edit is saved as it's made.
+The example misses its last deadline by a day. Press `!` to see the chain that breaks it, and Esc to go back. Press `b` to save a baseline, move to task 8 and press `-`: the finish comes forward, and the deadline is met. Each edit is saved as it's made. If the plan's file can't take it, as when someone else has changed that, the screen says so and names a spare file that has your version.
 
 | Key | Does | Key | Does |
 |-|-|-|-|
@@ -28,11 +28,12 @@ These hold for every plan that's accepted. They're stated in terms of the rows, 
 - A task is critical exactly when it has no slack, which is when its earliest and latest dates are the same. Its cell of marks has a `*` just then.
 - A deadline is listed as missed, and its cell of marks has a `!`, exactly when no schedule could meet it. The overrun is the working days from the deadline to the task's earliest end.
 - The chain that's traced for a task ends at that task, and runs along links that you entered, with their waits. If the project had only that chain, the task could finish no sooner.
+- The tasks that are looked up for a row's details are the ones that you entered in its After, with their waits.
 - A baseline holds each task's earliest dates. A row gets the highlight's style exactly when there's a baseline, and the task's earliest start or end differs from it or the task isn't in it. That leaves out the marks and the Deadline cell, which may be red instead.
 
 These hold for edits and refusals:
 - An edit is made unless the plan that it leads to can't be scheduled. One that's refused leaves the plan and its undo history as they were. Undo and redo each go by one version, and keep the one that they leave.
-- Whatever changes the plan leaves a save due.
+- Whatever changes the plan leaves a save due. A save that's tried either succeeds with the current plan, or leaves an error to show.
 - A plan is refused as running past the year 9999 only if no dates would do, and for a repeated or an unknown task number only if it has one.
 
 The compiler also checks that only the plan's save and the export can replace a file, each through `io.update`, which replaces it whole.
@@ -48,6 +49,6 @@ The proofs take the claims of Stet's own libraries as given, such as those on da
 - That what's drawn or exported is what was worked out. After generated edits of every kind, each row's text and highlight are compared with a slow planner that walks day by day (src/model.tests). On generated plans, so are the alarms for missed deadlines, and the bars.
 - The number in the Moved column, the baseline's finish and its count of deleted tasks, and the warning that a deadline would break before the slack runs out. These use that planner too.
 - Reading what's typed, the keys, and what each kind of edit does to the plan.
-- Saving: that a save that's due is made, even at q, Ctrl-C, SIGTERM or SIGHUP, and that it doesn't replace someone else's changes. That's tried with simulated crashes, power cuts, disk faults and several copies at once.
+- Saving: that a save that's due is made, even at q, Ctrl-C, SIGTERM or SIGHUP, that it doesn't replace someone else's changes, and that a spare file has the plan if its own can't. That's tried with simulated crashes, power cuts, disk faults and several copies at once.
 
-test/ drives the built program on a terminal, and checks the earliest dates of a plan with 50,000 tasks.
+test/ drives the built program on a terminal, checks the earliest dates of a plan with 50,000 tasks, and times the keys on plans of that size.
