@@ -1,4 +1,5 @@
 // Dates and plans for the tests to share.
+import json
 import time { Date, DayNumber }
 import ./calendar { Span }
 import ./plan { Plan, Predecessor, Task }
@@ -28,3 +29,8 @@ pub fn office_move() -> Plan {
     ],
   }
 }
+
+const example_json: [u8] = embed "../examples/office-move.json"
+
+// The plan that README.md opens. It has 14 tasks, and the last misses its deadline by a day.
+pub fn example() -> Plan { json.decode<Plan>(example_json) catch _ { panic("it's a plan") } }
