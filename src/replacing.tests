@@ -1,6 +1,7 @@
 // These tests export from the screen, to files that are already there.
 import io
 import system { FakeDisk }
+import tasks
 import ./export
 import ./samples { example, office_move }
 import ./screen { Screen }
@@ -55,4 +56,112 @@ test "a file that isn't an export is refused with no question" {
   expect text.contains("isn't an earlier export") and not text.contains("Replace")
   _ = screen.press("y")
   expect io.read_text("notes.txt") == note
+}
+
+type File = first | second
+
+// What others may do to the file, before an export or while its question shows.
+type Meddling = add_note | delete | write_other_work | copy_from(File) | write_same_text
+type Reply = y | n | escape | enter | other_key
+type Preparation = lengthen | shorten | restart
+
+data Attempt {
+  preparation: Preparation?,
+  file: File,
+  meddling: Meddling?,
+  replies: [(Meddling?, Reply); 3],
+}
+
+fn held_in(file: File) -> Text? { Fs.files.get(file.name).map(bytes => bytes.utf8_lossy()) }
+
+fn meddle(meddling: Meddling?, file: File, fresh: Str) {
+  contents: Text? = match meddling else return {
+    :add_note => (held_in(file) else fresh) + note
+    :delete => none
+    :write_other_work => note
+    :copy_from(source) => held_in(source)
+    :write_same_text => fresh
+  }
+
+  path: Path = "./{file.name}"
+  if contents is some(text) { io.save(path, text) } else { io.remove(path) }
+}
+
+table keys_of(reply: Reply) -> Str {
+  :y         => "y"
+  :n         => "n"
+  :escape    => "\x1b"
+  :enter     => "\r"
+  :other_key => "Y xd"
+}
+
+// Goes through one export, with `own` as what the session last exported to that file. Returns
+// whether it was written.
+fn Screen.attempt(edit self, attempt: Attempt, own: Text?) -> Bool {
+  (file, fresh) = (attempt.file, @export_text())
+  meddle(attempt.meddling, file, fresh)
+  var held = held_in(file), agreed: Text? = none
+  var text = @press("x\x15{file.name}\r"), replies = 0
+  loop {
+    if held is none or held == fresh or held == own or held == agreed {
+      expect held_in(file) == fresh and @app.mode is :tasks
+      return true
+    }
+
+    expect held_in(file) == held
+    if held is some(found) and found.starts_with(note) {
+      expect text.contains("isn't an earlier export") and not text.contains("Replace")
+      _ = @press("\x1b")
+      return false
+    }
+
+    agreed = held
+    loop {
+      expect text.contains("Replace {file.name}?")
+      (meddling, reply) = attempt.replies.get(replies) else (none, Reply.n)
+      replies += 1
+      meddle(meddling, file, fresh)
+      held = held_in(file)
+      text = @press(keys_of(reply))
+      if reply == :y { break }
+
+      expect held_in(file) == held
+      if reply is :n | :escape {
+        expect @app.mode is :asking(prompt) and prompt.typed == file.name
+        _ = @press("\x1b")
+        return false
+      }
+    }
+  }
+}
+
+test "an export replaces just its own last one, the same text, or what I said yes to" (
+  attempts: [Attempt; 5],
+) {
+  var screen = Screen.new(office_move()), own = Map<File, Text>()
+  for attempt in attempts {
+    match attempt.preparation {
+      some(:lengthen) => screen.app.lengthen(1)
+      some(:shorten) => screen.app.lengthen(-1)
+      some(:restart) => (screen, own) = (Screen.new(office_move()), Map())
+      none => {}
+    }
+
+    if screen.attempt(attempt, own.get(attempt.file)) { own[attempt.file] = screen.export_text() }
+  }
+}
+
+test "of several sessions that export to one name at once, one writes and the rest ask" {
+  simulate(only: [], () => {
+    io.remove("schedule.txt")
+    written = tasks
+      .map([1, 2, 3], days => {
+        var plan = office_move()
+        plan.tasks[0].days = days
+        var screen = Screen.new(plan)
+        if screen.press("x\r").contains(question) { none } else { some(screen.export_text()) }
+      })
+      .filter_map(text => text)
+    expect written == [io.read_text("schedule.txt")]
+  })
 }
