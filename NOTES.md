@@ -6,7 +6,6 @@
 - **Can a task take no time, as a milestone does?** The spec doesn't say. Here a task takes at least one working day.
 - **Has a row moved if only its slack has?** Here it hasn't. The baseline holds each task's earliest start and end, since one late task changes the latest dates of almost every row.
 - **May a plan be opened through a link that leads out of the working folder?** Here it's refused, as `shared/plan.json` is if `shared` links to another disk, and its real path has to be given. Allowing it takes `may edit anything` in package.stet, which drops the run-time limit on files.
-- **Should an export ask before it replaces an earlier one?** Here it doesn't, even if that came from another plan or has had notes added. Every plan offers the name schedule.txt.
 - **Which holidays count when a date has moved?** Here it's today's list. So an end that comes forward from a Monday that's now a holiday to the Friday before shows as "-0" and "0 days before baseline". Calendar days would avoid that, but wouldn't match slack.
 - **Should undo have a limit?** Here it has none, and each edit keeps a whole schedule: about 0.2 MB for 500 tasks, and 19 MB for 50,000.
 
@@ -18,6 +17,7 @@
 5. Every impossible deadline is shown, with a chain of tasks that really breaks it.
 6. A row is highlighted exactly when it has moved against the saved baseline.
 7. My plan is never lost: a refused edit changes nothing, a crash leaves a whole file, and a file that someone else has changed isn't overwritten.
+8. An export never replaces anything but this session's own untouched export, or the same text, unless I've said yes.
 
 ## Other rules
 - A wait belongs to one link. It begins the day after the earlier task ends, and the next task starts on the first working day after it.
@@ -34,4 +34,7 @@
 - A save goes ahead if the file is missing, or holds what this copy last read or saved, or the very plan that's being saved. For this, a save that fails counts as made if the file then holds its plan, or can't be read to tell.
 - A save that fails is shown in red, and is tried again at the next edit and at exit. Each time that it fails, the plan goes to unsaved-NUMBER.json in the working folder. A session keeps to one such file unless that can't be replaced, and never deletes it.
 - If the save still fails at exit, the exit code is 1, and a plan that no file would take is printed.
-- An export goes in the working folder, replaces only an earlier export, and can't take the plan's name. An After that's over 40 characters runs on to more lines. Its bars have a mark for each calendar day, or for several if the project is longer than 100 days.
+- An export goes in the working folder. A file that isn't an export, and the plan's own name, are refused outright.
+- Before it replaces an earlier export, it asks and names the file, unless that holds exactly what this session last exported under that name, or exactly what's about to be written. Only y replaces it. Both n and Esc go back to the name, and Enter does nothing.
+- If the file changes while the question is showing, y looks at it afresh. So it asks again, unless the file is now missing, needs no question or is refused.
+- In an export, an After that's over 40 characters runs on to more lines. Its bars have a mark for each calendar day, or for several if the project is longer than 100 days.

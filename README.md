@@ -7,7 +7,7 @@ A task table for the terminal. Enter tasks, their lengths in working days, the t
     tmp/main tmp/move.json                        # opens a plan, or begins one if there's no such file
     tmp/main tmp/move.json --print                # prints the table and its bars
 
-The example misses its last deadline by a day. Press `!` to see the chain that breaks it, and Esc to go back. Press `b` to save a baseline, move to task 8 and press `-`: the finish comes forward, and the deadline is met. Each edit is saved as it's made. If the plan's file can't take it, as when someone else has changed that, the screen says so and names a spare file that has your version.
+The example misses its last deadline by a day. Press `!` to see the chain that breaks it, and Esc to go back. Press `b` to save a baseline, move to task 8 and press `-`: the finish comes forward, and the deadline is met. Each edit is saved as it's made. If the plan's file can't take it, as when someone else has changed that, the screen says so and names a spare file that has your version. An export asks before it replaces an earlier one, unless that's this session's own and untouched, or has the same text.
 
 | Key | Does | Key | Does |
 |-|-|-|-|
@@ -50,5 +50,6 @@ The proofs take the claims of Stet's own libraries as given, such as those on da
 - The number in the Moved column, the baseline's finish and its count of deleted tasks, and the warning that a deadline would break before the slack runs out. These use that planner too.
 - Reading what's typed, the keys, and what each kind of edit does to the plan.
 - Saving: that a save that's due is made, even at q, Ctrl-C, SIGTERM or SIGHUP, that it doesn't replace someone else's changes, and that a spare file has the plan if its own can't. That's tried with simulated crashes, power cuts, disk faults and several copies at once.
+- That an export replaces only this session's own untouched export, the same text, or what you said yes to. That's tried with generated replies and changes to the file, and with several sessions at once.
 
 test/ drives the built program on a terminal, checks the earliest dates of a plan with 50,000 tasks, and times the keys on plans of that size.

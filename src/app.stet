@@ -3,7 +3,7 @@ import time { Date }
 import ./calendar { Length }
 import ./editor { Edit, Editor }
 import ./explain
-import ./export
+import ./export { Digest, NeedsConsent }
 import ./page { Page }
 import ./plan { Plan, Task }
 import ./plan_file { PlanFile }
@@ -16,6 +16,9 @@ pub data Notice { text: Text = "", is_refusal: Bool = false }
 // Why a save failed, and the spare file that has the plan instead, unless that failed too.
 pub data SaveError { reason: Text, kept_in: Text? }
 
+// An earlier export that the user is asked about. A yes is good only for what was found in it.
+pub data Replacement { name: Text, found: Digest, has_changed: Bool }
+
 // What has the keyboard.
 pub type Mode =
   | tasks
@@ -23,6 +26,7 @@ pub type Mode =
   | typing_task(TaskForm)
   | holidays(selected: Size)
   | asking(Prompt)
+  | confirming(Replacement)
 
 pub type App {
   pub readonly editor: Editor,
@@ -33,6 +37,8 @@ pub type App {
   pub mode: Mode = :tasks,
   pub readonly notice: Notice = Notice {},
   export_name: Text = "schedule.txt",
+  // What this session last exported under each name.
+  last_exports: Map<Text, Digest> = Map(),
   // There's an edit that no save has been tried for.
   pub readonly is_save_due: Bool = false,
   // This is none unless the last save failed.
@@ -69,7 +75,10 @@ fn App.refuse(edit self, reason: Str) {
   match edit @mode {
     :typing_task(form) => form.error = reason
     :asking(prompt) => prompt.error = reason
-    :tasks | :reading(_) | :holidays(_) => @notice = Notice { text: reason, is_refusal: true }
+    :tasks | :reading(_) | :holidays(_) | :confirming(_) => @notice = Notice {
+      text: reason,
+      is_refusal: true,
+    }
   }
 }
 
@@ -158,7 +167,7 @@ pub fn App.answer(edit self, question: Question, typed: Str) {
   match question {
     :start => @enter_start(typed)
     :holidays => @enter_holidays(typed)
-    :export => @export_to(typed.trim())
+    :export => @export_to(typed.trim(), agreed: none)
   }
 }
 
@@ -179,12 +188,26 @@ fn App.enter_holidays(edit self, typed: Str) {
   }
 }
 
-fn App.export_to(edit self, name: Str) {
+// Goes back to the export's name. After a yes it tries again, so that a refusal is shown there.
+pub fn App.answer_replacement(edit self, replacement: Replacement, is_agreed: Bool) {
+  @mode = :asking(Prompt { question: :export, typed: replacement.name })
+  if is_agreed { @export_to(replacement.name, agreed: replacement.found) }
+}
+
+fn App.export_to(edit self, name: Str, agreed: Digest?) {
   if name.is_empty() or name.contains("/") { return @refuse("Type a file name, with no slash.") }
-  export.save(@editor.current.value, "./{name}", plan_path: @file.path) catch e {
-    return @refuse("Not exported: {e}")
+  expendable = [@last_exports.get(name), agreed].filter_map(digest => digest)
+  written = export.save(@editor.current.value, "./{name}", @file.path, expendable) catch e {
+    match e {
+      NeedsConsent { found } =>
+        @mode = :confirming(Replacement { name, found, has_changed: agreed is not none })
+      else => @refuse("Not exported: {e}")
+    }
+
+    return
   }
 
+  @last_exports[name] = written
   @export_name = name
   (@notice, @mode) = (Notice { text: "Exported to {name}." }, :tasks)
 }

@@ -1,5 +1,6 @@
 // The schedule as a plain text document: the table, the bars, and any missed deadlines.
 import io
+import sha256
 import unicode
 import unicode/wrapping
 import ./bars
@@ -70,8 +71,15 @@ NotAnExport is Shown {
   fn text(self) -> LogLine { "that file isn't an earlier export, so choose another name" }
 }
 
-// Replaces nothing but an earlier export, so a mistyped name can't destroy the plan or other work.
-pub fn save(version: Version, path: Path, plan_path: Path) {
+// Stands for all that a file holds.
+pub type Digest = [u8; 32]
+
+// The file is an earlier export, which only the user may give up.
+pub data NeedsConsent { found: Digest }
+
+// Replaces only the same text, or an earlier export that's among the `expendable`. So a mistyped
+// name can't destroy the plan or other work. Returns the digest of what the file now holds.
+pub fn save(version: Version, path: Path, plan_path: Path, expendable: [Digest]) -> Digest {
   claim never uses files except [files.read, io.update]
 
   // The plan may have no file yet. If its folder is out of reach, an export can't land there.
@@ -80,7 +88,14 @@ pub fn save(version: Version, path: Path, plan_path: Path) {
 
   contents = text(version)
   io.update(path, wait: time_to_wait, f: found => {
-    if found is some(bytes) and not bytes.starts_with(first_line) { fail NotAnExport {} }
+    if found is some(bytes) and bytes != contents.bytes {
+      if not bytes.starts_with(first_line) { fail NotAnExport {} }
+      digest = sha256.sha256(bytes)
+      if not expendable.has(digest) { fail NeedsConsent { found: digest } }
+    }
+
     copy contents.bytes
   })
+
+  sha256.sha256(contents)
 }

@@ -33,4 +33,6 @@ pub fn office_move() -> Plan {
 const example_json: [u8] = embed "../examples/office-move.json"
 
 // The plan that README.md opens. It has 14 tasks, and the last misses its deadline by a day.
-pub fn example() -> Plan { json.decode<Plan>(example_json) catch _ { panic("it's a plan") } }
+pub fn example() -> Plan {
+  json.decode<Plan>(example_json) catch _ { panic("it's a plan") }
+}

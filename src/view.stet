@@ -1,7 +1,7 @@
 // The main screen and its keys.
 import extra/term_ui as ui
 import extra/tui { Run, Style }
-import ./app { App }
+import ./app { App, Replacement }
 import ./bars
 import ./editor { Version }
 import ./explain
@@ -65,7 +65,24 @@ fn dialogs(edit app: App) {
     }
   }
 
+  if app.mode is :confirming(replacement) { replacement_dialog(edit app, replacement) }
   if app.mode is :holidays(selected) { holiday_dialog(edit app, selected) }
+}
+
+// It has no buttons, since one Enter too many would press the first.
+fn replacement_dialog(edit app: App, replacement: Replacement) {
+  ui.dialog("replace", "Earlier export", width: :fixed(68), children: () => {
+    ui.text("Replace {replacement.name}? What it holds now will be lost.")
+    if replacement.has_changed {
+      ui.text("It has changed since you were asked.", style: alarm_style)
+    }
+
+    ui.text("y replace   n or Esc go back to the name", style: ui.theme().muted)
+    if ui.is_pressed(:char('y')) { app.answer_replacement(replacement, is_agreed: true) }
+    if ui.is_pressed(:char('n')) or ui.is_pressed(:escape) {
+      app.answer_replacement(replacement, is_agreed: false)
+    }
+  })
 }
 
 fn holiday_dialog(edit app: App, was_selected: Size) {
