@@ -10,8 +10,8 @@ pub const down = "\x1b[B"
 
 pub data Screen { app: App, session: ui.Session }
 
-pub fn Screen.new(plan: Plan, size: (Int, Int) = (80, 24)) -> Screen {
-  (file, _) = plan_file.open("plan.json")
+pub fn Screen.new(plan: Plan, size: (Int, Int) = (80, 24), path: Path = "plan.json") -> Screen {
+  (file, _) = plan_file.open(path)
   app = App.new(file, plan)
   Screen { app, session: ui.Session.new(size) }
 }

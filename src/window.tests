@@ -1,7 +1,16 @@
 // These tests read what's drawn in windows of different sizes.
+import io
 import system { FakeDisk }
+import unicode
+import extra/term_ui as ui
+import extra/tui
+import ./columns { Column }
+import ./explain
+import ./model { Few, Sketch }
+import ./plan { Plan, Task }
 import ./samples { example }
 import ./screen { Screen, down, saved_plan }
+import ./wording
 
 with Fs, Disk, FileInfo, FileControl = FakeDisk.new()
 
@@ -71,4 +80,226 @@ test "a standard terminal has everything" {
 
     a add  e edit  h holidays  b baseline  x export  u undo  ! chain  ? help  q quit
     """
+}
+
+table Script | rest_of_name: Str {
+  short      | ""
+  latin      | " and then some more, to be done in time"
+  wide       | "新しい事務所に家具を運び込んで組み立てる"
+  accented   | "e\u{301}e\u{301}e\u{301} the cafe\u{301} and its kitchen"
+}
+
+table Scale | ids_from: Int             | days: Int {
+  small     | 0                         | 1
+  large     | 50_000                    | 200
+  largest   | 9_000_000_000_000_000_000 | 20_000
+}
+
+// Each name begins with one of these, by which its row is known.
+const initials = "αβγδεζηθ"
+
+data Shape { sketch: Sketch, scripts: [Script; 8], ids: Scale, days: Scale }
+
+// A sketch's plan, with names, numbers and lengths that need more room.
+fn Shape.plan(self) -> Plan {
+  var plan = @sketch.plan()
+  for row, edit task in plan.tasks {
+    task.name = "{initials.char_list()[row]}{@scripts[row].rest_of_name}"
+    task.id += @ids.ids_from
+    task.days *= @days.days
+    for edit link in task.after { link.task += @ids.ids_from }
+  }
+
+  plan
+}
+
+// Most sizes are near the smallest, where there's least to spare.
+data Window { columns: Few, more_columns: Few?, rows: Few, more_rows: Few? }
+
+fn Window.size(self) -> (Int, Int) {
+  (60 + @columns + (@more_columns else 0) * 10, 12 + @rows / 3 + (@more_rows else 0) * 2)
+}
+
+// Returns what a line has in these columns of the screen.
+fn cut_out(line: Str, from: Int, to: Int) -> Text {
+  var found = "", at = 0
+  for grapheme in unicode.graphemes(line) {
+    if from <= at < to { found.add(grapheme) }
+    at += tui.display_width(grapheme)
+  }
+
+  found
+}
+
+// Whether the text is in the line, and level with that column's heading.
+fn is_under(headings: Str, column: Column, line: Str, text: Str) -> Bool {
+  heading = headings.find_bytes(" {column.title}") else return false
+  (left, width) = (tui.display_width(headings[..heading + 1]), tui.display_width(text))
+  from = if column.is_number { left + column.title.size - width } else { left }
+  cut_out(line, from - 1, from + width) == " {text}"
+}
+
+fn without_spaces(text: Str) -> Text { text.words().list().join("") }
+
+fn Screen.check_table(edit self) {
+  frame = @render()
+  (text, version) = (frame.text(), @app.editor.current.value)
+  (lines, tasks) = (text.lines(), version.schedule.plan.tasks)
+  top = lines.find_where(line => line.contains(" Slack ")) else panic("it has no headings")
+  var shown = 0
+  for line in lines[top + 1..] {
+    row = tasks.find_where(task => {
+      is_under(lines[top], :task, line, unicode.first_graphemes(task.name, 1))
+    }) else break
+
+    shown += 1
+    expect is_under(lines[top], :task, line, unicode.first_graphemes(tasks[row].name, 12))
+    date = if frame.columns >= 120 { wording.iso_date } else { wording.short_date }
+    for column in [Column.start, :end, :start_by, :end_by, :slack, :moved] {
+      if column is :start_by | :end_by and frame.columns < 80 { continue }
+      expect is_under(lines[top], column, line, columns.cell(version, row, column, date))
+    }
+  }
+
+  expect shown >= min(tasks.size, if @app.save_error is none { 3 } else { 1 })
+  task = @app.selected_task() else return
+  expect ui.highlighted_text(frame).contains(unicode.first_graphemes(task.name, 12))
+}
+
+fn Screen.check_messages(edit self) {
+  (text, schedule) = (without_spaces(@render().text()), @app.editor.current.schedule)
+  var wanted = List<Text>()
+  if schedule.finish is some(finish) { wanted.push("Finish {wording.long_date(finish)}") }
+  if @app.late_row_from(@app.selected) is some(row) {
+    wanted.push(explain.missed_deadline(schedule, row))
+  }
+
+  // An export's name and a plan's path can be longer than the whole screen.
+  wanted.push(@app.notice.text.first_bytes(150))
+  if @app.save_error is some(error) {
+    wanted.extend([
+      "Not saved:",
+      error.reason.last_bytes(40),
+      error.kept_in else panic("it's kept"),
+    ])
+  }
+
+  if text.contains("Earliest") or text.contains("Critical:") or text.contains("slip") {
+    latest = schedule.timing(@app.selected).latest
+    wanted.push("Latest {wording.iso_date(latest.start)} to {wording.iso_date(latest.finish)}")
+  }
+
+  for message in wanted { expect text.contains(without_spaces(message)) }
+}
+
+// Each of these ends back at the table.
+const table_gestures: List<Text> = [
+  down,
+  "\x1b[A",
+  "\x1b[F",
+  "\x1b[H",
+  "\x1b[6~",
+  "+",
+  "-",
+  "d",
+  "du",
+  "J",
+  "K",
+  "b",
+  "bd",
+  "u",
+  "r",
+  "!q",
+  "!!q",
+  "ha2026-12-22\rq",
+  "s\x152426-01-01\r",
+  "s\x150001-01-01\r",
+  "x\x15{"long name ".repeat(20)}\r",
+]
+
+type Step = press(u8) | resize(Window) | block_saves
+
+test "from 60 by 12 upward, the screen has all that it must, whatever the plan" (
+  shape: Shape,
+  window: Window,
+  missing_folders: u8?,
+  steps: [Step; 6],
+) {
+  path = system.any_path("missing/".repeat(missing_folders else 0) + "plan.json")
+  var screen = Screen.new(shape.plan(), window.size(), path)
+  _ = screen.press("b")
+  for step in steps {
+    match step {
+      :press(choice) => _ = screen.press(table_gestures[choice % table_gestures.size])
+      :resize(next) => screen.session.resize(next.size())
+      :block_saves => io.save("plan.json", "someone else's")
+    }
+
+    screen.check_table()
+    screen.check_messages()
+  }
+}
+
+// These open pages and dialogs, scroll, click, type, and move a cursor or the focus.
+const any_gestures: List<Text> = [
+  "\x1b[F\x1b[A\x1b[A",
+  "\x1b[6~",
+  down,
+  "\x1b[D",
+  "\x1b[C",
+  "\t",
+  "\r",
+  "\x1b",
+  "e\t\t",
+  "a",
+  "d",
+  "+",
+  "u",
+  "b",
+  "h",
+  "s",
+  "x",
+  "x\r",
+  "?",
+  "g",
+  "!",
+  "2",
+  "y",
+  "\x1b[<0;9;5M\x1b[<0;9;5m",
+  "\x1b[<65;9;5M",
+  "\x1b[200~pasted\x1b[201~",
+]
+
+fn gesture(choice: u8) -> Str { any_gestures[choice % any_gestures.size] }
+
+type TooFewColumns = Int where 0 <= it < 60
+type TooFewRows = Int where 0 <= it < 12
+type Small = narrow(TooFewColumns, u8) | low(u8, TooFewRows)
+
+test "after any time in a window that's too small, all is as it was" (
+  window: Window,
+  small: Small,
+  steps: [(u8, u8); 4],
+) {
+  (columns, rows) = match small {
+    :narrow(few, any_rows) => (Int(few), Int(any_rows))
+    :low(any_columns, few) => (Int(any_columns), Int(few))
+  }
+
+  io.save("schedule.txt", "PROJECT DATES AND SLACK\nAn export that has to be asked about\n")
+  var screen = Screen.new(example(), window.size()), left_alone = copy screen
+  for (real, ignored) in steps {
+    _ = screen.press(gesture(real))
+    _ = left_alone.press(gesture(real))
+
+    screen.session.resize((columns, rows))
+    text = screen.press(gesture(ignored))
+    if columns >= too_small.size and rows > 0 { expect text.trim() == too_small }
+
+    screen.session.resize(window.size())
+    (frame, expected) = (screen.render(), left_alone.render())
+    expect frame.text() == expected.text()
+    expect frame.runs() == expected.runs() and frame.cursor == expected.cursor
+    expect screen.app.editor.plan() == left_alone.app.editor.plan()
+  }
 }
