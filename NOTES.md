@@ -18,6 +18,7 @@
 6. A row is highlighted exactly when it has moved against the saved baseline.
 7. My plan is never lost: a refused edit changes nothing, a crash leaves a whole file, and a file that someone else has changed isn't overwritten.
 8. An export never replaces anything but this session's own untouched export, or the same text, unless I've said yes.
+9. Whenever a key can edit the selected task from the table, I can see its row.
 
 ## Other rules
 - A wait belongs to one link. It begins the day after the earlier task ends, and the next task starts on the first working day after it.
@@ -38,3 +39,8 @@
 - Before it replaces an earlier export, it asks and names the file, unless that holds exactly what this session last exported under that name, or exactly what's about to be written. Only y replaces it. Both n and Esc go back to the name, and Enter does nothing.
 - If the file changes while the question is showing, y looks at it afresh. So it asks again, unless the file is now missing, needs no question or is refused.
 - In an export, an After that's over 40 characters runs on to more lines. Its bars have a mark for each calendar day, or for several if the project is longer than 100 days.
+- From 60 by 12 upward, the main screen has the finish, the table's headings, three tasks or as many as there are, and the selected one among them. It has the line that names a missed deadline, the last edit's result and any failed save.
+- A failed save may take the table down to the selected row. If its reason still doesn't fit, the start of that is left out.
+- The rows that are left go to the lines around the table, the list of keys, the details and the short chain, in that order. The details are shown whole or not at all, and have the latest dates in full.
+- Each row in view has at least 12 characters of its name, however wide they are, and its Start, End, Slack and Moved whole. If they need more room, After narrows, and then Deadline, After, Days and the task's number go, in that order.
+- Below 60 by 12, the screen says only that the window is too small, and what size is needed. Keys and clicks do nothing, but q and Ctrl-C quit, even from a dialog. When it grows, all is as it was.

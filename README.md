@@ -18,7 +18,7 @@ The example misses its last deadline by a day. Press `!` to see the chain that b
 | `u`, `r` | undo, redo | `s`, `h` | set the start, or edit the holidays |
 | `?` | help | `q` | quit |
 
-In After, `1 3+5` means after task 1, and after task 3 and a wait of 5 calendar days. Start and End are the earliest dates, and Start by and End by are the latest. `*` marks a critical task, and `!` a missed deadline. The table has a Deadline column from 96 columns wide, and years from 120. The lines below it always have both for the selected task.
+In After, `1 3+5` means after task 1, and after task 3 and a wait of 5 calendar days. Start and End are the earliest dates, and Start by and End by are the latest. `*` marks a critical task, and `!` a missed deadline. The window has to be at least 60 columns by 12 rows. The table has Start by and End by from 80 columns wide, Deadline from 96, and years from 120. The details below it have all of those for the selected task, if the window has the rows for them.
 
 ## What's proved
 These hold for every plan that's accepted. They're stated in terms of the rows, task numbers, waits and holidays that you entered (src/rules.stet), and claimed of `Schedule`, from which the screen and the export get every date that's worked out.
@@ -36,6 +36,8 @@ These hold for edits and refusals:
 - Whatever changes the plan leaves a save due. A save that's tried either succeeds with the current plan, or leaves an error to show.
 - A plan is refused as running past the year 9999 only if no dates would do, and for a repeated or an unknown task number only if it has one.
 
+For any window from 12 rows up, the rows are shared out so that the table is left room for its headings and three tasks, or one if a save has failed. The heading and a missed deadline get all the lines that they need. So does the last edit's result if it needs at most four, and a failed save if it needs at most two. Counting those lines, and drawing them, are only tested.
+
 The compiler also checks that only the plan's save and the export can replace a file, each through `io.update`, which replaces it whole.
 
 The proofs take the claims of Stet's own libraries as given, such as those on dates and on sorting a graph. They're about calls that return, and don't rule out a panic.
@@ -48,6 +50,7 @@ The proofs take the claims of Stet's own libraries as given, such as those on da
 - That a plan that's refused for a circle has that circle. This is tried on every way of linking four tasks.
 - That what's drawn or exported is what was worked out. After generated edits of every kind, each row's text and highlight are compared with a slow planner that walks day by day (src/model.tests). On generated plans, so are the alarms for missed deadlines, and the bars.
 - The number in the Moved column, the baseline's finish and its count of deleted tasks, and the warning that a deadline would break before the slack runs out. These use that planner too.
+- That a window from 60 by 12 upward shows the selected row, whole cells and each message, and that a smaller one takes no key but q and loses nothing. That's tried on generated plans, sizes and keys.
 - Reading what's typed, the keys, and what each kind of edit does to the plan.
 - Saving: that a save that's due is made, even at q, Ctrl-C, SIGTERM or SIGHUP, that it doesn't replace someone else's changes, and that a spare file has the plan if its own can't. That's tried with simulated crashes, power cuts, disk faults and several copies at once.
 - That an export replaces only this session's own untouched export, the same text, or what you said yes to. That's tried with generated replies and changes to the file, and with several sessions at once.

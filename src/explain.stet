@@ -8,9 +8,7 @@ import ./plan { Task }
 import ./schedule { Schedule }
 import ./wording { iso_date, long_date, working_days }
 
-pub const detail_rows = 4
-
-pub fn details(version: Version, row: Size) -> [Text; detail_rows] {
+pub fn details(version: Version, row: Size, width: Size) -> List<Text> {
   schedule = version.schedule
   task = schedule.plan.tasks[row]
   timing = schedule.timing(row)
@@ -22,12 +20,19 @@ pub fn details(version: Version, row: Size) -> [Text; detail_rows] {
 
   if columns.movement(version, row) is :moved(was) { extras.push("Baseline {range(was)}") }
 
-  [
-    "{title(task)}: {working_days(task.days)}{follows(schedule, row)}",
-    "Earliest {range(timing.earliest)}   Latest {range(timing.latest)}",
-    slack(schedule, row),
-    extras.join("   "),
-  ]
+  var lines: List<Text> = ["{title(task)}: {working_days(task.days)}{follows(schedule, row)}"]
+  lines.append(
+    side_by_side(["Earliest {range(timing.earliest)}", "Latest {range(timing.latest)}"], width)
+  )
+  lines.push(slack(schedule, row))
+  lines.append(side_by_side(extras, width))
+  lines
+}
+
+// Returns one line with all of these, or a line for each if that would cut a date off.
+fn side_by_side(parts: [Text], width: Size) -> List<Text> {
+  line = parts.join("   ")
+  if line.size <= width { [line] } else { copy parts }
 }
 
 fn title(task: Task) -> Text { "{task.id} {task.name}" }

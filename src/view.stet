@@ -1,10 +1,12 @@
 // The main screen and its keys.
 import extra/term_ui as ui
 import extra/tui { Run, Style }
-import ./app { App, Replacement }
+import ./app { App, Replacement, SaveError }
 import ./bars
 import ./editor { Version }
 import ./explain
+import ./layout { Heights, least_columns, least_rows }
+import ./schedule { Schedule }
 import ./task_table { alarm_style, moved_style }
 import ./wording
 
@@ -29,22 +31,50 @@ const help = """
 
 pub const save_delay = 50ms
 
+// In a narrower window, the list of keys may take a second line.
+const columns_for_keys = 80
+
 // This runs again after every key, so it changes the state only inside a handler.
 pub fn show(edit app: App) {
-  if edit app.mode is :reading(page) {
-    if not page.show() { app.mode = :tasks }
-    if ui.is_pressed(:char('!')) { app.open_chain(app.selected + 1) }
-  } else {
-    main_screen(edit app)
-    handle_keys(edit app)
-  }
+  ui.with_size((width, height) => {
+    // A widget that isn't drawn forgets its cursor, focus and scrolling. So in a window that's too
+    // small they're all still there, but have no rows and are covered up.
+    is_hidden = width < least_columns or height < least_rows
+    ui.column(height: if is_hidden { :fixed(0) } else { :fill }, children: () => {
+      contents(edit app, max(width, least_columns), max(height, least_rows), is_hidden)
+    })
 
-  if app.mode is :tasks | :reading(_) { ui.key_help() } else { ui.label("") }
-  dialogs(edit app)
+    dialogs(edit app)
+    if is_hidden { too_small() }
+  })
 
   // A save is an event of its own. If it ran in the edit's, a panic would take the edit back after
   // the file had changed.
   if app.is_save_due and ui.every("save", save_delay) { app.save() }
+}
+
+fn contents(edit app: App, width: Size, height: Size, is_hidden: Bool) {
+  if edit app.mode is :reading(page) {
+    if not page.show() { app.mode = :tasks }
+    if ui.is_pressed(:char('!')) { app.open_chain(app.selected + 1) }
+    return ui.key_help()
+  }
+
+  has_room_for_keys = main_screen(edit app, width, height, is_hidden)
+  handle_keys(edit app, width)
+  if not has_room_for_keys { return }
+  if app.mode is :tasks { ui.key_help() } else { ui.label("") }
+}
+
+// The dialog takes every key and click, and the overlay hides it and any others.
+fn too_small() {
+  ui.dialog("too small", "", () => {
+    if ui.is_pressed(:char('q')) { ui.quit() }
+  })
+
+  ui.overlay(:top_left, width: :fill, height: :fill, children: () => {
+    ui.text("Window too small: {least_columns} by {least_rows} is needed.")
+  })
 }
 
 fn dialogs(edit app: App) {
@@ -103,59 +133,95 @@ fn holiday_dialog(edit app: App, was_selected: Size) {
   })
 }
 
-fn main_screen(edit app: App) {
-  heading(app.editor.current.value)
-  ui.separator()
-  ui.with_size((width, _) => {
-    app.selected = task_table.show(app.editor.current.value, app.selected, width)
-    if ui.is_pressed(:char('g')) {
-      app.open_page("Bars", bars.chart(app.editor.current.schedule, width))
-    }
-  })
-
-  ui.separator()
-  if app.selected_task() is not none {
-    for line in explain.details(app.editor.current.value, app.selected) { ui.label(line) }
+// Draws all but the list of keys, and returns whether there's room for that.
+fn main_screen(edit app: App, width: Size, height: Size, is_hidden: Bool) -> Bool {
+  version = app.editor.current
+  late_row = app.late_row_from(app.selected)
+  (top, alarm) =
+    (heading(version.value), late_row.map(row => deadline_alarm(version.schedule, row)))
+  details = if app.selected_task() is none {
+    ["There are no tasks yet. Press a to add one."]
   } else {
-    ui.label("There are no tasks yet. Press a to add one.")
+    explain.details(version.value, app.selected, width)
   }
 
-  deadline_alarm(app)
-  status(app)
+  heights = layout.share(height, Heights {
+    heading: tui.wrap(top, width).size,
+    alarm: alarm.map(text => line_count(text, width)) else 0,
+    notice: line_count(app.notice.text, width),
+    save_error: app.save_error.map(error => line_count(not_saved(error), width)) else 0,
+    rules: 2,
+    keys: if width >= columns_for_keys { 1 } else { 2 },
+    details: details.size,
+    chain: if late_row is none { 0 } else { 2 },
+  })
+
+  ui.column(height: :fixed(heights.heading), children: () => ui.styled_text(top))
+  if heights.rules > 0 { ui.separator() }
+  if is_hidden {
+    task_table.keep_place(version.value, width)
+  } else {
+    app.selected = task_table.show(version.value, app.selected, width)
+  }
+
+  if heights.rules > 0 { ui.separator() }
+  for line in details[..heights.details] { ui.label(line) }
+  if alarm is some(text) { paragraph(text, heights.alarm, alarm_style) }
+  if late_row is some(row) and heights.chain > 0 {
+    ui.column(height: :at_most(heights.chain), padding: (2, 0), () => {
+      ui.text(explain.chain_in_brief(version.schedule, row), style: Style { color: :red })
+    })
+  }
+
+  if app.save_error is some(error) { show_save_error(error, width, heights.save_error) }
+  paragraph(
+    app.notice.text,
+    heights.notice,
+    if app.notice.is_refusal { alarm_style } else { Style {} },
+  )
+  heights.keys > 0
 }
 
-fn deadline_alarm(app: App) {
-  row = app.late_row_from(app.selected) else return
-  schedule = app.editor.current.schedule
+// Empty text takes a line too.
+fn line_count(text: Str, width: Size) -> Size { max(tui.wrap([Run { text }], width).size, 1) }
+
+fn paragraph(text: Str, height: Size, style: Style) {
+  ui.column(height: :fixed(height), children: () => ui.text(text, style: style))
+}
+
+fn deadline_alarm(schedule: Schedule, row: Size) -> Text {
   others = schedule.late_rows().size - 1
   more = if others > 0 { " (+{others} more)" } else { "" }
-  ui.label("! {explain.missed_deadline(schedule, row)}{more}", style: alarm_style)
-  ui.column(height: :at_most(2), padding: (2, 0), () => {
-    ui.text(explain.chain_in_brief(schedule, row), style: Style { color: :red })
-  })
+  "! {explain.missed_deadline(schedule, row)}{more}"
 }
 
-fn heading(version: Version) {
+fn heading(version: Version) -> List<Run> {
   start = wording.long_date(version.schedule.plan.start.day_number())
-  finish = version.schedule.finish else return ui.label("Start {start}")
+  finish = version.schedule.finish else return [Run { text: "Start {start}" }]
   moved = version.comparison?.finish is some(was) and was != finish
-  ui.styled_text([
+  [
     Run { text: "Start {start}   " },
     Run { text: "Finish {wording.long_date(finish)}   ", style: Style { bold: true } },
     Run { text: version.against_baseline(), style: if moved { moved_style } else { Style {} } },
-  ])
+  ]
 }
 
-fn status(app: App) {
-  if app.save_error is some(error) {
-    ui.text("Not saved: {error.reason}", style: alarm_style)
-    if error.kept_in is some(name) { ui.text("Kept in {name}.", style: alarm_style) }
+fn not_saved(error: SaveError) -> Text {
+  kept = if error.kept_in is some(name) { "\nKept in {name}." } else { "" }
+  "Not saved: {error.reason}{kept}"
+}
+
+// A reason that has no room loses its start, since a long one is a path and then the cause.
+fn show_save_error(error: SaveError, width: Size, height: Size) {
+  if line_count(not_saved(error), width) <= height {
+    return paragraph(not_saved(error), height, alarm_style)
   }
 
-  ui.text(app.notice.text, style: if app.notice.is_refusal { alarm_style } else { Style {} })
+  ending = error.reason.last_bytes(width - tui.display_width("Not saved: …"))
+  paragraph(not_saved(SaveError { ..error, reason: "…{ending}" }), height, alarm_style)
 }
 
-fn handle_keys(edit app: App) {
+fn handle_keys(edit app: App, width: Size) {
   if ui.is_pressed(:char('a'), help: "add") { app.begin_adding() }
   if ui.is_pressed(:char('e'), help: "edit") or ui.is_pressed(:enter) { app.begin_editing() }
   if ui.is_pressed(:char('d')) { app.delete_selected() }
@@ -171,6 +237,10 @@ fn handle_keys(edit app: App) {
   if ui.is_pressed(:char('r')) { app.redo() }
   chain_help = if app.late_row_from(0) is none { "" } else { "chain" }
   if ui.is_pressed(:char('!'), help: chain_help) { app.open_chain(app.selected) }
+  if ui.is_pressed(:char('g')) {
+    app.open_page("Bars", bars.chart(app.editor.current.schedule, width))
+  }
+
   if ui.is_pressed(:char('l')) {
     app.open_page("Edits (> moved the finish)", app.editor.history())
   }

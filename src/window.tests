@@ -122,8 +122,10 @@ fn Window.size(self) -> (Int, Int) {
 
 // Returns what a line has in these columns of the screen.
 fn cut_out(line: Str, from: Int, to: Int) -> Text {
+  // A frame's text leaves out the blanks at the end of each line.
+  padded = line + " ".repeat(to)
   var found = "", at = 0
-  for grapheme in unicode.graphemes(line) {
+  for grapheme in unicode.graphemes(padded) {
     if from <= at < to { found.add(grapheme) }
     at += tui.display_width(grapheme)
   }
