@@ -4,7 +4,7 @@ import ./changes { Changes }
 import ./export
 import ./model { Sketch }
 import ./plan { Plan, Task }
-import ./samples { office_move }
+import ./samples { january, office_move }
 import ./screen { Screen, down }
 
 with Fs, Disk, FileInfo, FileControl = FakeDisk.new()
@@ -108,4 +108,29 @@ test "a row that's earlier is highlighted, and so is one whose start alone has m
   runs = screen.render().runs()
   rows = runs[first_row..first_row + 4]
   expect rows.map(row => row.any(run => run.style.color == :yellow)) == [false, false, true, true]
+}
+
+fn one_week() -> Screen {
+  Screen.new(Plan { start: january(4), tasks: [Task { id: 1, name: "Paint", days: 5 }] })
+}
+
+test "an end that comes forward from what's now a holiday has moved by a day" {
+  var screen = one_week()
+  text = screen.press("b-ha2027-01-08\rq")
+  expect text.contains("Finish Thu 2027-01-07 1 day before baseline\n")
+  expect text.contains("1 Paint 4 Jan 04 Jan 07 Jan 04 Jan 07 0 -1\n")
+
+  exported = export.text(screen.app.editor.current.value)
+  expect exported.contains("(1 day before baseline)") and exported.contains(" -1\n")
+
+  shorter = screen.press("-")
+  expect shorter.contains("Finish Wed 2027-01-06 2 days before baseline\n")
+  expect shorter.contains("1 Paint 3 Jan 04 Jan 06 Jan 04 Jan 06 0 -2\n")
+}
+
+test "an end that's pushed back by a holiday has moved by a day" {
+  var screen = one_week()
+  text = screen.press("bha2027-01-08\rq")
+  expect text.contains("Finish Mon 2027-01-11 1 day after baseline\n")
+  expect text.contains("1 Paint 5 Jan 04 Jan 11 Jan 04 Jan 11 0 +1\n")
 }
