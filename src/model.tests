@@ -56,6 +56,12 @@ pub fn working_days_after(plan: Plan, from: Date, to: Date) -> Int {
   later(from, 1).through(to).count(date => is_working(plan, date))
 }
 
+// Counts the working days by which an end has moved, with the new end and without the old.
+pub fn days_moved(plan: Plan, old_end: Date, new_end: Date) -> Int {
+  days = if new_end.is_before(old_end) { new_end.through(old_end) } else { old_end.through(new_end) }
+  days.count(date => date != old_end and is_working(plan, date))
+}
+
 // Returns each task's start and finish, if one of them slips by some working days. A sketch's task
 // follows only lower numbers.
 pub fn carry_out(plan: Plan, slipping: Int = 0, slip: Int = 0) -> Map<TaskId, (Date, Date)> {

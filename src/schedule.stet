@@ -160,5 +160,20 @@ pub fn Schedule.safe_slip(self, row: Size) -> Size { @safe_slips[row] }
 
 // Counts the working days by which a finish has moved, which is negative if it's now sooner.
 pub fn Schedule.finish_shift(self, from: DayNumber, to: DayNumber) -> Int {
+  // The new end always counts, and the old one never does.
+  claim result == if to >= from {
+    rules.working_days(@plan, from + 1, to + 1)
+  } else {
+    -rules.working_days(@plan, to, from)
+  }
+
   @calendar().working_days(from + 1, to + 1)
+}
+
+// **Rule 10.** Wherever a task or the project used to end, a move is never zero days, nor the wrong
+// way round.
+pub proof fn a_move_is_never_zero(schedule: Schedule, was: DayNumber, now: DayNumber) {
+  require schedule.finish == now or schedule.timings.any(timing => timing.earliest.finish == now)
+  claim (schedule.finish_shift(was, now) > 0) == (now > was)
+  claim (schedule.finish_shift(was, now) < 0) == (now < was)
 }

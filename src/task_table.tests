@@ -2,8 +2,8 @@
 import system { FakeDisk }
 import ./changes { Changes }
 import ./export
-import ./model { Sketch }
-import ./plan { Plan, Task }
+import ./model { Few, Offset, Sketch, sketch_date }
+import ./plan { Plan, SavedDates, Task }
 import ./samples { january, office_move }
 import ./screen { Screen, down }
 
@@ -19,8 +19,8 @@ const first_row = 3
 fn moved(plan: Plan, saved: Plan?, task: Task) -> Text {
   (old_start, old_end) = model.carry_out(saved else return "").get(task.id) else return "new"
   (start, end) = model.dates_of(plan, task.id)
-  if end.is_after(old_end) { return "+{model.working_days_after(plan, old_end, end)}" }
-  if end.is_before(old_end) { return "-{model.working_days_after(plan, end, old_end)}" }
+  if end.is_after(old_end) { return "+{model.days_moved(plan, old_end, end)}" }
+  if end.is_before(old_end) { return "-{model.days_moved(plan, old_end, end)}" }
   if start == old_start { "" } else { "start" }
 }
 
@@ -64,6 +64,32 @@ test "after edits of any kind, every row is right on the screen and in an export
     is_yellow =
       runs[first_row + row].any(run => run.style.color == :yellow and not run.text.is_blank())
     expect is_yellow == not moved(plan, saved, task).is_empty()
+  }
+}
+
+test "however an end moves among the holidays, its row, the heading and the export count alike" (
+  old_end: Offset,
+  start: Offset,
+  days: Few,
+  holidays: List<Offset>,
+) {
+  (was, task) = (sketch_date(old_end), Task { id: 1, name: "Job", days: days + 1 })
+  plan = Plan {
+    start: sketch_date(start),
+    holidays: holidays.map(offset => sketch_date(offset)),
+    tasks: [task],
+    baseline: [SavedDates { task: 1, start: was, finish: was }],
+  }
+
+  end = model.dates_of(plan, 1).1
+  if end == was { return }
+
+  count = model.days_moved(plan, was, end)
+  (sign, side) = if end.is_after(was) { ("+", "after") } else { ("-", "before") }
+  var screen = Screen.new(plan)
+  for text in [screen.press(""), export.text(screen.app.editor.current.value)] {
+    expect count > 0 and text.contains(" {sign}{count}\n")
+    expect text.replace("(", " ").contains(" {count.with_noun("day", "days")} {side} baseline")
   }
 }
 
