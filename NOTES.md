@@ -6,7 +6,6 @@
 - **Can a task take no time, as a milestone does?** The spec doesn't say. Here a task takes at least one working day.
 - **Has a row moved if only its slack has?** Here it hasn't. The baseline holds each task's earliest start and end, since one late task changes the latest dates of almost every row.
 - **May a plan be opened through a link that leads out of the working folder?** Here it's refused, as `shared/plan.json` is if `shared` links to another disk, and its real path has to be given. Allowing it takes `may edit anything` in package.stet, which drops the run-time limit on files.
-- **Which holidays count when a date has moved?** Here it's today's list. So an end that comes forward from a Monday that's now a holiday to the Friday before shows as "-0" and "0 days before baseline". Calendar days would avoid that, but wouldn't match slack.
 - **Should undo have a limit?** Here it has none, and each edit keeps a whole schedule: about 0.2 MB for 500 tasks, and 19 MB for 50,000.
 
 ## Rules that must always hold
@@ -19,13 +18,15 @@
 7. My plan is never lost: a refused edit changes nothing, a crash leaves a whole file, and a file that someone else has changed isn't overwritten.
 8. An export never replaces anything but this session's own untouched export, or the same text, unless I've said yes.
 9. Whenever a key can edit the selected task from the table, I can see its row.
+10. An end that has moved is never said to have moved by zero days.
 
 ## Other rules
 - A wait belongs to one link. It begins the day after the earlier task ends, and the next task starts on the first working day after it.
 - If a wait could run through a weekend or a holiday instead, the tasks before it have slack. So the critical tasks may not reach back to the start, and a task in a missed deadline's chain may have slack.
 - A task that ends on its deadline meets it. A plan with an impossible deadline is accepted, and shown as such.
 - If several chains break a deadline equally, the one through the first-listed predecessor is shown.
-- Slack, lateness and movement are counted in working days, on today's list of holidays. Moved says "start" if only a task's start has moved, and "new" if it isn't in the baseline.
+- Slack, lateness and movement are counted in working days, on today's list of holidays. A move, in either direction, includes the new end and never the old one. The list of edits gives each one's move as it was counted at the time.
+- Moved says "start" if only a task's start has moved, and "new" if it isn't in the baseline.
 - A new plan starts on today's local date. If the start is a day off, work begins on the next working day.
 - Deleting a task removes the links to it. The tasks that followed it don't inherit its predecessors.
 - A task keeps its number. A new one gets the next after the highest in the table or the baseline.

@@ -30,6 +30,7 @@ These hold for every plan that's accepted. They're stated in terms of the rows, 
 - The chain that's traced for a task ends at that task, and runs along links that you entered, with their waits. If the project had only that chain, the task could finish no sooner.
 - The tasks that are looked up for a row's details are the ones that you entered in its After, with their waits.
 - A baseline holds each task's earliest dates. A row gets the highlight's style exactly when there's a baseline, and the task's earliest start or end differs from it or the task isn't in it. That leaves out the marks and the Deadline cell, which may be red instead.
+- The days by which an end has moved are counted on the plan's holidays, with the new end and without the old. For a task's end or the finish, the count is never zero unless the date is the same.
 
 These hold for edits and refusals:
 - An edit is made unless the plan that it leads to can't be scheduled. One that's refused leaves the plan and its undo history as they were. Undo and redo each go by one version, and keep the one that they leave.
@@ -49,7 +50,8 @@ The proofs take the claims of Stet's own libraries as given, such as those on da
 ## What's only tested
 - That a plan that's refused for a circle has that circle. This is tried on every way of linking four tasks.
 - That what's drawn or exported is what was worked out. After generated edits of every kind, each row's text and highlight are compared with a slow planner that walks day by day (src/model.tests). On generated plans, so are the alarms for missed deadlines, and the bars.
-- The number in the Moved column, the baseline's finish and its count of deleted tasks, and the warning that a deadline would break before the slack runs out. These use that planner too.
+- That the Moved column, the heading and the export give a move's count for the right two dates.
+- The baseline's finish and its count of deleted tasks, and the warning that a deadline would break before the slack runs out. These use that planner too.
 - That a window from 60 by 12 upward shows the selected row, whole cells and each message, and that a smaller one takes no key but q and loses nothing. That's tried on generated plans, sizes and keys.
 - Reading what's typed, the keys, and what each kind of edit does to the plan.
 - Saving: that a save that's due is made, even at q, Ctrl-C, SIGTERM or SIGHUP, that it doesn't replace someone else's changes, and that a spare file has the plan if its own can't. That's tried with simulated crashes, power cuts, disk faults and several copies at once.

@@ -124,7 +124,7 @@ fn effect_on_finish(before: Schedule, after: Schedule) -> Text {
   was = before.finish else return "the finish is {wording.long_date(finish)}"
   if was == finish { return "the finish stays {wording.long_date(finish)}" }
 
-  shift = wording.shift(was, finish, after.finish_shift(was, finish))
+  shift = wording.shift(after.finish_shift(was, finish))
   "the finish is {shift}, {wording.long_date(finish)}"
 }
 

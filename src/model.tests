@@ -58,7 +58,12 @@ pub fn working_days_after(plan: Plan, from: Date, to: Date) -> Int {
 
 // Counts the working days by which an end has moved, with the new end and without the old.
 pub fn days_moved(plan: Plan, old_end: Date, new_end: Date) -> Int {
-  days = if new_end.is_before(old_end) { new_end.through(old_end) } else { old_end.through(new_end) }
+  days = if new_end.is_before(old_end) {
+    new_end.through(old_end)
+  } else {
+    old_end.through(new_end)
+  }
+
   days.count(date => date != old_end and is_working(plan, date))
 }
 

@@ -161,13 +161,20 @@ pub fn Schedule.safe_slip(self, row: Size) -> Size { @safe_slips[row] }
 // Counts the working days by which a finish has moved, which is negative if it's now sooner.
 pub fn Schedule.finish_shift(self, from: DayNumber, to: DayNumber) -> Int {
   // The new end always counts, and the old one never does.
-  claim result == if to >= from {
-    rules.working_days(@plan, from + 1, to + 1)
-  } else {
-    -rules.working_days(@plan, to, from)
-  }
+  claim result
+    == if to >= from {
+      rules.working_days(@plan, from + 1, to + 1)
+    } else {
+      -rules.working_days(@plan, to, from)
+    }
 
-  @calendar().working_days(from + 1, to + 1)
+  proof calendar_counts_right(@plan, @network.calendar, from + 1, to + 1)
+  proof calendar_counts_right(@plan, @network.calendar, to, from)
+  if to >= from {
+    @calendar().working_days(from + 1, to + 1)
+  } else {
+    -@calendar().working_days(to, from)
+  }
 }
 
 // **Rule 10.** Wherever a task or the project used to end, a move is never zero days, nor the wrong
@@ -176,4 +183,10 @@ pub proof fn a_move_is_never_zero(schedule: Schedule, was: DayNumber, now: DayNu
   require schedule.finish == now or schedule.timings.any(timing => timing.earliest.finish == now)
   claim (schedule.finish_shift(was, now) > 0) == (now > was)
   claim (schedule.finish_shift(was, now) < 0) == (now < was)
+
+  // The new end is a day of work, and it's among those that are counted.
+  prove rules.works_on(schedule.plan, now)
+  calendar_counts_right(schedule.plan, schedule.network.calendar, was + 1, now + 1)
+  calendar_counts_right(schedule.plan, schedule.network.calendar, now, was)
+  calendar.tally_counts_working_days(schedule.network.calendar, now)
 }

@@ -15,11 +15,9 @@ pub fn long_date(day: DayNumber) -> Text {
 
 pub fn working_days(count: Int) -> Text { count.with_noun("working day", "working days") }
 
-// Says how a date moved, as in "2 working days later". It can move by none of them, if the calendar
-// has changed too.
-pub fn shift(from: DayNumber, to: DayNumber, days: Int) -> Text {
-  direction = if to > from { "later" } else { "earlier" }
-  if days == 0 { direction } else { "{working_days(days.abs())} {direction}" }
+// Says how a date moved, as in "2 working days later".
+pub fn shift(days: Int) -> Text {
+  "{working_days(days.abs())} {if days > 0 { "later" } else { "earlier" }}"
 }
 
 // As in "Jan 18".
