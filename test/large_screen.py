@@ -14,8 +14,8 @@ import termios
 COUNT = 50_000
 # Work that grows with the square of COUNT takes far more times as long than this.
 MAX_SLOWDOWN = 20
-# These make edits of each kind, open and close each page and dialog, and export.
-KEYS = b"b+-urJKdu" b"gqlq?q!q" b"e\rs\rha2027-01-05\rdq" b"x\x15screen.txt\r" b"aNew\t1\r"
+# These make edits of each kind, open and close each page and dialog, and export over a file.
+KEYS = b"b+-urJKdu" b"gqlq?q!q" b"e\rs\rha2027-01-05\rdq" b"x\x15screen.txt\ry" b"aNew\t1\r"
 
 # Each gives the tasks that task n follows.
 SHAPES = {
@@ -40,6 +40,8 @@ def time_keys(name, predecessors, limit):
     tasks[0]["deadline"] = "2027-01-01"
     with open("screen.json", "w") as file:
         json.dump({"start": "2027-01-04", "tasks": tasks}, file)
+    with open("screen.txt", "w") as file:
+        file.write("PROJECT DATES AND SLACK\nAn earlier export, which takes a y to replace\n")
 
     terminal, its_end = pty.openpty()
     fcntl.ioctl(its_end, termios.TIOCSWINSZ, struct.pack("HHHH", 24, 80, 0, 0))
@@ -66,6 +68,8 @@ def time_keys(name, predecessors, limit):
     assert program.wait() == 0, f"{name}: it failed, or took over {limit} s"
     with open("screen.json") as file:
         assert json.load(file)["tasks"][-1]["name"] == "New", f"{name}: a key went astray"
+    with open("screen.txt") as file:
+        assert "Finish" in file.read(200), f"{name}: it wasn't exported"
 
     return cpu_seconds() - before
 
