@@ -1,12 +1,7 @@
 # Notes
 
 ## Open questions
-- **Should a deadline reduce slack?** The spec measures slack against the project's finish, so here a deadline changes no date, no slack and no critical mark. The selected task's details warn when a deadline would break before its slack runs out.
-- **One calendar or several?** The spec says "working calendars", but names only weekends and listed holidays. Each plan has one calendar: Monday to Friday, less its own holidays.
-- **Can a task take no time, as a milestone does?** The spec doesn't say. Here a task takes at least one working day.
-- **Has a row moved if only its slack has?** Here it hasn't. The baseline holds each task's earliest start and end, since one late task changes the latest dates of almost every row.
-- **May a plan be opened through a link that leads out of the working folder?** Here it's refused, as `shared/plan.json` is if `shared` links to another disk, and its real path has to be given. Allowing it takes `may edit anything` in package.stet, which drops the run-time limit on files.
-- **Should undo have a limit?** Here it has none, and each edit keeps a whole schedule: about 0.2 MB for 500 tasks, and 19 MB for 50,000.
+None.
 
 ## Rules that must always hold
 1. No work lands on a weekend or a listed holiday, and each task gets exactly its number of working days.
@@ -21,6 +16,13 @@
 10. An end that has moved is never said to have moved by zero days.
 
 ## Other rules
+- A deadline doesn't reduce slack, and changes no date and no critical mark. The selected task's details warn when a deadline would break before its slack runs out.
+- A plan has one calendar: Monday to Friday, less its own holidays.
+- A task takes at least one working day.
+- A row whose slack alone has changed hasn't moved. The baseline holds each task's earliest start and end.
+- A plan behind a link that leads out of the working folder is refused.
+- Undo has no limit.
+- An export gives every missed deadline's chain in full.
 - A wait belongs to one link. It begins the day after the earlier task ends, and the next task starts on the first working day after it.
 - If a wait could run through a weekend or a holiday instead, the tasks before it have slack. So the critical tasks may not reach back to the start, and a task in a missed deadline's chain may have slack.
 - A task that ends on its deadline meets it. A plan with an impossible deadline is accepted, and shown as such.

@@ -7,6 +7,8 @@ A task table for the terminal. Enter tasks, their lengths in working days, the t
     tmp/main tmp/move.json                        # opens a plan, or begins one if there's no such file
     tmp/main tmp/move.json --print                # prints the table and its bars
 
+A plan behind a link that leads out of the working folder is refused, as `shared/plan.json` is if `shared` links to another disk. Give its real path instead.
+
 The example misses its last deadline by a day. Press `!` to see the chain that breaks it, and Esc to go back. Press `b` to save a baseline, move to task 8 and press `-`: the finish comes forward, and the deadline is met. Each edit is saved as it's made. If the plan's file can't take it, as when someone else has changed that, the screen says so and names a spare file that has your version. An export asks before it replaces an earlier one, unless that's this session's own and untouched, or has the same text.
 
 | Key | Does | Key | Does |
