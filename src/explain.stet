@@ -69,9 +69,10 @@ pub fn missed_deadline(schedule: Schedule, row: Size) -> Text {
   "Task {task.id} misses its deadline, {long_date(deadline.day_number())}, by {working_days(overrun)}"
 }
 
-// As in "1 Order → wait 5 days → 2 Install".
-pub fn chain_in_brief(schedule: Schedule, row: Size) -> Text {
-  parts = schedule.chain_to(row).map(link => {
+// As in "1 Order → wait 5 days → 2 Install". It stops after `max_tasks`.
+pub fn chain_in_brief(schedule: Schedule, row: Size, max_tasks: Size) -> Text {
+  chain = schedule.chain_to(row)
+  parts = chain.first_items(max_tasks).map(link => {
     name = title(schedule.plan.tasks[link.row])
     if link.wait == 0 { name } else { "{waiting(link.wait)} → {name}" }
   })

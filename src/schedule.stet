@@ -186,6 +186,7 @@ pub proof fn a_move_is_never_zero(schedule: Schedule, was: DayNumber, now: DayNu
 
   // The new end is a day of work, and it's among those that are counted.
   prove rules.works_on(schedule.plan, now)
+
   calendar_counts_right(schedule.plan, schedule.network.calendar, was + 1, now + 1)
   calendar_counts_right(schedule.plan, schedule.network.calendar, now, was)
   calendar.tally_counts_working_days(schedule.network.calendar, now)

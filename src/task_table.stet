@@ -90,7 +90,7 @@ fn least_width(version: Version, column: Column, screen_width: Size) -> Size {
   tasks = version.schedule.plan.tasks
   match column {
     :marks => 2
-    :id => "{tasks.map(task => task.id).max() else 1}".size
+    :id => "{tasks.max_by(task => task.id)?.id else 1}".size
     :task => widest_in_view(version, column, row => name_width(tasks[row].name))
     :days => column.title.size
     :after => 3

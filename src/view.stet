@@ -168,8 +168,10 @@ fn main_screen(edit app: App, width: Size, height: Size, is_hidden: Bool) -> Boo
   for line in details[..heights.details] { ui.label(line) }
   if alarm is some(text) { paragraph(text, heights.alarm, alarm_style) }
   if late_row is some(row) and heights.chain > 0 {
+    // Each task takes several columns, so this many overflow two lines.
+    chain = explain.chain_in_brief(version.schedule, row, max_tasks: width)
     ui.column(height: :at_most(heights.chain), padding: (2, 0), () => {
-      ui.text(explain.chain_in_brief(version.schedule, row), style: Style { color: :red })
+      ui.text(chain, style: Style { color: :red })
     })
   }
 

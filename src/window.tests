@@ -7,8 +7,8 @@ import extra/tui
 import ./columns { Column }
 import ./explain
 import ./model { Few, Sketch }
-import ./plan { Plan, Task }
-import ./samples { example }
+import ./plan { Plan, Predecessor, Task }
+import ./samples { example, january }
 import ./screen { Screen, down, saved_plan }
 import ./wording
 
@@ -304,4 +304,14 @@ test "after any time in a window that's too small, all is as it was" (
     expect frame.runs() == expected.runs() and frame.cursor == expected.cursor
     expect screen.app.editor.plan() == left_alone.app.editor.plan()
   }
+}
+
+test "a chain that's too long for its two lines fills them, and ends in an ellipsis" {
+  var tasks = List.filled_by(300, at => Task { id: at + 1, name: "A", days: 1 })
+  for at in 1..tasks.size { tasks[at].after = [Predecessor { task: at }] }
+  tasks[299].deadline = january(4)
+  var screen = Screen.new(Plan { start: january(4), tasks }, (each(60, 200), 24))
+  text = screen.press("")
+  lines = text.lines().filter(line => line.contains("→"))
+  expect lines.size == 2 and lines[0].starts_with("1 A → 2 A → ") and lines[1].ends_with("…")
 }
