@@ -169,7 +169,6 @@ pub fn Schedule.finish_shift(self, from: DayNumber, to: DayNumber) -> Int {
     }
 
   proof calendar_counts_right(@plan, @network.calendar, from + 1, to + 1)
-  proof calendar_counts_right(@plan, @network.calendar, to, from)
   if to >= from {
     @calendar().working_days(from + 1, to + 1)
   } else {
@@ -187,7 +186,5 @@ pub proof fn a_move_is_never_zero(schedule: Schedule, was: DayNumber, now: DayNu
   // The new end is a day of work, and it's among those that are counted.
   prove rules.works_on(schedule.plan, now)
 
-  calendar_counts_right(schedule.plan, schedule.network.calendar, was + 1, now + 1)
   calendar_counts_right(schedule.plan, schedule.network.calendar, now, was)
-  calendar.tally_counts_working_days(schedule.network.calendar, now)
 }
