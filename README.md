@@ -48,12 +48,13 @@ The proofs take the claims of Stet's own libraries as given, such as those on da
 ## What's checked as it runs
 - That the tasks have been put in an order in which each follows only earlier ones, each time that a plan is scheduled.
 - Numbers, names and dates, as they're typed or read from a file.
+- That the heading and a missed deadline each need at most two lines, which the sharing of rows relies on.
 
 ## What's only tested
 - That a plan that's refused for a circle has that circle. This is tried on every way of linking four tasks.
 - That what's drawn or exported is what was worked out. After generated edits of every kind, each row's text and highlight are compared with a slow planner that walks day by day (src/model.tests). On generated plans, so are the alarms for missed deadlines, and the bars.
 - That the Moved column, the heading and the export give a move's count for the right two dates.
-- The baseline's finish and its count of deleted tasks, and the warning that a deadline would break before the slack runs out. These use that planner too.
+- The baseline's finish and its count of deleted tasks, and the warning that a deadline would break before the slack runs out. These and the moves use that planner too.
 - That a window from 60 by 12 upward shows the selected row, whole cells and each message, and that a smaller one takes no key but q and loses nothing. That's tried on generated plans, sizes and keys.
 - Reading what's typed, the keys, and what each kind of edit does to the plan.
 - Saving: that a save that's due is made, even at q, Ctrl-C, SIGTERM or SIGHUP, that it doesn't replace someone else's changes, and that a spare file has the plan if its own can't. That's tried with simulated crashes, power cuts, disk faults and several copies at once.
