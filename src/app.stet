@@ -10,6 +10,7 @@ import ./plan_file { PlanFile }
 import ./prompt { Prompt, Question }
 import ./schedule { Schedule }
 import ./task_form { TaskForm }
+import ./today { today }
 
 pub data Notice { text: Text = "", is_refusal: Bool = false }
 
@@ -156,6 +157,10 @@ pub fn App.lengthen(edit self, change: Int) {
 pub fn App.ask(edit self, question: Question) {
   typed = match question {
     :start => @editor.plan().start.text()
+    :status_date => today().text() catch e {
+      @mode = :asking(Prompt { question, error: "Can't tell today's date: {e}" })
+      return
+    }
     :holidays => ""
     :export => @export_name
   }
@@ -166,6 +171,7 @@ pub fn App.ask(edit self, question: Question) {
 pub fn App.answer(edit self, question: Question, typed: Str) {
   match question {
     :start => @enter_start(typed)
+    :status_date => @enter_status_date(typed)
     :holidays => @enter_holidays(typed)
     :export => @export_to(typed.trim(), agreed: none)
   }
@@ -174,6 +180,12 @@ pub fn App.answer(edit self, question: Question, typed: Str) {
 fn App.enter_start(edit self, typed: Str) {
   date = Date.parse(typed.trim()) else return @refuse(not_a_date(typed))
   if @apply(:set_start(date)) { @mode = :tasks }
+}
+
+fn App.enter_status_date(edit self, typed: Str) {
+  date = Date.parse(typed.trim())
+  if date is none and not typed.is_blank() { return @refuse(not_a_date(typed)) }
+  if @apply(:set_status_date(date)) { @mode = :tasks }
 }
 
 fn App.enter_holidays(edit self, typed: Str) {

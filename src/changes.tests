@@ -11,6 +11,7 @@ pub type Change =
   | set_deadline(row: Few, Offset?)
   | toggle_holiday(Offset)
   | set_start(Few)
+  | set_status_date(Offset?)
   | add_task(days: Few)
   | delete_task(row: Few)
   | swap_rows(Few, Few)
@@ -36,6 +37,7 @@ pub fn Change.edit_for(self, plan: Plan, unused_id: TaskId) -> Edit? {
       Edit.remove_holiday(sketch_date(offset))
     :toggle_holiday(offset) => Edit.add_holidays([sketch_date(offset)])
     :set_start(offset) => Edit.set_start(sketch_date(offset))
+    :set_status_date(offset) => Edit.set_status_date(offset.map(days => sketch_date(days)))
     :add_task(days) =>
       Edit.add_task(Task { id: unused_id, name: "Job {unused_id}", days: days + 1 })
     :delete_task(row) => Edit.delete_task(try row_in(plan, row))

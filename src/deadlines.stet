@@ -57,14 +57,14 @@ pub spec fn allows_alone(plan: Plan, chain: [ChainRow], dates: [Span]) -> Bool {
     link.row < plan.tasks.size
       and rules.fits(plan, plan.tasks[link.row], dates[i])
       and if i == 0 {
-        plan.start.day_number() <= dates[i].start
+        rules.is_open(plan, dates[i].start)
       } else {
         dates[i - 1].finish + link.wait < dates[i].start
       }
   }
 }
 
-// Returns the tasks that keep this one from finishing sooner, from the project's start to itself.
+// Returns the tasks that keep this one from finishing sooner, from the first of them to itself.
 pub fn Schedule.chain_to(self, row: Size) -> List<ChainRow> {
   claim is_chain(@plan, result) and result[result.size - 1].row == row
 
@@ -86,6 +86,20 @@ pub fn Schedule.chain_to(self, row: Size) -> List<ChainRow> {
   }
 
   chain
+}
+
+// What holds the first task of a chain.
+pub type Origin = project_start | status_date(Date)
+
+// In a tie, it's the project's start.
+pub fn Schedule.origin(self, chain: [ChainRow]) -> Origin {
+  start = @timing(chain[0].row).earliest.start
+  if @plan.status_date is some(status)
+      and @calendar().working_days(@plan.start.day_number(), start) > 0 {
+    :status_date(status)
+  } else {
+    :project_start
+  }
 }
 
 // Each task of a traced chain finishes no sooner on its own than it does in the schedule.

@@ -12,6 +12,7 @@ pub type Edit =
   | delete_task(row: Size)
   | swap_rows(Size, Size)
   | set_start(Date)
+  | set_status_date(Date?)
   | add_holidays(List<Date>)
   | remove_holiday(Date)
   | save_baseline
@@ -87,6 +88,7 @@ pub fn edited(schedule: Schedule, change: Edit) -> Plan {
     }
     :swap_rows(a, b) => plan.tasks.swap(a, b)
     :set_start(date) => plan.start = date
+    :set_status_date(date) => plan.status_date = date
     :add_holidays(dates) => {
       plan.holidays.extend(dates)
       plan.holidays.sort_by(date => date.day_number())
@@ -112,6 +114,8 @@ fn describe(before: Plan, change: Edit) -> Text {
     }
     :swap_rows(row, _) => "Reordered task {before.tasks[row].id}"
     :set_start(date) => "Start set to {date}"
+    :set_status_date(some(date)) => "Status date set to {date}"
+    :set_status_date(none) => "Removed the status date"
     :add_holidays([date]) => "Added holiday {date}"
     :add_holidays(dates) => "Added {dates.size} holidays"
     :remove_holiday(date) => "Removed holiday {date}"

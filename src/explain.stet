@@ -77,13 +77,21 @@ pub fn chain_in_brief(schedule: Schedule, row: Size, max_tasks: Size) -> Text {
     if link.wait == 0 { name } else { "{waiting(link.wait)} → {name}" }
   })
 
-  parts.join(" → ")
+  origin = if schedule.origin(chain) is :status_date(_) { "status date → " } else { "" }
+  origin + parts.join(" → ")
 }
 
-// Has a line for the project's start, and for each task and wait from there to this row.
+// Has a line for what holds the chain's first task, and for each task and wait from there to this
+// row.
 pub fn chain_in_full(schedule: Schedule, row: Size) -> Text {
-  var rows: List<List<Text>> = [[iso_date(schedule.plan.start.day_number()), "", "project starts"]]
-  for link in schedule.chain_to(row) {
+  chain = schedule.chain_to(row)
+  var rows = List<List<Text>>()
+  match schedule.origin(chain) {
+    :project_start => rows.push([schedule.plan.start.text(), "", "project starts"])
+    :status_date(status) => rows.push([status.text(), "", "status date"])
+  }
+
+  for link in chain {
     if link.wait > 0 { rows.push(["", "", waiting(link.wait)]) }
     task = schedule.plan.tasks[link.row]
     rows.push([range(schedule.timing(link.row).earliest), "{task.days}d", title(task)])

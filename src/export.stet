@@ -41,7 +41,8 @@ fn summary(version: Version) -> Text {
     rows.push(["Holidays", plan.holidays.map(date => date.text()).join(" ")])
   }
 
-  unicode.format_table(rows, [])
+  as_of = plan.status_date.map(date => "{wording.as_of(date)}\n") else ""
+  as_of + unicode.format_table(rows, [])
 }
 
 fn task_table(version: Version) -> Text {

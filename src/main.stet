@@ -6,13 +6,12 @@ import io
 import screen_io { ScreenIo }
 import system
 import terminal
-import time { Date }
-import zone
 import extra/term_ui as ui
 import ./app { App }
 import ./export
 import ./plan { Plan }
 import ./plan_file
+import ./today { today }
 import ./view
 
 // A file can only be replaced by one of these two saves, which both check what was there.
@@ -31,9 +30,8 @@ const time_to_stop = 5s
 
 type Failure { message: Text }
 
-fn today() -> Date {
-  local = zone.local(system.time_zone()) catch e { fail Failure { message: "{e}" } }
-  local.to_local(Clock.now()).date
+fn new_plan() -> Plan {
+  Plan { start: today() catch e { fail Failure { message: "{e}" } } }
 }
 
 fn load(path: Path, may_be_new: Bool) -> App {
@@ -45,7 +43,7 @@ fn load(path: Path, may_be_new: Bool) -> App {
     fail Failure { message: "there's no such plan: {path.display()}" }
   }
 
-  plan = saved else Plan { start: today() }
+  plan = saved else new_plan()
   App.new(file, plan) catch problem {
     fail Failure { message: "can't schedule the plan. {problem.message()}" }
   }

@@ -7,7 +7,7 @@ import ./plan { Plan, Predecessor, Task, TaskId }
 pub type Few = Int where 0 <= it <= 9
 pub type Offset = Int where 0 <= it <= 40
 pub data TaskSketch { days: Few, row: Few, after: [(Few, Few)?; 3], deadline: Offset? }
-pub data Sketch { start: Few, holidays: List<Offset>, tasks: [TaskSketch?; 8] }
+pub data Sketch { start: Few, status: Offset?, holidays: List<Offset>, tasks: [TaskSketch?; 8] }
 
 // Builds a plan with no circles, whose rows are in any order. It runs over a new year.
 pub fn Sketch.plan(self) -> Plan {
@@ -26,7 +26,8 @@ pub fn Sketch.plan(self) -> Plan {
   }
 
   holidays = @holidays.map(offset => sketch_date(offset))
-  Plan { start: sketch_date(@start), holidays, tasks }
+  status_date = @status.map(offset => sketch_date(offset))
+  Plan { start: sketch_date(@start), status_date, holidays, tasks }
 }
 
 pub fn sketch_date(offset: Offset) -> Date {
@@ -73,6 +74,7 @@ pub fn carry_out(plan: Plan, slipping: Int = 0, slip: Int = 0) -> Map<TaskId, (D
   var dates = Map<TaskId, (Date, Date)>()
   for task in plan.tasks.sorted_by(task => task.id) {
     var ready = plan.start
+    if plan.status_date is some(status) and not status.is_before(ready) { ready = later(status, 1) }
     for before in task.after {
       (_, finish) = dates.get(before.task) else panic("it has a lower number")
       if later(finish, before.wait + 1).is_after(ready) { ready = later(finish, before.wait + 1) }

@@ -1,7 +1,7 @@
 // The critical path method, on steps that are already in order, so that each follows only earlier
 // ones. This module knows nothing of names, task numbers or the screen.
 import time { DayNumber }
-import ./calendar { Calendar, Length, Span, last_day, max_days, tally_never_falls }
+import ./calendar { Boundary, Calendar, Length, Span, last_day, max_days, tally_never_falls }
 
 // A waiting period is in calendar days, so it runs through weekends and holidays.
 pub type Wait = Int where 0 <= it <= max_days
@@ -10,7 +10,8 @@ pub type Wait = Int where 0 <= it <= max_days
 pub data Link { from: Size, wait: Wait = 0 }
 pub data Step { length: Length, after: List<Link> = [] }
 
-pub data Network { calendar: Calendar, start: DayNumber, steps: List<Step> }
+// `start` is the first day on which work may be placed.
+pub data Network { calendar: Calendar, start: Boundary, steps: List<Step> }
   where every at, step in steps {
     every link in step.after { link.from < at }
   }
@@ -18,7 +19,7 @@ pub data Network { calendar: Calendar, start: DayNumber, steps: List<Step> }
 // The work wouldn't be finished by the end of the year 9999.
 pub data PastCalendar {}
 
-// These dates for one step obey the calendar, the project's start and the step's links.
+// These dates for one step obey the calendar, the network's start and the step's links.
 pub spec fn Network.allows_step(self, spans: [Span], at: Int) -> Bool {
   0 <= at < spans.size
     and at < @steps.size
@@ -37,7 +38,7 @@ pub spec fn Network.starts_promptly(self, span: Span, ready: Int) -> Bool {
   @calendar.tally(span.start) == @calendar.tally(ready)
 }
 
-// Each step starts as soon as the project does, or as soon as one of its waits is over.
+// Each step starts as soon as the network does, or as soon as one of its waits is over.
 pub spec fn Network.is_prompt(self, spans: [Span]) -> Bool {
   spans.size <= @steps.size and every at, span in spans {
     @starts_promptly(span, @start) or any link in @steps[at].after {
@@ -79,7 +80,7 @@ pub fn Network.earliest(self) -> List<Span> {
 }
 
 // Returns the first day on which nothing holds a step back. It may not be a working day.
-fn ready_day(start: DayNumber, after: [Link], spans: [Span]) -> Int {
+fn ready_day(start: Boundary, after: [Link], spans: [Span]) -> Int {
   require every link in after { link.from < spans.size }
   claim start <= result and every link in after { spans[link.from].finish + link.wait < result }
   claim result == start or any link in after { spans[link.from].finish + link.wait + 1 == result }
@@ -250,13 +251,13 @@ pub fn Network.timings_to_finish(self, earliest: [Span]) -> List<Timing> {
 // One step of a chain, and the wait between the step before it and this one.
 pub data ChainLink { at: Size, wait: Wait }
 
-// Returns the steps that keep `last` from starting sooner, from the project's start up to `last`
+// Returns the steps that keep `last` from starting sooner, from the network's start up to `last`
 // itself. If several chains tie, this takes each step's first link among them.
 pub fn Network.chain_to(self, earliest: [Span], last: Size) -> List<ChainLink> {
   require last < earliest.size
   proved require @allows(earliest) and @is_prompt(earliest)
 
-  // **The chain is the cause.** It begins as the project does, and has no idle working day.
+  // **The chain is the cause.** It begins as the network does, and has no idle working day.
   claim result.size > 0 and result[result.size - 1].at == last and result[0].wait == 0
   claim @starts_promptly(earliest[result[0].at], @start)
   claim every i in 1..result.size { @drives(earliest, result[i - 1].at, result[i]) }

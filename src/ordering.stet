@@ -58,7 +58,7 @@ pub spec fn is_step_of(plan: Plan, order: Order, task: Task, step: Step) -> Bool
 // The network has all that the user typed about dates, and nothing else.
 pub spec fn is_network_of(plan: Plan, network: Network, order: Order) -> Bool {
   is_calendar_of(plan, network.calendar)
-    and network.start == plan.start.day_number()
+    and network.start == first_open_day(plan)
     and has_unique_ids(plan)
     and order.pairs(plan.tasks.size)
     and network.steps.size == plan.tasks.size
@@ -86,7 +86,14 @@ pub fn network_of(plan: Plan) -> (Network, Order) {
     after: links[row].map(link => Link { from: order.step_of_row[link.from], wait: link.wait }),
   })
 
-  (Network { calendar: calendar_of(plan), start: plan.start.day_number(), steps }, order)
+  (Network { calendar: calendar_of(plan), start: first_open_day(plan), steps }, order)
+}
+
+pub fn first_open_day(plan: Plan) -> Boundary {
+  claim rules.is_open(plan, result) and not rules.is_open(plan, result - 1)
+
+  status = plan.status_date else return plan.start.day_number()
+  max(plan.start.day_number(), status.day_number() + 1)
 }
 
 fn calendar_of(plan: Plan) -> Calendar {

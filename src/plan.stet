@@ -32,6 +32,8 @@ pub data SavedDates { task: TaskId, start: Date, finish: Date }
 
 pub data Plan {
   start: Date,
+  // The last day that has been reported on. Work that's still to do starts after it.
+  status_date: Date? = none,
   holidays: List<Date> = [],
   tasks: List<Task> = [],
   baseline: List<SavedDates>? = none,

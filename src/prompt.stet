@@ -2,10 +2,11 @@
 import extra/term_ui as ui
 import ./task_table { alarm_style }
 
-pub table Question | title: Str                        | hint: Str {
-  start            | "Project start"                   | "YYYY-MM-DD"
-  holidays         | "Add holidays"                    | "YYYY-MM-DD, or several with spaces between"
-  export           | "Export to a file in this folder" | "a file name"
+pub table Question | title: Str                              | hint: Str {
+  start            | "Project start"                         | "YYYY-MM-DD"
+  status_date      | "Status date: the last day reported on" | "YYYY-MM-DD, or leave empty to remove it"
+  holidays         | "Add holidays"                          | "YYYY-MM-DD, or several with spaces between"
+  export           | "Export to a file in this folder"       | "a file name"
 }
 
 pub data Prompt { question: Question, typed: Text = "", error: Text = "" }

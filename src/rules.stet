@@ -24,12 +24,19 @@ pub spec fn fits(plan: Plan, task: Task, span: Span) -> Bool {
     and working_days(plan, span.start, span.finish + 1) == task.days
 }
 
-// **Rule 2.** The project could be carried out on these dates. No task starts before the project
-// does, or before the tasks that it follows have finished and their waits have passed.
+// **Rules 2 and 11.** Work that's still to do may lie on this day. The project has started, and the
+// day hasn't been reported on.
+pub spec fn is_open(plan: Plan, day: Int) -> Bool {
+  plan.start.day_number() <= day
+    and if plan.status_date is some(status) { status.day_number() < day }
+}
+
+// **Rule 2.** The project could be carried out on these dates. Each task starts on an open day,
+// after the tasks that it follows have finished and their waits have passed.
 pub spec fn allows(plan: Plan, dates: [Span]) -> Bool {
   dates.size == plan.tasks.size and every row, task in plan.tasks {
     fits(plan, task, dates[row])
-      and plan.start.day_number() <= dates[row].start
+      and is_open(plan, dates[row].start)
       and every before in task.after { is_over(plan, dates, before, dates[row].start) }
   }
 }

@@ -18,6 +18,7 @@ const help = """
   d          delete the task                x   export to a text file
   K J        move the row up or down        s   set the project's start
   u r        undo, redo                     h   list, add and delete holidays
+  t          set the status date: the last day that you've reported on
   q          quit (each edit is saved as it's made)
 
   *          critical: the task has no slack
@@ -138,7 +139,7 @@ fn main_screen(edit app: App, width: Size, height: Size, is_hidden: Bool) -> Boo
   version = app.editor.current
   late_row = app.late_row_from(app.selected)
   (top, alarm) =
-    (heading(version.value), late_row.map(row => deadline_alarm(version.schedule, row)))
+    (heading(version.value, width), late_row.map(row => deadline_alarm(version.schedule, row)))
   details = if app.selected_task() is none {
     ["There are no tasks yet. Press a to add one."]
   } else {
@@ -197,7 +198,16 @@ fn deadline_alarm(schedule: Schedule, row: Size) -> Text {
   "! {explain.missed_deadline(schedule, row)}{more}"
 }
 
-fn heading(version: Version) -> List<Run> {
+// The status date comes last, and takes a line of its own sooner than be split between two.
+fn heading(version: Version, width: Size) -> List<Run> {
+  dates = project_dates(version)
+  as_of = wording.as_of(version.schedule.plan.status_date else return dates)
+  joined = dates + [Run { text: "   {as_of}" }]
+  is_room = tui.wrap(joined, width).size == tui.wrap(dates, width).size
+  if is_room { joined } else { dates + [Run { text: "\n{as_of}" }] }
+}
+
+fn project_dates(version: Version) -> List<Run> {
   start = wording.long_date(version.schedule.plan.start.day_number())
   finish = version.schedule.finish else return [Run { text: "Start {start}" }]
   moved = version.comparison?.finish is some(was) and was != finish
@@ -232,6 +242,7 @@ fn handle_keys(edit app: App, width: Size) {
   if ui.is_pressed(:char('+')) or ui.is_pressed(:char('=')) { app.lengthen(1) }
   if ui.is_pressed(:char('-')) { app.lengthen(-1) }
   if ui.is_pressed(:char('s')) { app.ask(:start) }
+  if ui.is_pressed(:char('t')) { app.ask(:status_date) }
   if ui.is_pressed(:char('h'), help: "holidays") { app.mode = :holidays(0) }
   if ui.is_pressed(:char('b'), help: "baseline") { _ = app.apply(:save_baseline) }
   if ui.is_pressed(:char('x'), help: "export") { app.ask(:export) }

@@ -172,6 +172,10 @@ fn Screen.check_messages(edit self) {
   (text, schedule) = (without_spaces(@render().text()), @app.editor.current.schedule)
   var wanted = List<Text>()
   if schedule.finish is some(finish) { wanted.push("Finish {wording.long_date(finish)}") }
+  if schedule.plan.status_date is some(status) {
+    expect @render().text().contains("As of {wording.long_date(status.day_number())}")
+  }
+
   if @app.late_row_from(@app.selected) is some(row) {
     wanted.push(explain.missed_deadline(schedule, row))
   }
@@ -260,6 +264,7 @@ const any_gestures: List<Text> = [
   "b",
   "h",
   "s",
+  "t",
   "x",
   "x\r",
   "?",

@@ -13,6 +13,9 @@ pub fn long_date(day: DayNumber) -> Text {
   "{weekday_names[date.weekday() - 1]} {date}"
 }
 
+// As in "As of Wed 2027-03-24".
+pub fn as_of(status_date: Date) -> Text { "As of {long_date(status_date.day_number())}" }
+
 pub fn working_days(count: Int) -> Text { count.with_noun("working day", "working days") }
 
 // Says how a date moved, as in "2 working days later".
