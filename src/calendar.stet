@@ -80,6 +80,13 @@ pub fn Calendar.working_days(self, from: Boundary, to: Boundary) -> Int {
   @count_before(to) - @count_before(from)
 }
 
+pub fn Calendar.is_working_day(self, day: DayNumber) -> Bool {
+  claim result == @works_on(day)
+
+  proof tally_counts_working_days(self, day)
+  @working_days(day, day + 1) == 1
+}
+
 // Finds the working day that has this count before it.
 fn Calendar.day_at(self, count: Int) -> DayNumber? {
   claim (result is not none) == (@tally(first_day) <= count < @tally(last_day + 1))

@@ -8,7 +8,9 @@ pub type Wait = Int where 0 <= it <= max_days
 
 // `from` is the position of the step that has to finish first.
 pub data Link { from: Size, wait: Wait = 0 }
-pub data Step { length: Length, after: List<Link> = [] }
+
+// A step that's `done` stays on those dates, whatever its length and its links.
+pub data Step { length: Length, after: List<Link> = [], done: Span? = none }
 
 // `start` is the first day on which work may be placed.
 pub data Network { calendar: Calendar, start: Boundary, steps: List<Step> }
@@ -19,13 +21,18 @@ pub data Network { calendar: Calendar, start: Boundary, steps: List<Step> }
 // The work wouldn't be finished by the end of the year 9999.
 pub data PastCalendar {}
 
-// These dates for one step obey the calendar, the network's start and the step's links.
+// These dates for one step are those that it was done on, or else they obey the calendar, the
+// network's start and the step's links.
 pub spec fn Network.allows_step(self, spans: [Span], at: Int) -> Bool {
   0 <= at < spans.size
     and at < @steps.size
-    and @calendar.fits(spans[at], @steps[at].length)
-    and @start <= spans[at].start
-    and every link in @steps[at].after { spans[link.from].finish + link.wait < spans[at].start }
+    and if @steps[at].done is some(span) {
+      spans[at] == span
+    } else {
+      @calendar.fits(spans[at], @steps[at].length)
+        and @start <= spans[at].start
+        and every link in @steps[at].after { spans[link.from].finish + link.wait < spans[at].start }
+    }
 }
 
 // The project could be carried out on these dates.
@@ -38,10 +45,11 @@ pub spec fn Network.starts_promptly(self, span: Span, ready: Int) -> Bool {
   @calendar.tally(span.start) == @calendar.tally(ready)
 }
 
-// Each step starts as soon as the network does, or as soon as one of its waits is over.
+// Each step that isn't done starts as soon as the network does, or as soon as one of its waits is
+// over.
 pub spec fn Network.is_prompt(self, spans: [Span]) -> Bool {
   spans.size <= @steps.size and every at, span in spans {
-    @starts_promptly(span, @start) or any link in @steps[at].after {
+    @steps[at].done is not none or @starts_promptly(span, @start) or any link in @steps[at].after {
       @starts_promptly(span, spans[link.from].finish + link.wait + 1)
     }
   }
@@ -60,6 +68,11 @@ pub fn Network.earliest(self) -> List<Span> {
   for at, step in @steps {
     invariant spans.size == at and @is_prompt(spans)
     invariant every done in 0..at { @allows_step(spans, done) }
+
+    if step.done is some(span) {
+      spans.push(span)
+      continue
+    }
 
     ready = ready_day(@start, step.after, spans)
     prove every other: List<Span> {
@@ -99,6 +112,7 @@ pub proof fn nothing_is_earlier(network: Network, prompt: [Span], other: [Span],
   claim prompt[at].start <= other[at].start and prompt[at].finish <= other[at].finish
   decreases at
 
+  if network.steps[at].done is not none { return }
   prove every link in network.steps[at].after {
     prompt[link.from].finish <= other[link.from].finish
   } by {
@@ -137,12 +151,19 @@ fn Network.latest(self, earliest: [Span], limits: [DayNumber]) -> List<Span> {
     invariant meets(earliest, dues)
       and every any_step in 0..dues.size { dues[any_step] <= limits[any_step] }
     invariant every done in at..spans.size {
-      @calendar.fits(spans[done], @steps[done].length)
-        and earliest[done].start <= spans[done].start
+      earliest[done].start <= spans[done].start
         and spans[done].finish <= dues[done]
-        and every link in @steps[done].after { dues[link.from] + link.wait < spans[done].start }
+        and if @steps[done].done is none {
+          @calendar.fits(spans[done], @steps[done].length)
+            and every link in @steps[done].after { dues[link.from] + link.wait < spans[done].start }
+        }
     }
 
+    invariant every fixed in 0..spans.size {
+      if @steps[fixed].done is not none { spans[fixed] == earliest[fixed] }
+    }
+
+    if step.done is not none { continue }
     span = @calendar.last_span(dues[at], step.length) else panic("the earliest dates fit")
     spans[at] = span
     make_room(edit dues, step.after, span.start)
@@ -168,10 +189,11 @@ fn make_room(edit dues: [DayNumber], after: [Link], start: DayNumber) {
   }
 }
 
-// Slack is in working days.
-pub data Timing { earliest: Span, latest: Span, slack: Size }
+// The dates of the work that's still to do, and its slack in working days. What's done can't move,
+// so it has its own dates as both the earliest and the latest.
+pub data Timing { earliest: Span, latest: Span, slack: Size, is_done: Bool = false }
 
-pub fn Timing.is_critical(self) -> Bool { @slack == 0 }
+pub fn Timing.is_critical(self) -> Bool { @slack == 0 and not @is_done }
 
 // The last day of any work, or none if there's no work.
 pub fn finish_of(spans: [Span]) -> DayNumber? {
@@ -202,8 +224,11 @@ pub fn Network.timings(self, earliest: [Span], limits: [DayNumber]) -> List<Timi
     }
   }
 
-  // **Critical.** A step is critical exactly when its dates can't change.
-  claim every timing in result { timing.is_critical() == (timing.latest == timing.earliest) }
+  // **Critical.** A step is critical exactly when it isn't done, and its dates can't change.
+  claim every at, timing in result { timing.is_done == (@steps[at].done is not none) }
+  claim every timing in result {
+    timing.is_critical() == (not timing.is_done and timing.latest == timing.earliest)
+  }
 
   latest = @latest(earliest, limits)
   prove every at in 0..earliest.size {
@@ -211,14 +236,17 @@ pub fn Network.timings(self, earliest: [Span], limits: [DayNumber]) -> List<Timi
       latest[at] == earliest[at]
     }
   } by {
-    calendar.order_follows_tally(@calendar, latest[at], earliest[at], @steps[at].length)
-    calendar.order_follows_tally(@calendar, earliest[at], latest[at], @steps[at].length)
+    if @steps[at].done is none {
+      calendar.order_follows_tally(@calendar, latest[at], earliest[at], @steps[at].length)
+      calendar.order_follows_tally(@calendar, earliest[at], latest[at], @steps[at].length)
+    }
   }
 
   List.filled_by(earliest.size, at => Timing {
     earliest: earliest[at],
     latest: latest[at],
     slack: @calendar.working_days(earliest[at].start, latest[at].start),
+    is_done: @steps[at].done is not none,
   })
 }
 
@@ -235,7 +263,11 @@ pub fn Network.timings_to_finish(self, earliest: [Span]) -> List<Timing> {
     timing.slack == @calendar.tally(timing.latest.start) - @calendar.tally(timing.earliest.start)
   }
 
-  claim every timing in result { timing.is_critical() == (timing.latest == timing.earliest) }
+  claim every at, timing in result { timing.is_done == (@steps[at].done is not none) }
+  claim every timing in result {
+    timing.is_critical() == (not timing.is_done and timing.latest == timing.earliest)
+  }
+
   claim every other: List<Span> {
     if @allows(other)
         and finish_of(earliest) is some(end)
@@ -251,15 +283,17 @@ pub fn Network.timings_to_finish(self, earliest: [Span]) -> List<Timing> {
 // One step of a chain, and the wait between the step before it and this one.
 pub data ChainLink { at: Size, wait: Wait }
 
-// Returns the steps that keep `last` from starting sooner, from the network's start up to `last`
-// itself. If several chains tie, this takes each step's first link among them.
+// Returns the steps that keep `last` from starting sooner, from the network's start or a step
+// that's done up to `last` itself. If several chains tie, this takes each step's first link among
+// them.
 pub fn Network.chain_to(self, earliest: [Span], last: Size) -> List<ChainLink> {
   require last < earliest.size
   proved require @allows(earliest) and @is_prompt(earliest)
 
-  // **The chain is the cause.** It begins as the network does, and has no idle working day.
+  // **The chain is the cause.** It begins as the network does, or with a step that's done, and has
+  // no idle working day.
   claim result.size > 0 and result[result.size - 1].at == last and result[0].wait == 0
-  claim @starts_promptly(earliest[result[0].at], @start)
+  claim @begins_chain(earliest, result[0].at)
   claim every i in 1..result.size { @drives(earliest, result[i - 1].at, result[i]) }
 
   var backward = List<ChainLink>(), at = last
@@ -284,10 +318,17 @@ pub fn Network.chain_to(self, earliest: [Span], last: Size) -> List<ChainLink> {
   backward.reversed()
 }
 
-// `next` follows the step at `from`, and starts as soon as its wait is over.
+pub spec fn Network.begins_chain(self, spans: [Span], at: Size) -> Bool {
+  at < spans.size
+    and at < @steps.size
+    and (@steps[at].done is not none or @starts_promptly(spans[at], @start))
+}
+
+// `next` isn't done, follows the step at `from`, and starts as soon as its wait is over.
 pub spec fn Network.drives(self, spans: [Span], from: Size, next: ChainLink) -> Bool {
   from < next.at < spans.size
     and next.at < @steps.size
+    and @steps[next.at].done is none
     and @steps[next.at].after.has(Link { from, wait: next.wait })
     and @starts_promptly(spans[next.at], spans[from].finish + next.wait + 1)
 }
@@ -298,9 +339,10 @@ fn Network.driver(self, earliest: [Span], at: Size) -> Link? {
   claim if result is some(link) {
     @drives(earliest, link.from, ChainLink { at, wait: link.wait })
   } else {
-    @starts_promptly(earliest[at], @start)
+    @begins_chain(earliest, at)
   }
 
+  if @steps[at].done is not none { return none }
   for link in @steps[at].after {
     ready = earliest[link.from].finish + link.wait + 1
     if @calendar.working_days(ready, earliest[at].start) == 0 { return link }

@@ -5,6 +5,7 @@ import ./calendar { Boundary, Calendar, Span, tally_counts_working_days }
 import ./network { Link, Network, Step, nothing_is_earlier }
 import ./plan { Plan, Task, TaskId }
 import ./problem { Problem }
+import ./records
 import ./rules
 
 // Translates between the plan's rows and the network's steps.
@@ -45,14 +46,18 @@ pub spec fn is_calendar_of(plan: Plan, calendar: Calendar) -> Bool {
   every day: DayNumber { calendar.works_on(day) == rules.works_on(plan, day) }
 }
 
-// The step has the task's length, and its links in the order that they were typed.
+// The step has the task's days to do or its recorded dates, and its links in the order that they
+// were typed.
 pub spec fn is_step_of(plan: Plan, order: Order, task: Task, step: Step) -> Bool {
-  step.length == task.days and step.after.size == task.after.size and every i, link in step.after {
-    link.wait == task.after[i].wait
-      and link.from < order.row_of_step.size
-      and order.row_of_step[link.from] < plan.tasks.size
-      and plan.tasks[order.row_of_step[link.from]].id == task.after[i].task
-  }
+  step.length == rules.days_to_do(task)
+    and step.done == rules.done_on(task)
+    and step.after.size == task.after.size
+    and every i, link in step.after {
+      link.wait == task.after[i].wait
+        and link.from < order.row_of_step.size
+        and order.row_of_step[link.from] < plan.tasks.size
+        and plan.tasks[order.row_of_step[link.from]].id == task.after[i].task
+    }
 }
 
 // The network has all that the user typed about dates, and nothing else.
@@ -68,7 +73,9 @@ pub spec fn is_network_of(plan: Plan, network: Network, order: Order) -> Bool {
 }
 
 pub fn network_of(plan: Plan) -> (Network, Order) {
-  claim if succeeds { is_network_of(plan, result.0, result.1) }
+  claim if succeeds {
+    is_network_of(plan, result.0, result.1) and rules.has_sound_records(plan)
+  }
 
   // **A refusal is true.** That a circle is real is only tested, as `graph` doesn't claim it.
   claim if fails :repeated_id(id) { plan.tasks.count(task => task.id == id) > 1 }
@@ -77,16 +84,24 @@ pub fn network_of(plan: Plan) -> (Network, Order) {
       and not plan.tasks.any(task => task.id == missing)
   }
 
+  claim if fails :bad_record(id, date, _) {
+    plan.tasks.any(task => task.id == id and rules.has_recorded(task, date))
+      and not rules.may_record(plan, date)
+  }
+
   claim never fails :past_calendar
 
+  days_off = calendar_of(plan)
+  records.check(plan, days_off)
   links = links_by_row(plan)
   order = put_in_order(plan, links)
   steps = order.row_of_step.map(row => Step {
-    length: plan.tasks[row].days,
+    length: records.days_to_do(plan.tasks[row]),
+    done: records.done_on(plan.tasks[row]),
     after: links[row].map(link => Link { from: order.step_of_row[link.from], wait: link.wait }),
   })
 
-  (Network { calendar: calendar_of(plan), start: first_open_day(plan), steps }, order)
+  (Network { calendar: days_off, start: first_open_day(plan), steps }, order)
 }
 
 pub fn first_open_day(plan: Plan) -> Boundary {
@@ -191,7 +206,8 @@ pub proof fn rules_agree(
   claim rules.allows(plan, by_row) == network.allows(by_step)
 
   prove every row, task in plan.tasks {
-    rules.fits(plan, task, by_row[row]) == network.calendar.fits(by_row[row], task.days)
+    rules.fits(plan, task, by_row[row])
+      == network.calendar.fits(by_row[row], rules.days_to_do(task))
   } by {
     calendar_counts_right(plan, network.calendar, by_row[row].start, by_row[row].finish + 1)
   }
@@ -202,8 +218,10 @@ pub proof fn rules_agree(
   } by {
     spec task = plan.tasks[order.row_of_step[at]]
     prove every i, link in step.after {
-      rules.is_over(plan, by_row, task.after[i], by_step[at].start)
-        and by_step[link.from] == by_row[order.row_of_step[link.from]]
+      if step.done is none {
+        rules.is_over(plan, by_row, task.after[i], by_step[at].start)
+          and by_step[link.from] == by_row[order.row_of_step[link.from]]
+      }
     }
   }
 }

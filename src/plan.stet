@@ -18,16 +18,35 @@ pub fn is_name(text: Str) -> Bool {
 // A task that has to finish first, and the calendar days to wait after it.
 pub data Predecessor { task: TaskId, wait: Wait = 0 }
 
+pub data UnderWay { started: Date, days_left: Length }
+
+pub data Done { started: Date, ended: Date }
+  where started.day_number() <= ended.day_number(), "can't have ended before it started"
+
+// What has been recorded of a task that has started.
+pub type Progress = under_way(UnderWay) | done(Done)
+
 pub data Task {
   id: TaskId,
   name: Name,
+  // Once the task has started, this is only the first estimate.
   days: Length,
   after: List<Predecessor> = [],
   // The last day on which the task may finish.
   deadline: Date? = none,
+  progress: Progress? = none,
 }
 
-// A task's earliest dates, as they were when the baseline was saved.
+pub fn Task.is_done(self) -> Bool { @progress is some(:done(_)) }
+
+pub fn Task.started(self) -> Date? {
+  match try @progress {
+    :under_way(record) => record.started
+    :done(record) => record.started
+  }
+}
+
+// A task's Start and End, as they were when the baseline was saved.
 pub data SavedDates { task: TaskId, start: Date, finish: Date }
 
 pub data Plan {

@@ -15,8 +15,8 @@ fn saved() -> Plan? { open("plan.json").1 }
 
 fn starting_on(day: Int) -> Plan { Plan { ..office_move(), start: january(day) } }
 
-test "a plan and its baseline read back the same" (sketch: Sketch) {
-  plan = Plan { ..sketch.plan(), baseline: baseline.capture(Schedule.new(sketch.plan())) }
+test "a plan, its progress and its baseline read back the same" (sketch: Sketch) {
+  plan = Plan { ..sketch.tracked_plan(), baseline: baseline.capture(Schedule.new(sketch.plan())) }
   var file = opened()
   expect saved() is none
   file.save(plan)

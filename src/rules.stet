@@ -1,7 +1,8 @@
 // The spec's rules for a plan's dates, in terms of what the user typed: its rows, task numbers and
 // holidays. Only claims use these, so they're as plain as can be, and call nothing of the
-// scheduler. Each list of dates has a span for each row.
-import time { DayNumber }
+// scheduler. Each list of dates has a span for each row. For a task under way, that's the span of
+// its days left.
+import time { Date, DayNumber }
 import ./calendar { Span, is_weekday }
 import ./plan { Plan, Predecessor, Task }
 
@@ -17,11 +18,47 @@ pub spec fn working_days(plan: Plan, from: Int, to: Int) -> Int {
   working_days(plan, from, to - 1) + if works_on(plan, to - 1) { 1 } else { 0 }
 }
 
-// **Rule 1.** The task begins and ends on working days, and has just its number of them.
+// **Rule 12.** The date is a working day, from the project's start to the status date.
+pub spec fn may_record(plan: Plan, date: Date) -> Bool {
+  plan.status_date is some(status)
+    and plan.start.day_number() <= date.day_number() <= status.day_number()
+    and works_on(plan, date.day_number())
+}
+
+pub spec fn has_recorded(task: Task, date: Date) -> Bool {
+  match task.progress {
+    none => false
+    some(:under_way(record)) => date == record.started
+    some(:done(record)) => date == record.started or date == record.ended
+  }
+}
+
+pub spec fn has_sound_records(plan: Plan) -> Bool {
+  every task in plan.tasks {
+    match task.progress {
+      none => true
+      some(:under_way(record)) => may_record(plan, record.started)
+      some(:done(record)) => may_record(plan, record.started) and may_record(plan, record.ended)
+    }
+  }
+}
+
+// The dates that a task was done on, or none if it isn't done.
+pub spec fn done_on(task: Task) -> Span? {
+  some(:done(record)) = task.progress else return none
+  Span { start: record.started.day_number(), finish: record.ended.day_number() }
+}
+
+// The working days that an unfinished task still needs.
+pub spec fn days_to_do(task: Task) -> Int {
+  if task.progress is some(:under_way(record)) { record.days_left } else { task.days }
+}
+
+// **Rule 1.** The work begins and ends on working days, and has just its number of them.
 pub spec fn fits(plan: Plan, task: Task, span: Span) -> Bool {
   works_on(plan, span.start)
     and works_on(plan, span.finish)
-    and working_days(plan, span.start, span.finish + 1) == task.days
+    and working_days(plan, span.start, span.finish + 1) == days_to_do(task)
 }
 
 // **Rules 2 and 11.** Work that's still to do may lie on this day. The project has started, and the
@@ -31,13 +68,18 @@ pub spec fn is_open(plan: Plan, day: Int) -> Bool {
     and if plan.status_date is some(status) { status.day_number() < day }
 }
 
-// **Rule 2.** The project could be carried out on these dates. Each task starts on an open day,
-// after the tasks that it follows have finished and their waits have passed.
+// **Rule 2.** The project could be carried out on these dates. A done task has its recorded dates.
+// All other work starts on an open day, after the tasks that it follows have finished and their
+// waits have passed.
 pub spec fn allows(plan: Plan, dates: [Span]) -> Bool {
   dates.size == plan.tasks.size and every row, task in plan.tasks {
-    fits(plan, task, dates[row])
-      and is_open(plan, dates[row].start)
-      and every before in task.after { is_over(plan, dates, before, dates[row].start) }
+    if done_on(task) is some(recorded) {
+      dates[row] == recorded
+    } else {
+      fits(plan, task, dates[row])
+        and is_open(plan, dates[row].start)
+        and every before in task.after { is_over(plan, dates, before, dates[row].start) }
+    }
   }
 }
 

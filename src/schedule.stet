@@ -29,16 +29,21 @@ pub type Schedule {
   claim rules.are_earliest(@plan, earliest_of(@timings))
   claim rules.is_finish(earliest_of(@timings), @finish)
 
+  // **Rule 12.** Each recorded date is a working day that has been reported on.
+  claim rules.has_sound_records(@plan)
+
   // **Rule 3.** Slack is the working days up to the latest start that doesn't delay the finish.
   claim if @finish is some(day) { rules.are_latest(@plan, latest_of(@timings), day) }
   claim every timing in @timings {
     timing.slack == rules.working_days(@plan, timing.earliest.start, timing.latest.start)
   }
 
-  // **Rule 4.** A task is critical exactly when it has no slack, and then its dates can't change.
+  // **Rule 4.** A task is critical exactly when it's unfinished and has no slack, and then its
+  // dates can't change.
+  claim every row, timing in @timings { timing.is_done == @plan.tasks[row].is_done() }
   claim every timing in @timings {
-    timing.is_critical() == (timing.slack == 0)
-      and timing.is_critical() == (timing.latest == timing.earliest)
+    timing.is_critical() == (not timing.is_done and timing.slack == 0)
+      and timing.is_critical() == (not timing.is_done and timing.latest == timing.earliest)
   }
 
   // Chains are traced in the network.
@@ -137,6 +142,13 @@ fn keepable_limits(earliest: [Span], deadlines: [DayNumber?]) -> List<DayNumber>
 pub fn Schedule.calendar(self) -> read Calendar { @network.calendar }
 
 pub fn Schedule.timing(self, row: Size) -> Timing { @timings[row] }
+
+// A task's Start and End. For one under way, they take in more than the days left.
+pub fn Schedule.dates(self, row: Size) -> Span {
+  work = @timing(row).earliest
+  started = @plan.tasks[row].started() else return work
+  Span { ..work, start: started.day_number() }
+}
 
 // The row of a task that's followed, and the wait after it.
 pub data RowLink { row: Size, wait: Wait }

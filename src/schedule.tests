@@ -45,15 +45,16 @@ fn as_dates(work: Span) -> (Date, Date) {
 }
 
 test "dates, slack and critical marks agree with the slow planner" (sketch: Sketch) {
-  plan = sketch.plan()
+  plan = sketch.tracked_plan()
   schedule = Schedule.new(plan)
   expect schedule.finish.map(finish => Date.from_day_number(finish)) == model.finish(plan)
   for row, task in plan.tasks {
     timing = schedule.timing(row)
     slack = model.slack(plan, task.id)
-    expect timing.slack == slack and timing.is_critical() == (slack == 0)
-    expect as_dates(timing.earliest) == model.dates_of(plan, task.id)
-    expect as_dates(timing.latest) == model.dates_of(plan, task.id, slip: slack)
+    expect timing.slack == slack and timing.is_critical() == (slack == 0 and not task.is_done())
+    expect as_dates(schedule.dates(row)) == model.dates_of(plan, task.id)
+    expect as_dates(timing.earliest) == model.work_of(plan, task.id)
+    expect as_dates(timing.latest) == model.work_of(plan, task.id, slip: slack)
   }
 }
 
@@ -89,10 +90,11 @@ test "every missed deadline is found, and its chain alone would break it" (sketc
 }
 
 test "a safe slip harms nothing, and a day more does" (sketch: Sketch) {
-  plan = sketch.plan()
+  plan = sketch.tracked_plan()
   schedule = Schedule.new(plan)
   before = (model.finish(plan), model.late_tasks(plan))
   for row, task in plan.tasks {
+    if task.is_done() { continue }
     for extra in 0..=1 {
       slip = schedule.safe_slip(row) + extra
       after = (model.finish(plan, task.id, slip), model.late_tasks(plan, task.id, slip))
