@@ -1,4 +1,4 @@
-// Saves a schedule's earliest dates, and compares later schedules with them.
+// Saves each task's Start and End, and compares later schedules with them.
 import time { Date, DayNumber }
 import ./calendar { Span }
 import ./network
@@ -8,11 +8,11 @@ import ./schedule { Schedule }
 pub fn capture(schedule: Schedule) -> List<SavedDates> {
   claim result.size == schedule.plan.tasks.size
   claim every row, dates in result {
-    dates.task == schedule.plan.tasks[row].id and span_of(dates) == schedule.timing(row).earliest
+    dates.task == schedule.plan.tasks[row].id and span_of(dates) == schedule.dates(row)
   }
 
   List.filled_by(schedule.plan.tasks.size, row => {
-    span = schedule.timing(row).earliest
+    span = schedule.dates(row)
     SavedDates {
       task: schedule.plan.tasks[row].id,
       start: Date.from_day_number(span.start),
@@ -37,7 +37,7 @@ pub data Comparison {
   finish: DayNumber?,
 }
 
-// **Rule 6.** How a task with these earliest dates has moved. If a file that was edited by hand has
+// **Rule 6.** How a task with this Start and End has moved. If a file that was edited by hand has
 // it twice in the baseline, the last entry counts.
 pub spec fn movement_since(saved: [SavedDates], id: TaskId, now: Span) -> Movement {
   dates = saved.last_where(entry => entry.task == id) else return :added
@@ -54,7 +54,7 @@ pub spec fn describes(comparison: Comparison?, schedule: Schedule) -> Bool {
   comparison is some(found)
     and found.movements.size == schedule.plan.tasks.size
     and every row, task in schedule.plan.tasks {
-      found.movements[row] == movement_since(saved, task.id, schedule.timings[row].earliest)
+      found.movements[row] == movement_since(saved, task.id, schedule.dates(row))
     }
 }
 
@@ -64,7 +64,7 @@ pub proof fn only_what_was_seen_is_unmoved(then: Schedule, now: Schedule, row: S
   require now.plan.baseline == capture(then), row < now.plan.tasks.size
   claim compare(now) is some(comparison)
     and (comparison.movements[row] is :unmoved) == any was, task in then.plan.tasks {
-      task.id == now.plan.tasks[row].id and then.timing(was).earliest == now.timing(row).earliest
+      task.id == now.plan.tasks[row].id and then.dates(was) == now.dates(row)
     }
 }
 
@@ -88,7 +88,7 @@ pub fn compare(schedule: Schedule) -> Comparison? {
   Comparison {
     movements: List.filled_by(tasks.size, row => {
       was = spans.get(tasks[row].id) else return Movement.added
-      if was == schedule.timing(row).earliest { :unmoved } else { :moved(was) }
+      if was == schedule.dates(row) { :unmoved } else { :moved(was) }
     }),
     deleted: spans.count((id, _) => not ids.has(id)),
     finish: network.finish_of(spans.values()),

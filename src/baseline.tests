@@ -1,5 +1,5 @@
 import ./changes { Changes }
-import ./editor { Editor }
+import ./editor { Editor, edited }
 import ./model { Sketch }
 import ./plan { Plan, Task }
 import ./samples { day, january, office_move, span }
@@ -65,10 +65,16 @@ test "after edits of any kind, the comparison is the slow planner's" (
   sketch: Sketch,
   changes: Changes,
 ) {
-  var editor = Editor.new(with_baseline(sketch.plan())), saved = sketch.plan()
+  var editor = Editor.new(with_baseline(sketch.tracked_plan())), saved = sketch.tracked_plan()
   for change in changes.filter_map(change => change) {
     unused_id = editor.unused_id() else panic("a sketch has small numbers")
-    _ = editor.apply(change.edit_for(editor.plan(), unused_id) else continue)
+    wanted = change.edit_for(editor.plan(), unused_id) else continue
+    if not model.misrecorded_tasks(edited(editor.current.schedule, wanted)).is_empty() {
+      expect editor.apply(wanted) fails :bad_record(_, _, _)
+      continue
+    }
+
+    _ = editor.apply(wanted)
     plan = editor.plan()
     if change is :save_baseline { saved = plan }
 

@@ -21,10 +21,13 @@ pub table Column | title: Str | is_number: Bool {
 }
 
 pub fn cell(version: Version, row: Size, column: Column, date: fn(DayNumber) -> Text) -> Text {
-  // **The marks are true.** A * means no slack, and a ! means a deadline that can't be met.
+  // **The marks are true.** A * means an unfinished task with no slack, a ! means a deadline that
+  // can't be met, and a > means a task under way.
+  spec progress = version.schedule.plan.tasks[row].progress
   claim if column == :marks {
-    result.has('*') == (version.schedule.timing(row).slack == 0)
+    result.has('*') == (progress is not some(:done(_)) and version.schedule.timing(row).slack == 0)
       and result.has('!') == rules.has_impossible_deadline(version.schedule.plan, row)
+      and result.has('>') == (progress is some(:under_way(_)))
   }
 
   task = version.schedule.plan.tasks[row]
@@ -32,17 +35,20 @@ pub fn cell(version: Version, row: Size, column: Column, date: fn(DayNumber) -> 
   match column {
     :marks => {
       critical = if timing.is_critical() { "*" } else { " " }
-      if version.schedule.overrun(row) is none { "{critical}" } else { "{critical}!" }
+      late = if version.schedule.overrun(row) is none { "" } else { "!" }
+      under_way = if task.is_under_way() { ">" } else { "" }
+      "{critical}{late}{under_way}"
     }
     :id => "{task.id}"
     :task => task.name
     :days => "{task.days}"
     :after => wording.predecessors(task.after)
-    :start => date(timing.earliest.start)
-    :end => date(timing.earliest.finish)
+    :start => date(version.schedule.dates(row).start)
+    :end => date(version.schedule.dates(row).finish)
+    :start_by | :end_by if timing.is_done => ""
     :start_by => date(timing.latest.start)
     :end_by => date(timing.latest.finish)
-    :slack => "{timing.slack}"
+    :slack => if timing.is_done { "done" } else { "{timing.slack}" }
     :deadline => if task.deadline is some(deadline) { date(deadline.day_number()) } else { "" }
     :moved => movement_text(version, row)
   }
@@ -51,8 +57,7 @@ pub fn cell(version: Version, row: Size, column: Column, date: fn(DayNumber) -> 
 pub fn movement(version: Version, row: Size) -> Movement {
   spec schedule = version.schedule
   claim if schedule.plan.baseline is some(saved) {
-    result
-      == baseline.movement_since(saved, schedule.plan.tasks[row].id, schedule.timing(row).earliest)
+    result == baseline.movement_since(saved, schedule.plan.tasks[row].id, schedule.dates(row))
   } else {
     result is :unmoved
   }

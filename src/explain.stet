@@ -1,17 +1,17 @@
-// Sentences about one task: its dates, its slack, and the chain that breaks its deadline.
+// Sentences about one task: its progress, its dates, its slack, and the chain that breaks its
+// deadline.
 import unicode
 import ./calendar { Span }
 import ./columns
 import ./editor { Version }
 import ./network { Wait }
-import ./plan { Task }
-import ./schedule { Schedule }
-import ./wording { iso_date, long_date, working_days }
+import ./plan { Task, UnderWay }
+import ./schedule { RowLink, Schedule }
+import ./wording { days_left, iso_date, long_date, working_days }
 
 pub fn details(version: Version, row: Size, width: Size) -> List<Text> {
   schedule = version.schedule
   task = schedule.plan.tasks[row]
-  timing = schedule.timing(row)
   var extras = List<Text>()
   if task.deadline is some(deadline) {
     verdict = if schedule.overrun(row) is none { "met" } else { "missed" }
@@ -20,13 +20,50 @@ pub fn details(version: Version, row: Size, width: Size) -> List<Text> {
 
   if columns.movement(version, row) is :moved(was) { extras.push("Baseline {range(was)}") }
 
-  var lines: List<Text> = ["{title(task)}: {working_days(task.days)}{follows(schedule, row)}"]
+  estimate = if task.progress is none { "" } else { "first estimated at " }
+  var lines: List<Text> = [
+    "{title(task)}: {estimate}{working_days(task.days)}{follows(schedule, row)}",
+  ]
+  lines.append(standing(schedule, row, width))
+  if out_of_order(schedule, row) is some(warning) { lines.push(warning) }
+  lines.append(side_by_side(extras, width))
+  lines
+}
+
+// Says what has been done of a task, and when the rest can be.
+fn standing(schedule: Schedule, row: Size, width: Size) -> List<Text> {
+  timing = schedule.timing(row)
+  var lines = List<Text>()
+  match schedule.plan.tasks[row].progress {
+    none => {}
+    some(:under_way(record)) =>
+      lines.push("Started {record.started}, {work_left(schedule, row, record)}")
+    some(:done(record)) =>
+      return ["Started {record.started}, ended {record.ended}", "This task is done."]
+  }
+
   lines.append(
     side_by_side(["Earliest {range(timing.earliest)}", "Latest {range(timing.latest)}"], width)
   )
   lines.push(slack(schedule, row))
-  lines.append(side_by_side(extras, width))
   lines
+}
+
+// As in "5 days left from Thu 2027-03-25".
+fn work_left(schedule: Schedule, row: Size, record: UnderWay) -> Text {
+  "{days_left(record.days_left)} from {long_date(schedule.timing(row).earliest.start)}"
+}
+
+// Names the tasks that weren't over, with their waits, when this one started.
+fn out_of_order(schedule: Schedule, row: Size) -> Text? {
+  started = (try schedule.plan.tasks[row].started()).day_number()
+  skipped =
+    schedule.links_to(row).filter(link => started <= schedule.dates(link.row).finish + link.wait)
+  if skipped.is_empty() {
+    none
+  } else {
+    "Started out of order, ahead of {names(schedule, skipped)}"
+  }
 }
 
 // Returns one line with all of these, or a line for each if that would cut a date off.
@@ -42,12 +79,17 @@ fn range(span: Span) -> Text { "{iso_date(span.start)} to {iso_date(span.finish)
 fn waiting(wait: Wait) -> Text { "wait {wait.with_noun("day", "days")}" }
 
 fn follows(schedule: Schedule, row: Size) -> Text {
-  names = schedule.links_to(row).map(link => {
+  links = schedule.links_to(row)
+  if links.is_empty() { "" } else { ", after {names(schedule, links)}" }
+}
+
+fn names(schedule: Schedule, links: [RowLink]) -> Text {
+  titles = links.map(link => {
     before = schedule.plan.tasks[link.row]
     if link.wait == 0 { title(before) } else { "{title(before)} ({waiting(link.wait)})" }
   })
 
-  if names.is_empty() { "" } else { ", after {names.join(", ")}" }
+  titles.join(", ")
 }
 
 fn slack(schedule: Schedule, row: Size) -> Text {

@@ -40,8 +40,10 @@ pub fn Sketch.plan(self) -> Plan {
 }
 
 // The same plan, with progress on any of its tasks, in order or not, if it has a status date.
+// That's counted from the project's start, so that there are usually days to record.
 pub fn Sketch.tracked_plan(self) -> Plan {
   var plan = @plan()
+  plan.status_date = @status.map(offset => later(plan.start, offset))
   (sketches, days) = (@tasks.filter_map(sketch => sketch), reported_days(plan))
   for edit task in plan.tasks { task.progress = sketches[task.id - 1].progress.on(days) }
   plan

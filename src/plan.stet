@@ -39,6 +39,8 @@ pub data Task {
 
 pub fn Task.is_done(self) -> Bool { @progress is some(:done(_)) }
 
+pub fn Task.is_under_way(self) -> Bool { @progress is some(:under_way(_)) }
+
 pub fn Task.started(self) -> Date? {
   match try @progress {
     :under_way(record) => record.started

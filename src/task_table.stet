@@ -89,7 +89,7 @@ table narrowest_screen(column: Column) -> Size {
 fn least_width(version: Version, column: Column, screen_width: Size) -> Size {
   tasks = version.schedule.plan.tasks
   match column {
-    :marks => 2
+    :marks => if version.schedule.plan.status_date is none { 2 } else { 3 }
     :id => "{tasks.max_by(task => task.id)?.id else 1}".size
     :task => widest_in_view(version, column, row => name_width(tasks[row].name))
     :days => column.title.size

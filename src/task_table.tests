@@ -1,6 +1,7 @@
 // These tests read what's really drawn, for generated plans, and compare it with the slow planner.
 import system { FakeDisk }
 import ./changes { Changes }
+import ./editor
 import ./export
 import ./model { Few, Offset, Sketch, sketch_date }
 import ./plan { Plan, SavedDates, Task }
@@ -27,14 +28,16 @@ fn moved(plan: Plan, saved: Plan?, task: Task) -> Text {
 fn expected_line(plan: Plan, saved: Plan?, task: Task) -> Text {
   slack = model.slack(plan, task.id)
   (start, end) = model.dates_of(plan, task.id)
-  (start_by, end_by) = model.dates_of(plan, task.id, slip: slack)
-  critical = if slack == 0 { "*" } else { "" }
+  (start_by, end_by) = model.work_of(plan, task.id, slip: slack)
+  latest = if task.is_done() { "done" } else { "{start_by} {end_by} {slack}" }
+  critical = if slack == 0 and not task.is_done() { "*" } else { "" }
+  under_way = if task.progress is some(:under_way(_)) { ">" } else { "" }
   late = if model.late_tasks(plan).has(task.id) { "!" } else { "" }
   after = task.after.map(link => "{link.task}+{link.wait}").map(text => "{text.trim_suffix("+0")}")
   deadline = task.deadline.map(date => date.text()) else ""
   squeezed(
-    "{critical}{late} {task.id} {task.name} {task.days} {after.join(" ")} {start} {end} "
-      + "{start_by} {end_by} {slack} {deadline} {moved(plan, saved, task)}"
+    "{critical}{late}{under_way} {task.id} {task.name} {task.days} {after.join(" ")} {start} {end} "
+      + "{latest} {deadline} {moved(plan, saved, task)}"
   )
 }
 
@@ -45,11 +48,14 @@ test "after edits of any kind, every row is right on the screen and in an export
   has_baseline: Bool,
   changes: Changes,
 ) {
-  var screen = Screen.new(sketch.plan(), large_screen), saved: Plan? = none
-  if has_baseline and screen.app.apply(:save_baseline) { saved = sketch.plan() }
+  var screen = Screen.new(sketch.tracked_plan(), large_screen), saved: Plan? = none
+  if has_baseline and screen.app.apply(:save_baseline) { saved = sketch.tracked_plan() }
   for change in changes.filter_map(change => change) {
     unused_id = screen.app.editor.unused_id() else panic("a sketch has small numbers")
-    expect screen.app.apply(change.edit_for(screen.app.editor.plan(), unused_id) else continue)
+    wanted = change.edit_for(screen.app.editor.plan(), unused_id) else continue
+    is_sound =
+      model.misrecorded_tasks(editor.edited(screen.app.editor.current.schedule, wanted)).is_empty()
+    expect screen.app.apply(wanted) == is_sound
     if change is :save_baseline { saved = screen.app.editor.plan() }
   }
 

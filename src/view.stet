@@ -23,8 +23,9 @@ const help = """
 
   *          critical: the task has no slack
   !          the task misses its deadline
+  >          the task is under way
   After      the tasks it follows; 3+5 is task 3, then 5 calendar days' wait
-  Start, End          the earliest dates
+  Start, End          the recorded dates, or else the earliest
   Start by, End by    the latest dates that don't delay the finish
   Slack      the working days it can slip without delaying the finish
   Moved      the working days that its end has moved since the baseline

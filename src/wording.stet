@@ -18,6 +18,8 @@ pub fn as_of(status_date: Date) -> Text { "As of {long_date(status_date.day_numb
 
 pub fn working_days(count: Int) -> Text { count.with_noun("working day", "working days") }
 
+pub fn days_left(count: Int) -> Text { "{count.with_noun("day", "days")} left" }
+
 // Says how a date moved, as in "2 working days later".
 pub fn shift(days: Int) -> Text {
   "{working_days(days.abs())} {if days > 0 { "later" } else { "earlier" }}"

@@ -1,0 +1,53 @@
+import ./editor { Editor }
+import ./model { Sketch }
+import ./plan { Done, Plan }
+import ./samples { january, office_move }
+
+// As of Friday the 8th, the lease was signed a day late, and painting has begun.
+fn begun() -> Plan {
+  var plan = Plan { ..office_move(), status_date: january(8) }
+  plan.tasks[0].progress = :done(Done { started: january(4), ended: january(5) })
+  plan.tasks[1].progress = :under_way(UnderWay { started: january(7), days_left: 2 })
+  plan
+}
+
+fn details_of(plan: Plan, row: Size) -> Text {
+  details(Editor.new(plan).current.value, row, 80).join("\n")
+}
+
+test "the details give a done task's dates, and no latest ones" {
+  expect details_of(begun(), 0) == """
+    1 Sign lease: first estimated at 1 working day
+    Started 2027-01-04, ended 2027-01-05
+    This task is done.
+
+    """
+}
+
+test "the details give the days left of a task under way, and when they begin" {
+  expect details_of(begun(), 1) == """
+    2 Paint: first estimated at 3 working days, after 1 Sign lease
+    Started 2027-01-07, 2 days left from Mon 2027-01-11
+    Earliest 2027-01-11 to 2027-01-12   Latest 2027-01-11 to 2027-01-12
+    Critical: any slip delays the finish.
+
+    """
+}
+
+test "the details name just the tasks that a recorded date is ahead of" (sketch: Sketch) {
+  plan = sketch.tracked_plan()
+  for row, task in plan.tasks {
+    started = model.dates_of(plan, task.id).0
+    skipped = task.after.filter(link => {
+      wait_ends = model.dates_of(plan, link.task).1.plus_days(link.wait) else panic("it's short")
+      not started.is_after(wait_ends)
+    })
+
+    text = details_of(plan, row)
+    warning = text.lines().first_where(line => line.contains("out of order")) else ""
+    expect warning.is_empty() == skipped.is_empty()
+    for other in plan.tasks {
+      expect warning.contains(other.name) == skipped.any(link => link.task == other.id)
+    }
+  }
+}
