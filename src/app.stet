@@ -238,14 +238,26 @@ pub fn App.redo(edit self) {
   @finish_edit(outcome, edit_count)
 }
 
-// Returns the first row that misses its deadline, from this one down and then from the top.
+// Returns the first row that misses its deadline, from this one down and then from the top. It's a
+// done task's only if no unfinished one is late.
 pub fn App.late_row_from(self, first: Size) -> Size? {
-  late = @editor.current.schedule.late_rows()
-  late.first_where(row => row >= first) else late.first()
+  schedule = @editor.current.schedule
+  late = schedule.late_rows()
+  top = try late.first()
+  is_done = schedule.timing(top).is_done
+  late.first_where(row => row >= first and schedule.timing(row).is_done == is_done) else top
 }
 
-pub fn App.open_chain(edit self, first: Size) {
-  row = @late_row_from(first) else {
+// Returns the missed deadline that's listed after the selected task's, and after the last, the
+// first.
+pub fn App.next_late_row(self) -> Size? {
+  late = @editor.current.schedule.late_rows()
+  at = late.find(@selected) else return @late_row_from(@selected)
+  late[(at + 1) % late.size]
+}
+
+pub fn App.open_chain(edit self, late_row: Size?) {
+  row = late_row else {
     @notice = Notice { text: "No deadline is missed." }
     return
   }

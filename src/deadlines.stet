@@ -19,33 +19,45 @@ pub fn Schedule.overrun(self, row: Size) -> Int? {
 }
 
 pub fn Schedule.late_rows(self) -> List<Size> {
-  // **None is left out,** and none is a false alarm. Each is listed once, from the top down.
+  // **None is left out,** and none is a false alarm. Each is listed once, the unfinished tasks
+  // before the done, and otherwise from the top down.
   claim every row: Size { result.has(row) == rules.has_impossible_deadline(@plan, row) }
-  claim every i in 1..result.size { result[i - 1] < result[i] }
+  claim every i in 1..result.size { is_listed_before(@plan, result[i - 1], result[i]) }
 
-  var rows = List<Size>()
+  var unfinished = List<Size>(), done = List<Size>()
   for row in 0..@plan.tasks.size {
-    invariant every done in rows { done < row and rules.has_impossible_deadline(@plan, done) }
-    invariant every done in 0..row {
-      if rules.has_impossible_deadline(@plan, done) { rows.has(done) }
+    invariant every seen in unfinished { seen < row and is_late(@plan, seen, is_done: false) }
+    invariant every seen in done { seen < row and is_late(@plan, seen, is_done: true) }
+    invariant every seen in 0..row {
+      if rules.has_impossible_deadline(@plan, seen) { unfinished.has(seen) or done.has(seen) }
     }
 
-    if @overrun(row) is not none { rows.push(row) }
+    if @overrun(row) is none { continue }
+    if @plan.tasks[row].is_done() { done.push(row) } else { unfinished.push(row) }
   }
 
-  rows
+  unfinished + done
+}
+
+spec fn is_late(plan: Plan, row: Size, is_done: Bool) -> Bool {
+  rules.has_impossible_deadline(plan, row) and plan.tasks[row].is_done() == is_done
+}
+
+pub spec fn is_listed_before(plan: Plan, a: Size, b: Size) -> Bool {
+  if a >= plan.tasks.size or b >= plan.tasks.size { return false }
+  if plan.tasks[a].is_done() == plan.tasks[b].is_done() { a < b } else { plan.tasks[b].is_done() }
 }
 
 // A task of a chain, and the wait that comes before it.
 pub data ChainRow { row: Size, wait: Wait }
 
-// The user has typed each of these links, with just that wait.
+// The user has typed each of these links, with just that wait. Only the first task may be done.
 pub spec fn is_chain(plan: Plan, chain: [ChainRow]) -> Bool {
   chain.size > 0
     and chain[0].wait == 0
     and (every link in chain { link.row < plan.tasks.size })
     and every i in 1..chain.size {
-      any before in plan.tasks[chain[i].row].after {
+      not plan.tasks[chain[i].row].is_done() and any before in plan.tasks[chain[i].row].after {
         before.task == plan.tasks[chain[i - 1].row].id and before.wait == chain[i].wait
       }
     }
@@ -55,11 +67,15 @@ pub spec fn is_chain(plan: Plan, chain: [ChainRow]) -> Bool {
 pub spec fn allows_alone(plan: Plan, chain: [ChainRow], dates: [Span]) -> Bool {
   dates.size == chain.size and every i, link in chain {
     link.row < plan.tasks.size
-      and rules.fits(plan, plan.tasks[link.row], dates[i])
-      and if i == 0 {
-        rules.is_open(plan, dates[i].start)
+      and if rules.done_on(plan.tasks[link.row]) is some(recorded) {
+        dates[i] == recorded
       } else {
-        dates[i - 1].finish + link.wait < dates[i].start
+        rules.fits(plan, plan.tasks[link.row], dates[i])
+          and if i == 0 {
+            rules.is_open(plan, dates[i].start)
+          } else {
+            dates[i - 1].finish + link.wait < dates[i].start
+          }
       }
   }
 }
@@ -89,10 +105,11 @@ pub fn Schedule.chain_to(self, row: Size) -> List<ChainRow> {
 }
 
 // What holds the first task of a chain.
-pub type Origin = project_start | status_date(Date)
+pub type Origin = project_start | status_date(Date) | done
 
-// In a tie, it's the project's start.
+// In a tie with the status date, it's the project's start.
 pub fn Schedule.origin(self, chain: [ChainRow]) -> Origin {
+  if @plan.tasks[chain[0].row].is_done() { return :done }
   start = @timing(chain[0].row).earliest.start
   if @plan.status_date is some(status)
       and @calendar().working_days(@plan.start.day_number(), start) > 0 {
@@ -119,13 +136,14 @@ proof fn chain_holds_back(
       and chain[k].wait == link.wait
   }
 
-  require network.starts_promptly(earliest[steps[0].at], network.start)
+  require network.begins_chain(earliest, steps[0].at)
   require every k in 1..steps.size { network.drives(earliest, steps[k - 1].at, steps[k]) }
 
   claim earliest[steps[i].at].finish <= dates[i].finish
 
   decreases i
 
+  if network.steps[steps[i].at].done is not none { return }
   if i > 0 { chain_holds_back(schedule, steps, chain, dates, i - 1) }
   calendar_counts_right(plan, network.calendar, dates[i].start, dates[i].finish + 1)
   calendar.order_follows_tally(

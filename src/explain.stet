@@ -6,6 +6,7 @@ import ./columns
 import ./editor { Version }
 import ./network { Wait }
 import ./plan { Task, UnderWay }
+import ./records
 import ./schedule { RowLink, Schedule }
 import ./wording { days_left, iso_date, long_date, working_days }
 
@@ -108,14 +109,23 @@ pub fn missed_deadline(schedule: Schedule, row: Size) -> Text {
   task = schedule.plan.tasks[row]
   (some(deadline), some(overrun)) =
     (task.deadline, schedule.overrun(row)) else panic("this is only asked of a late row")
-  "Task {task.id} misses its deadline, {long_date(deadline.day_number())}, by {working_days(overrun)}"
+  verb = if task.is_done() { "missed" } else { "misses" }
+  "Task {task.id} {verb} its deadline, {long_date(deadline.day_number())}, by {working_days(overrun)}"
+}
+
+fn title_in_chain(task: Task) -> Text {
+  match task.progress {
+    none => title(task)
+    some(:under_way(record)) => "{title(task)} ({days_left(record.days_left)})"
+    some(:done(_)) => "{title(task)} (done)"
+  }
 }
 
 // As in "1 Order → wait 5 days → 2 Install". It stops after `max_tasks`.
 pub fn chain_in_brief(schedule: Schedule, row: Size, max_tasks: Size) -> Text {
   chain = schedule.chain_to(row)
   parts = chain.first_items(max_tasks).map(link => {
-    name = title(schedule.plan.tasks[link.row])
+    name = title_in_chain(schedule.plan.tasks[link.row])
     if link.wait == 0 { name } else { "{waiting(link.wait)} → {name}" }
   })
 
@@ -131,12 +141,14 @@ pub fn chain_in_full(schedule: Schedule, row: Size) -> Text {
   match schedule.origin(chain) {
     :project_start => rows.push([schedule.plan.start.text(), "", "project starts"])
     :status_date(status) => rows.push([status.text(), "", "status date"])
+    :done => {}
   }
 
   for link in chain {
     if link.wait > 0 { rows.push(["", "", waiting(link.wait)]) }
     task = schedule.plan.tasks[link.row]
-    rows.push([range(schedule.timing(link.row).earliest), "{task.days}d", title(task)])
+    days = if task.is_done() { "" } else { "{records.days_to_do(task)}d" }
+    rows.push([range(schedule.timing(link.row).earliest), days, title_in_chain(task)])
   }
 
   unicode.format_table(rows, [:left, :right])

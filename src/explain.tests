@@ -51,3 +51,21 @@ test "the details name just the tasks that a recorded date is ahead of" (sketch:
     }
   }
 }
+
+test "a chain stops at a done task, which wins a tie with the status date" {
+  var plan = begun()
+  plan.tasks[3].deadline = january(8)
+  expect chain_in_brief(Schedule.new(plan), 3, max_tasks: 9)
+    == "status date → 2 Paint (2 days left) → wait 5 days → 4 Move in"
+
+  // This wait ends on the status date.
+  plan.tasks[1].after[0].wait = 3
+  expect chain_in_full(Schedule.new(plan), 3) == """
+    2027-01-04 to 2027-01-05      1 Sign lease (done)
+                                  wait 3 days
+    2027-01-11 to 2027-01-12  2d  2 Paint (2 days left)
+                                  wait 5 days
+    2027-01-18 to 2027-01-20  3d  4 Move in
+
+    """
+}

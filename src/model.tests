@@ -178,10 +178,11 @@ pub fn slack(plan: Plan, id: TaskId) -> Int {
   days
 }
 
-// Returns the numbers of the tasks that finish after their deadlines, in the table's order.
+// Returns the numbers of the tasks that finish after their deadlines, in the table's order but
+// with the done ones last.
 pub fn late_tasks(plan: Plan, slipping: Int = 0, slip: Int = 0) -> List<TaskId> {
   dates = carry_out(plan, slipping, slip)
-  plan.tasks.filter_map(task => {
+  plan.tasks.sorted_by(task => task.progress is some(:done(_))).filter_map(task => {
     (_, finished) = dates.get(task.id) else panic("it's in the plan")
     if finished.is_after(try task.deadline) { task.id } else { none }
   })

@@ -69,7 +69,7 @@ test "a deadline is met on its own day, and an overrun is in working days" {
 }
 
 test "every missed deadline is found, and its chain alone would break it" (sketch: Sketch) {
-  plan = sketch.plan()
+  plan = sketch.tracked_plan()
   schedule = Schedule.new(plan)
   expect schedule.late_rows().map(row => plan.tasks[row].id) == model.late_tasks(plan)
 
@@ -80,12 +80,20 @@ test "every missed deadline is found, and its chain alone would break it" (sketc
       previous = alone.tasks.last()?.id
       after = task.after.filter(before => previous == before.task and before.wait == link.wait)
       expect after.is_empty() == (previous is none)
+      expect previous is none or not task.is_done()
       alone.tasks.push(Task { ..task, after })
     }
 
     id = plan.tasks[row].id
     expect alone.tasks.last()?.id == id
     expect model.dates_of(alone, id) == model.dates_of(plan, id)
+
+    // The status date is named just if the chain would end sooner without it.
+    origin = schedule.origin(schedule.chain_to(row))
+    first = alone.tasks[0]
+    is_held =
+      model.work_of(Plan { ..alone, status_date: none }, first.id) != model.work_of(alone, first.id)
+    expect (origin is :status_date(_)) == is_held and (origin is :done) == first.is_done()
   }
 }
 

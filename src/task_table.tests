@@ -102,29 +102,42 @@ test "however an end moves among the holidays, its row, the heading and the expo
 fn alarm(plan: Plan, task: Task) -> Text {
   deadline = task.deadline else panic("it's late")
   days = model.working_days_after(plan, deadline, model.dates_of(plan, task.id).1)
-  "Task {task.id} misses its deadline, {wording.long_date(deadline.day_number())}, by {days} working day"
+  verb = if task.is_done() { "missed" } else { "misses" }
+  "Task {task.id} {verb} its deadline, {wording.long_date(deadline.day_number())}, by {days} working day"
 }
 
 test "every missed deadline is on the screen, under ! and in an export, and no other" (
   sketch: Sketch,
   selected: u8,
 ) {
-  plan = sketch.plan()
+  plan = sketch.tracked_plan()
   late = plan.tasks.filter(task => model.late_tasks(plan).has(task.id))
   var screen = Screen.new(plan, large_screen)
   table_text = screen.press(down.repeat(selected % 8))
   expect late.count(task => table_text.contains("! {alarm(plan, task)}")) == min(late.size, 1)
-  expect table_text.contains("misses its deadline") == not late.is_empty()
+  expect table_text.contains("its deadline,") == not late.is_empty()
+  expect table_text.contains("misses its deadline") == late.any(task => not task.is_done())
   expect table_text.contains("(+{late.size - 1} more)") == (late.size > 1)
 
   exported = export.text(screen.app.editor.current.value)
-  expect exported.count("misses its deadline,") == late.size
+  expect exported.count("its deadline,") == late.size
+  expect exported.lines()
+      .filter(line => line.starts_with("! Task "))
+      .map(line => line.words().get(2)?.to_int() else 0)
+    == model.late_tasks(plan).map(id => Int(id))
 
   // From any row, as many presses as there are missed deadlines show each one's chain.
   pages = late.map(_ => screen.press("!"))
   for task in late {
-    (start, end) = model.dates_of(plan, task.id)
-    last_link = "{start} to {end} {task.days}d {task.id} {task.name}"
+    (start, end) = model.work_of(plan, task.id)
+    title = "{task.id} {task.name}"
+    last_link = "{start} to {end} " + match task.progress {
+      none => "{task.days}d {title}"
+      some(:under_way(record)) =>
+        "{record.days_left}d {title} ({record.days_left.with_noun("day", "days")} left)"
+      some(:done(_)) => "{title} (done)"
+    }
+
     expect pages.any(page => page.starts_with(alarm(plan, task)) and page.contains(last_link))
     expect exported.contains("! {alarm(plan, task)}")
   }

@@ -58,7 +58,7 @@ pub fn show(edit app: App) {
 fn contents(edit app: App, width: Size, height: Size, is_hidden: Bool) {
   if edit app.mode is :reading(page) {
     if not page.show() { app.mode = :tasks }
-    if ui.is_pressed(:char('!')) { app.open_chain(app.selected + 1) }
+    if ui.is_pressed(:char('!')) { app.open_chain(app.next_late_row()) }
     return ui.key_help()
   }
 
@@ -250,7 +250,7 @@ fn handle_keys(edit app: App, width: Size) {
   if ui.is_pressed(:char('u'), help: "undo") { app.undo() }
   if ui.is_pressed(:char('r')) { app.redo() }
   chain_help = if app.late_row_from(0) is none { "" } else { "chain" }
-  if ui.is_pressed(:char('!'), help: chain_help) { app.open_chain(app.selected) }
+  if ui.is_pressed(:char('!'), help: chain_help) { app.open_chain(app.late_row_from(app.selected)) }
   if ui.is_pressed(:char('g')) {
     app.open_page("Bars", bars.chart(app.editor.current.schedule, width))
   }
