@@ -2,7 +2,7 @@
 import time { DayNumber }
 import unicode
 import extra/tui
-import ./calendar { Boundary, first_day }
+import ./calendar { Boundary, Span, first_day }
 import ./schedule { Schedule }
 import ./wording
 
@@ -35,7 +35,8 @@ pub fn chart(schedule: Schedule, columns: Size) -> Text {
   }
 
   scale = "Each mark is {days_per_mark.with_noun("calendar day", "calendar days")}."
-  "{unicode.format_table(rows, [])}\n{legend}\n{scale} Days off are blank.\n"
+  recorded = if schedule.plan.status_date is none { "" } else { "   o done" }
+  "{unicode.format_table(rows, [])}\n{legend}{recorded}\n{scale} Days off are blank.\n"
 }
 
 fn ruler(marks: [DayNumber]) -> Text {
@@ -50,16 +51,35 @@ fn ruler(marks: [DayNumber]) -> Text {
 // Chooses the mark for the days `from..to`.
 fn mark(schedule: Schedule, row: Size, from: Boundary, to: Boundary) -> Char {
   timing = schedule.timing(row)
-  (work_from, work_to) = (max(from, timing.earliest.start), min(to, timing.earliest.finish + 1))
-  if has_working_day(schedule, work_from, work_to) {
-    is_late = schedule.plan.tasks[row].deadline is some(deadline)
-      and has_working_day(schedule, max(work_from, deadline.day_number() + 1), work_to)
-    return if is_late { '!' } else if timing.is_critical() { '#' } else { '=' }
+  if not timing.is_done and has_work(schedule, timing.earliest, from, to) {
+    if is_late(schedule, row, timing.earliest, from, to) { return '!' }
+    return if timing.is_critical() { '#' } else { '=' }
+  }
+
+  if recorded_days(schedule, row) is some(days) and has_work(schedule, days, from, to) {
+    return if is_late(schedule, row, days, from, to) { '!' } else { 'o' }
   }
 
   (slack_from, slack_to) =
     (max(from, timing.earliest.finish + 1), min(to, timing.latest.finish + 1))
   if has_working_day(schedule, slack_from, slack_to) { '.' } else { ' ' }
+}
+
+// From Started to Ended, or to the status date if the task is under way.
+fn recorded_days(schedule: Schedule, row: Size) -> Span? {
+  if schedule.plan.tasks[row].progress is none { return none }
+  status = schedule.plan.status_date else panic("a recorded date needs one")
+  dates = schedule.dates(row)
+  Span { ..dates, finish: min(dates.finish, status.day_number()) }
+}
+
+fn has_work(schedule: Schedule, work: Span, from: Boundary, to: Boundary) -> Bool {
+  has_working_day(schedule, max(from, work.start), min(to, work.finish + 1))
+}
+
+fn is_late(schedule: Schedule, row: Size, work: Span, from: Boundary, to: Boundary) -> Bool {
+  schedule.plan.tasks[row].deadline is some(deadline)
+    and has_work(schedule, work, max(from, deadline.day_number() + 1), to)
 }
 
 fn has_working_day(schedule: Schedule, from: Boundary, to: Boundary) -> Bool {

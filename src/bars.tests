@@ -1,3 +1,4 @@
+import time { Date }
 import ./model { Sketch }
 import ./plan { Plan, Task }
 import ./samples { january, office_move }
@@ -35,5 +36,44 @@ test "at a day to a mark, a bar has the task's days and its slack, all on workin
       date = plan.start.monday().plus_days(at) else panic("a sketch is short")
       expect char == ' ' or model.is_working(plan, date)
     }
+  }
+}
+
+// The mark for one day, by the slow planner's dates.
+fn expected_mark(plan: Plan, task: Task, slack: Int, date: Date) -> Char {
+  (start, end) = model.work_of(plan, task.id)
+  is_reported = model.reported_days(plan).has(date)
+  is_work = if is_reported {
+    model.dates_of(plan, task.id).0 <= date <= end
+  } else {
+    start <= date <= end
+  }
+
+  if not model.is_working(plan, date) { return ' ' }
+  if not is_work {
+    return if end < date <= model.work_of(plan, task.id, slack).1 { '.' } else { ' ' }
+  }
+
+  if task.deadline is some(deadline) and deadline < date { return '!' }
+  if is_reported { 'o' } else if slack == 0 { '#' } else { '=' }
+}
+
+test "with any progress, each day has its mark, and a wider mark is the first of its days'" (
+  sketch: Sketch,
+  is_narrow: Bool,
+) {
+  plan = sketch.tracked_plan()
+  days = plan.start.monday().through(model.finish(plan) else return)
+  marks = if is_narrow { 14 } else { days.size }
+  text = chart(Schedule.new(plan), label_columns + gap_columns + marks)
+  for row, task in plan.tasks {
+    slack = model.slack(plan, task.id)
+    var line = "{task.id} {task.name}  "
+    for dates in days.chunks(days.size.ceil_div(marks)) {
+      found = dates.map(date => expected_mark(plan, task, slack, date))
+      line.push_char("!#=o.".char_list().first_where(char => found.has(char)) else ' ')
+    }
+
+    expect text.lines()[row + 1] == line.trim_end()
   }
 }

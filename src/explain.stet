@@ -55,6 +55,18 @@ fn work_left(schedule: Schedule, row: Size, record: UnderWay) -> Text {
   "{days_left(record.days_left)} from {long_date(schedule.timing(row).earliest.start)}"
 }
 
+// Has a line for each task under way, or nothing if there are none.
+pub fn tasks_under_way(schedule: Schedule) -> Text {
+  var lines = ""
+  for row, task in schedule.plan.tasks {
+    if task.progress is some(:under_way(record)) {
+      lines.add("> {title(task)}: under way, with {work_left(schedule, row, record)}\n")
+    }
+  }
+
+  lines
+}
+
 // Names the tasks that weren't over, with their waits, when this one started.
 fn out_of_order(schedule: Schedule, row: Size) -> Text? {
   started = (try schedule.plan.tasks[row].started()).day_number()

@@ -1,4 +1,5 @@
-// The schedule as a plain text document: the table, the bars, and any missed deadlines.
+// The schedule as a plain text document: the table, any tasks under way, the bars, and any missed
+// deadlines.
 import io
 import sha256
 import unicode
@@ -20,6 +21,8 @@ const time_to_wait = 2s
 pub fn text(version: Version) -> Text {
   schedule = version.schedule
   var sections: List<Text> = [first_line + summary(version), task_table(version)]
+  under_way = explain.tasks_under_way(schedule)
+  if not under_way.is_empty() { sections.push(under_way) }
   sections.push(bars.chart(schedule, page_columns))
   for row in schedule.late_rows() {
     sections.push(
@@ -50,8 +53,9 @@ fn task_table(version: Version) -> Text {
   for row in 0..version.schedule.plan.tasks.size { rows.append(task_lines(version, row)) }
 
   alignments = Column.all.map(column => if column.is_number { unicode.Align.right } else { :left })
+  under_way = if version.schedule.plan.status_date is none { "" } else { "   > under way" }
   unicode.format_table(rows, alignments)
-    + "\n* critical   ! misses its deadline   3+5 after task 3 and a wait of 5 calendar days\n"
+    + "\n* critical   ! misses its deadline{under_way}   3+5 after task 3 and a wait of 5 calendar days\n"
 }
 
 // Returns a line with a task's cells, and then any that its After runs on to.

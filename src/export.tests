@@ -1,6 +1,6 @@
 import ./editor { Editor }
 import ./network { Wait }
-import ./plan { Plan, Predecessor, Task }
+import ./plan { Done, Plan, Predecessor, Task, UnderWay }
 import ./samples { january, office_move }
 
 test "an export has the table, the bars and the chain of a missed deadline" {
@@ -41,6 +41,43 @@ test "an export has the table, the bars and the chain of a missed deadline" {
     2027-01-05 to 2027-01-08  3d  2 Paint
                                   wait 5 days
     2027-01-14 to 2027-01-19  4d  4 Move in
+
+    """
+}
+
+test "an export has the status date, the recorded work and the days left" {
+  var plan = Plan { ..office_move(), status_date: january(8) }
+  plan.tasks[0].progress = :done(Done { started: january(4), ended: january(5) })
+  plan.tasks[0].deadline = january(4)
+  plan.tasks[1].progress = :under_way(UnderWay { started: january(7), days_left: 2 })
+  expect text(Editor.new(plan).current.value) == """
+    PROJECT DATES AND SLACK
+    As of Fri 2027-01-08
+    Start     Mon 2027-01-04
+    Finish    Wed 2027-01-20 (no baseline)
+    Holidays  2027-01-06
+
+        #  Task        Days  After  Start       End         Start by    End by      Slack  Deadline    Moved
+     !  1  Sign lease     1         2027-01-04  2027-01-05                           done  2027-01-04
+    *>  2  Paint          3  1      2027-01-07  2027-01-12  2027-01-11  2027-01-12      0
+        3  Pack           4  1      2027-01-11  2027-01-14  2027-01-12  2027-01-15      1
+    *   4  Move in        3  2+5 3  2027-01-18  2027-01-20  2027-01-18  2027-01-20      0
+
+    * critical   ! misses its deadline   > under way   3+5 after task 3 and a wait of 5 calendar days
+
+    > 2 Paint: under way, with 2 days left from Mon 2027-01-11
+
+                  |2027-01-04   |2027-01-18
+    1 Sign lease  o!
+    2 Paint          oo  ##
+    3 Pack               ====.
+    4 Move in                   ###
+
+    # critical work   = other work   . slack   ! work past its deadline   o done
+    Each mark is 1 calendar day. Days off are blank.
+
+    ! Task 1 missed its deadline, Mon 2027-01-04, by 1 working day
+    2027-01-04 to 2027-01-05    1 Sign lease (done)
 
     """
 }
