@@ -5,8 +5,9 @@ import ./editor { Edit, Editor }
 import ./explain
 import ./export { Digest, NeedsConsent }
 import ./page { Page }
-import ./plan { Plan, Task }
+import ./plan { Plan, Progress, Task, UnderWay }
 import ./plan_file { PlanFile }
+import ./progress_form { ProgressForm }
 import ./prompt { Prompt, Question }
 import ./schedule { Schedule }
 import ./task_form { TaskForm }
@@ -25,6 +26,7 @@ pub type Mode =
   | tasks
   | reading(Page)
   | typing_task(TaskForm)
+  | typing_progress(ProgressForm)
   | holidays(selected: Size)
   | asking(Prompt)
   | confirming(Replacement)
@@ -75,6 +77,7 @@ pub fn App.apply(edit self, change: Edit) -> Bool {
 fn App.refuse(edit self, reason: Str) {
   match edit @mode {
     :typing_task(form) => form.error = reason
+    :typing_progress(form) => form.error = reason
     :asking(prompt) => prompt.error = reason
     :tasks | :reading(_) | :holidays(_) | :confirming(_) => @notice = Notice {
       text: reason,
@@ -136,6 +139,16 @@ pub fn App.enter_task(edit self, row: Size?, task: Task) {
   }
 }
 
+pub fn App.begin_recording(edit self) {
+  if @editor.plan().status_date is none { return @refuse("Set a status date first, with t.") }
+  task = @selected_task() else return
+  @mode = :typing_progress(ProgressForm.for_task(task, @selected))
+}
+
+pub fn App.enter_progress(edit self, row: Size, progress: Progress?) {
+  if @apply(:set_progress(row, progress)) { @mode = :tasks }
+}
+
 pub fn App.delete_selected(edit self) {
   if @selected_task() is not none { _ = @apply(:delete_task(@selected)) }
 }
@@ -150,8 +163,21 @@ pub fn App.move_selected(edit self, offset: Int) {
 
 pub fn App.lengthen(edit self, change: Int) {
   task = @selected_task() else return
-  days = Length.of(task.days + change) else return @refuse("A task takes at least 1 working day.")
-  _ = @apply(:replace_task(@selected, Task { ..task, days }))
+  match task.progress {
+    none => {
+      days =
+        Length.of(task.days + change) else return @refuse("A task takes at least 1 working day.")
+      _ = @apply(:replace_task(@selected, Task { ..task, days }))
+    }
+    some(:under_way(record)) => {
+      days_left = Length.of(record.days_left + change)
+        else return @refuse("A task under way has at least 1 day left. Press p if it's done.")
+
+      _ = @apply(:set_progress(@selected, Progress.under_way(UnderWay { ..record, days_left })))
+    }
+    some(:done(_)) =>
+      @refuse("Task {task.id} is done, so it has no days to change. Press p for its dates.")
+  }
 }
 
 pub fn App.ask(edit self, question: Question) {

@@ -1,7 +1,7 @@
 // Edits of every kind for a sketch's plan. None makes a circle, so the slow planner can follow
 // them.
 import ./editor { Edit }
-import ./model { Few, Offset, sketch_date }
+import ./model { Few, Offset, ProgressSketch, sketch_date }
 import ./plan { Plan, Predecessor, Task, TaskId }
 
 pub type Change =
@@ -9,6 +9,7 @@ pub type Change =
   | add_link(row: Few, other: Few, wait: Few)
   | drop_links(row: Few)
   | set_deadline(row: Few, Offset?)
+  | set_progress(row: Few, ProgressSketch)
   | toggle_holiday(Offset)
   | set_start(Few)
   | set_status_date(Offset?)
@@ -33,6 +34,8 @@ pub fn Change.edit_for(self, plan: Plan, unused_id: TaskId) -> Edit? {
     :drop_links(row) => replacing(plan, row, task => Task { ..task, after: [] })
     :set_deadline(row, offset) =>
       replacing(plan, row, task => Task { ..task, deadline: offset.map(days => sketch_date(days)) })
+    :set_progress(row, progress) =>
+      Edit.set_progress(try row_in(plan, row), progress.on(model.reported_days(plan)))
     :toggle_holiday(offset) if plan.holidays.has(sketch_date(offset)) =>
       Edit.remove_holiday(sketch_date(offset))
     :toggle_holiday(offset) => Edit.add_holidays([sketch_date(offset)])

@@ -1,7 +1,7 @@
 // Applies edits to a plan, says what each did to the project's finish, and can undo them.
 import time { Date }
 import ./baseline { Comparison }
-import ./plan { Plan, Task, TaskId }
+import ./plan { Plan, Progress, Task, TaskId }
 import ./schedule { Schedule }
 import ./wording
 
@@ -9,6 +9,7 @@ import ./wording
 pub type Edit =
   | add_task(Task)
   | replace_task(row: Size, Task)
+  | set_progress(row: Size, Progress?)
   | delete_task(row: Size)
   | swap_rows(Size, Size)
   | set_start(Date)
@@ -82,6 +83,7 @@ pub fn edited(schedule: Schedule, change: Edit) -> Plan {
   match change {
     :add_task(task) => plan.tasks.push(task)
     :replace_task(row, task) => plan.tasks[row] = task
+    :set_progress(row, progress) => plan.tasks[row].progress = progress
     :delete_task(row) => {
       deleted = plan.tasks.remove(row)
       for edit task in plan.tasks { task.after.retain(before => before.task != deleted.id) }
@@ -107,6 +109,7 @@ fn describe(before: Plan, change: Edit) -> Text {
     :replace_task(row, task) if Task { ..before.tasks[row], days: task.days } == task =>
       "Task {task.id} takes {task.days.with_noun("day", "days")}"
     :replace_task(_, task) => "Changed task {task.id}"
+    :set_progress(row, progress) => "Task {before.tasks[row].id} {describe_progress(progress)}"
     :delete_task(row) => {
       id = before.tasks[row].id
       is_followed = before.tasks.any(task => task.after.any(link => link.task == id))
@@ -120,6 +123,14 @@ fn describe(before: Plan, change: Edit) -> Text {
     :add_holidays(dates) => "Added {dates.size} holidays"
     :remove_holiday(date) => "Removed holiday {date}"
     :save_baseline => "Saved the baseline"
+  }
+}
+
+fn describe_progress(progress: Progress?) -> Text {
+  match progress {
+    none => "hasn't started"
+    some(:under_way(record)) => "has {wording.days_left(record.days_left)}"
+    some(:done(_)) => "is done"
   }
 }
 

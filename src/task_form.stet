@@ -4,7 +4,7 @@ import unicode
 import extra/term_ui as ui
 import ./calendar { Length, max_days }
 import ./network { Wait }
-import ./plan { Name, Predecessor, Task, TaskId }
+import ./plan { Name, Predecessor, Progress, Task, TaskId }
 import ./task_table { alarm_style }
 import ./wording
 
@@ -16,14 +16,20 @@ pub data TaskForm {
   days: Text = "",
   after: Text = "",
   deadline: Text = "",
+  // This isn't typed here, and is only kept.
+  progress: Progress? = none,
   error: Text = "",
 }
 
-pub table Field | title: Str | hint: Str {
-  task          | "Task"     | "what has to be done"
-  days          | "Days"     | "working days"
-  after         | "After"    | "task numbers, as in 1 3+5"
-  deadline      | "Deadline" | "YYYY-MM-DD, or leave blank"
+// The last three are in the form for a task's progress.
+pub table Field | title: Str  | hint: Str {
+  task          | "Task"      | "what has to be done"
+  days          | "Days"      | "working days"
+  after         | "After"     | "task numbers, as in 1 3+5"
+  deadline      | "Deadline"  | "YYYY-MM-DD, or leave blank"
+  started       | "Started"   | "YYYY-MM-DD, once it has started"
+  ended         | "Ended"     | "YYYY-MM-DD, if it's done"
+  days_left     | "Days left" | "working days, if it's under way"
 }
 
 pub data Mistake { field: Field, message: Text }
@@ -36,6 +42,7 @@ pub fn TaskForm.for_task(task: Task, row: Size) -> TaskForm {
     days: "{task.days}",
     after: wording.predecessors(task.after),
     deadline: if task.deadline is some(date) { date.text() } else { "" },
+    progress: task.progress,
   }
 }
 
@@ -55,19 +62,20 @@ pub fn TaskForm.to_task(self) -> Task {
     message: "Can't read \"{item}\". Write a task's number, as in 3, or add a wait, as in 3+5.",
   })
 
-  if @deadline.is_blank() { return Task { id: @id, name, days, after } }
+  task = Task { id: @id, name, days, after, progress: @progress }
+  if @deadline.is_blank() { return task }
   deadline = Date.parse(@deadline.trim()) else fail Mistake {
     field: :deadline,
     message: "A deadline must be a real date, written as YYYY-MM-DD.",
   }
 
-  Task { id: @id, name, days, after, deadline }
+  Task { ..task, deadline }
 }
 
 // Splits at spaces and commas.
 pub fn items(typed: Str) -> List<Text> { typed.replace(",", " ").words().map(word => "{word}") }
 
-fn parse_length(typed: Str) -> Length? { Length.of(try typed.parse_digits(10)) }
+pub fn parse_length(typed: Str) -> Length? { Length.of(try typed.parse_digits(10)) }
 
 fn parse_predecessor(item: Str) -> Predecessor? {
   (number, wait) = item.cut('+')
@@ -108,7 +116,7 @@ pub fn TaskForm.show(edit self) -> Outcome {
 }
 
 // Returns true at Enter.
-fn input(field: Field, edit typed: Text) -> Bool {
+pub fn input(field: Field, edit typed: Text) -> Bool {
   var is_entered = false
   ui.row(() => {
     ui.label(field.title, width: :fixed(10))

@@ -31,5 +31,7 @@ test "a deadline is a real date" {
 }
 
 test "opening a task and saving it changes nothing" (sketch: Sketch) {
-  for row, task in sketch.plan().tasks { expect TaskForm.for_task(task, row).to_task() == task }
+  for row, task in sketch.tracked_plan().tasks {
+    expect TaskForm.for_task(task, row).to_task() == task
+  }
 }
