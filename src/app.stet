@@ -1,6 +1,7 @@
 // The state of the interface, and what the user can do to it.
 import time { Date }
 import ./calendar { Length }
+import ./catch_up
 import ./editor { Edit, Editor }
 import ./explain
 import ./export { Digest, NeedsConsent }
@@ -140,7 +141,7 @@ pub fn App.enter_task(edit self, row: Size?, task: Task) {
 }
 
 pub fn App.begin_recording(edit self) {
-  if @editor.plan().status_date is none { return @refuse("Set a status date first, with t.") }
+  if @editor.plan().status_date is none { return @refuse("Set a status date first, with t or T.") }
   task = @selected_task() else return
   @mode = :typing_progress(ProgressForm.for_task(task, @selected))
 }
@@ -183,7 +184,7 @@ pub fn App.lengthen(edit self, change: Int) {
 pub fn App.ask(edit self, question: Question) {
   typed = match question {
     :start => @editor.plan().start.text()
-    :status_date => today().text() catch e {
+    :status_date | :catch_up => today().text() catch e {
       @mode = :asking(Prompt { question, error: "Can't tell today's date: {e}" })
       return
     }
@@ -198,6 +199,7 @@ pub fn App.answer(edit self, question: Question, typed: Str) {
   match question {
     :start => @enter_start(typed)
     :status_date => @enter_status_date(typed)
+    :catch_up => @enter_catch_up(typed)
     :holidays => @enter_holidays(typed)
     :export => @export_to(typed.trim(), agreed: none)
   }
@@ -212,6 +214,16 @@ fn App.enter_status_date(edit self, typed: Str) {
   date = Date.parse(typed.trim())
   if date is none and not typed.is_blank() { return @refuse(not_a_date(typed)) }
   if @apply(:set_status_date(date)) { @mode = :tasks }
+}
+
+fn App.enter_catch_up(edit self, typed: Str) {
+  if typed.is_blank() { return @refuse("Type a date, as YYYY-MM-DD.") }
+  date = Date.parse(typed.trim()) else return @refuse(not_a_date(typed))
+  if not catch_up.is_forward(@editor.plan(), date) {
+    return @refuse("{date} is before the present status date.")
+  }
+
+  if @apply(:catch_up(date)) { @mode = :tasks }
 }
 
 fn App.enter_holidays(edit self, typed: Str) {

@@ -13,6 +13,7 @@ pub type Change =
   | toggle_holiday(Offset)
   | set_start(Few)
   | set_status_date(Offset?)
+  | catch_up(Offset)
   | add_task(days: Few)
   | delete_task(row: Few)
   | swap_rows(Few, Few)
@@ -20,7 +21,8 @@ pub type Change =
 
 pub type Changes = [Change?; 6]
 
-// Returns none if the plan has no task that the change could be made to.
+// Returns none if the plan has no task that the change could be made to, or if it would catch
+// up to a day before the status date.
 pub fn Change.edit_for(self, plan: Plan, unused_id: TaskId) -> Edit? {
   match self {
     :set_days(row, days) => replacing(plan, row, task => Task { ..task, days: days + 1 })
@@ -41,6 +43,8 @@ pub fn Change.edit_for(self, plan: Plan, unused_id: TaskId) -> Edit? {
     :toggle_holiday(offset) => Edit.add_holidays([sketch_date(offset)])
     :set_start(offset) => Edit.set_start(sketch_date(offset))
     :set_status_date(offset) => Edit.set_status_date(offset.map(days => sketch_date(days)))
+    :catch_up(offset) if plan.status_date is some(status) and sketch_date(offset) < status => none
+    :catch_up(offset) => Edit.catch_up(sketch_date(offset))
     :add_task(days) =>
       Edit.add_task(Task { id: unused_id, name: "Job {unused_id}", days: days + 1 })
     :delete_task(row) => Edit.delete_task(try row_in(plan, row))

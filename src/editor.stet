@@ -1,6 +1,7 @@
 // Applies edits to a plan, says what each did to the project's finish, and can undo them.
 import time { Date }
 import ./baseline { Comparison }
+import ./catch_up
 import ./plan { Plan, Progress, Task, TaskId }
 import ./schedule { Schedule }
 import ./wording
@@ -14,6 +15,8 @@ pub type Edit =
   | swap_rows(Size, Size)
   | set_start(Date)
   | set_status_date(Date?)
+  // The date can't be before the present status date.
+  | catch_up(Date)
   | add_holidays(List<Date>)
   | remove_holiday(Date)
   | save_baseline
@@ -91,6 +94,7 @@ pub fn edited(schedule: Schedule, change: Edit) -> Plan {
     :swap_rows(a, b) => plan.tasks.swap(a, b)
     :set_start(date) => plan.start = date
     :set_status_date(date) => plan.status_date = date
+    :catch_up(date) => plan = catch_up.as_planned(schedule, date)
     :add_holidays(dates) => {
       plan.holidays.extend(dates)
       plan.holidays.sort_by(date => date.day_number())
@@ -119,6 +123,7 @@ fn describe(before: Plan, change: Edit) -> Text {
     :set_start(date) => "Start set to {date}"
     :set_status_date(some(date)) => "Status date set to {date}"
     :set_status_date(none) => "Removed the status date"
+    :catch_up(date) => "Recorded work as planned to {date}"
     :add_holidays([date]) => "Added holiday {date}"
     :add_holidays(dates) => "Added {dates.size} holidays"
     :remove_holiday(date) => "Removed holiday {date}"

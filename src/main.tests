@@ -50,6 +50,11 @@ test "a file that isn't a workable plan is left alone" {
       `{"start":"2027-01-04","tasks":[{"id":1,"name":"A","days":1,"after":[{"task":1}]}]}`,
       "can't schedule the plan. A task can't follow itself",
     ),
+    (
+      `{"start":"2027-01-04","status_date":"2027-01-05","tasks":[{"id":7,"name":"A","days":1,`
+        + `"progress":{"under_way":{"started":"2027-01-06","days_left":1}}}]}`,
+      "can't schedule the plan. Task 7's recorded date, Wed 2027-01-06, can't be after the status",
+    ),
   )
   io.save("plan.json", contents)
   expect main() == 1 and Log.lines.any(line => line.contains(reason))
@@ -64,6 +69,19 @@ test "--print needs a plan, but no terminal" {
 
   io.save("plan.json", plan_file.encode(office_move()))
   expect main() == 0 and Stdout.out.starts_with("PROJECT DATES AND SLACK\n")
+}
+
+test "after a quit, --print shows the progress" {
+  run_as_written()
+  io.save("plan.json", plan_file.encode(samples.example()))
+  Stdin.after(1s, "bT\x152027-03-24\rq")
+  expect main() == 0
+
+  Env.arguments = ["plan.json", "--print"]
+  expect main() == 0 and Stdout.out.contains("\nAs of Wed 2027-03-24\n")
+  expect Stdout.out.contains(
+    "> 6 Build partitions: under way, with 5 days left from Thu 2027-03-25"
+  )
 }
 
 test "a plan that can't be saved anywhere is printed at the end" {

@@ -5,6 +5,7 @@ import ./task_table { alarm_style }
 pub table Question | title: Str                              | hint: Str {
   start            | "Project start"                         | "YYYY-MM-DD"
   status_date      | "Status date: the last day reported on" | "YYYY-MM-DD, or leave empty to remove it"
+  catch_up         | "Record all work as planned, up to"     | "YYYY-MM-DD, the new status date"
   holidays         | "Add holidays"                          | "YYYY-MM-DD, or several with spaces between"
   export           | "Export to a file in this folder"       | "a file name"
 }

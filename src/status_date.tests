@@ -30,12 +30,13 @@ test "an empty answer removes the status date, and a mistyped one doesn't" {
   expect screen.press("u").contains("As of Fri 2027-01-08")
 }
 
-test "t offers the local date of the day that it's pressed, and nothing else moves the date" {
+test "t or T offers the local date of the day that it's pressed, and nothing else moves the date" {
   Env.vars["TZ"] = "JST-9"
+  key = each("t", "T")
   var screen = Screen.new(office_move())
   for _ in 0..3 {
     today = time.date(Clock.now() + 9h)
-    expect screen.press("t").contains(today.text())
+    expect screen.press(key).contains(today.text())
     _ = screen.press("\r")
     expect tasks.sleep(16h) is :woke
     _ = screen.press("+")

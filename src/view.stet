@@ -19,6 +19,7 @@ const help = """
   K J        move the row up or down        s   set the project's start
   u r        undo, redo                     h   list, add and delete holidays
   t          set the status date: the last day that you've reported on
+  T          set it, and record that all the work up to it went as planned
   p          record that the task has started or ended, or its days left
   q          quit (each edit is saved as it's made)
 
@@ -254,6 +255,7 @@ fn handle_keys(edit app: App, width: Size) {
   if ui.is_pressed(:char('-')) { app.lengthen(-1) }
   if ui.is_pressed(:char('s')) { app.ask(:start) }
   if ui.is_pressed(:char('t')) { app.ask(:status_date) }
+  if ui.is_pressed(:char('T')) { app.ask(:catch_up) }
   if ui.is_pressed(:char('p')) { app.begin_recording() }
   if ui.is_pressed(:char('h'), help: "holidays") { app.mode = :holidays(0) }
   if ui.is_pressed(:char('b'), help: "baseline") { _ = app.apply(:save_baseline) }

@@ -201,6 +201,7 @@ test "the line of keys and the help both fit a standard terminal" {
   var screen = Screen.new(office_move())
   expect screen.press("").contains("? help q quit")
   text = screen.press("?")
+  expect ["\nt set the status date", "\nT set it", "\np record"].all(line => text.contains(line))
   expect text.contains("since the baseline") and not text.contains("…")
 }
 
@@ -209,7 +210,8 @@ const gestures: List<Text> = [
   "a", "e", "d", "+", "-", "K", "J", "u", "r", "b", "s", "h", "x", "g", "l", "!", "?", "\r", "\t",
   "\x1b", "\x1b[A", "\x1b[B", "\x1b[C", "\x15", "2", " 1+9", "2027-01-12", "0000-01-01",
   "9999-12-31", "a家具\t2\t\t2027-01-04\r", "e\t\t\t\x152027-01-08\r", "ha2027-01-05\rq",
-  "s\x150000-01-01\r",
+  "s\x150000-01-01\r", "t", "T", "p", "t\x152027-01-08\r", "T\x152027-01-07\r", "T\x159999-12-31\r",
+  "p\x152027-01-05\t\x15\t\x152\r",
 ]
 
 // Each gesture draws the screen several times, so thousands of them would take minutes.
