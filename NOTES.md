@@ -60,5 +60,5 @@ None.
 - From 60 by 12 upward, the main screen has the finish, any status date, the table's headings, three tasks or as many as there are, and the selected one among them. It has the line that names a missed deadline, the last edit's result and any failed save.
 - A failed save may take the table down to the selected row. If its reason still doesn't fit, the start of that is left out.
 - The rows that are left go to the lines around the table, the list of keys, the details and the short chain, in that order. The details are shown whole or not at all, and have the latest dates in full.
-- Each row in view has at least 12 characters of its name, however wide they are, and its Start, End, Slack and Moved whole. If they need more room, After narrows, and then Deadline, After, Days and the task's number go, in that order.
+- Each row in view has at least 12 characters of its name, however wide they are, and its Start, End, Slack and Moved whole. If they need more room, After narrows, and then Deadline, After, Days and the task's number go, in that order, and last of all a name's ellipsis.
 - Below 60 by 12, the screen says only that the window is too small, and what size is needed. Keys and clicks do nothing, but q and Ctrl-C quit, even from a dialog. When it grows, all is as it was.

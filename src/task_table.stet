@@ -34,9 +34,11 @@ pub fn show(version: Version, selected: Size, screen_width: Size) -> Size {
   })
 
   ui.table_list(list_name, headings, version.schedule.plan.tasks.size, selected, (row, at) => {
-    column = shown[at].column
+    SizedColumn { column, width } = shown[at]
+    whole = text(version, row, column, screen_width)
+    is_tight = column == :task and width < name_width(whole)
     ui.label(
-      text(version, row, column, screen_width),
+      if is_tight { unicode.first_graphemes(whole, name_characters) } else { whole[..] },
       style: style(version, row, column),
       align: alignment(column),
     )
@@ -63,8 +65,10 @@ fn fit(version: Version, screen_width: Size) -> List<SizedColumn> {
     if total_width(shown) > screen_width { shown.retain(kept => kept.column != column) }
   }
 
+  // If there's still too little room, the names give up the column that's for their ellipsis.
+  spare = max(screen_width - total_width(shown), -1)
+
   // The names have five sevenths of what they share with After, or more if they need it.
-  spare = max(screen_width - total_width(shown), 0)
   names = shown.find_where(kept => kept.column == :task) else panic("it never goes")
   if shown.find_where(kept => kept.column == :after) is some(after) {
     room = shown[names].width + shown[after].width + spare

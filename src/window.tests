@@ -1,13 +1,14 @@
 // These tests read what's drawn in windows of different sizes.
 import io
 import system { FakeDisk }
+import time { Date }
 import unicode
 import extra/term_ui as ui
 import extra/tui
 import ./columns { Column }
 import ./explain
 import ./model { Few, Sketch }
-import ./plan { Plan, Predecessor, Task }
+import ./plan { Plan, Predecessor, SavedDates, Task, UnderWay }
 import ./samples { example, january }
 import ./screen { Screen, down, saved_plan }
 import ./wording
@@ -102,11 +103,12 @@ data Shape { sketch: Sketch, scripts: [Script; 8], ids: Scale, days: Scale }
 
 // A sketch's plan, with names, numbers and lengths that need more room.
 fn Shape.plan(self) -> Plan {
-  var plan = @sketch.plan()
+  var plan = @sketch.tracked_plan()
   for row, edit task in plan.tasks {
     task.name = "{initials.char_list()[row]}{@scripts[row].rest_of_name}"
     task.id += @ids.ids_from
     task.days *= @days.days
+    if edit task.progress is some(:under_way(record)) { record.days_left *= @days.days }
     for edit link in task.after { link.task += @ids.ids_from }
   }
 
@@ -155,6 +157,7 @@ fn Screen.check_table(edit self) {
     }) else break
 
     shown += 1
+    expect line.starts_with(columns.cell(version, row, :marks, wording.iso_date))
     expect is_under(lines[top], :task, line, unicode.first_graphemes(tasks[row].name, 12))
     date = if frame.columns >= 120 { wording.iso_date } else { wording.short_date }
     for column in [Column.start, :end, :start_by, :end_by, :slack, :moved] {
@@ -220,6 +223,9 @@ const table_gestures: List<Text> = [
   "ha2026-12-22\rq",
   "s\x152426-01-01\r",
   "s\x150001-01-01\r",
+  "T\x152027-01-05\r\x1b",
+  "T\x152426-01-01\r\x1b",
+  "t\x152426-01-01\r\x1b",
   "x\x15{"long name ".repeat(20)}\r",
 ]
 
@@ -265,6 +271,8 @@ const any_gestures: List<Text> = [
   "h",
   "s",
   "t",
+  "T\x152027-03-24\r",
+  "p\t",
   "x",
   "x\r",
   "?",
@@ -319,4 +327,42 @@ test "a chain that's too long for its two lines fills them, and ends in an ellip
   text = screen.press("")
   lines = text.lines().filter(line => line.contains("→"))
   expect lines.size == 2 and lines[0].starts_with("1 A → 2 A → ") and lines[1].ends_with("…")
+}
+
+test "the smallest window has room for three marks, a wide name and the largest numbers" {
+  long_ago = Date.of(1, 1, 1) else panic("it's a date")
+  name = "α{Script.wide.rest_of_name}"
+  var screen = Screen.new(
+    Plan {
+      start: january(4),
+      status_date: january(5),
+      tasks: [
+        Task {
+          id: 1,
+          name,
+          days: 1,
+          deadline: january(4),
+          progress: :under_way(UnderWay { started: january(4), days_left: 2_000_000 }),
+        },
+        Task { id: 2, name: Script.wide.rest_of_name, days: 1 },
+      ],
+      baseline: List.filled_by(1000, at => SavedDates {
+        task: at + 1,
+        start: long_ago,
+        finish: long_ago,
+      }),
+    },
+    (60, 12),
+  )
+  text = screen.press("")
+  expect text.contains("\n*!> α新") and text.contains(" 1999999 ")
+  screen.check_table()
+  screen.check_messages()
+}
+
+test "the smallest window has room for the progress form, and for why it's refused" {
+  var screen = Screen.new(example(), (60, 12))
+  text = screen.press("T\x152027-03-24\rp\x152027-02-26\r")
+  expect ["Started 2027-02-26", "Ended 2027-03-02", "Days left"].all(row => text.contains(row))
+  expect text.contains("Task 1's recorded date, Fri 2027-02-26") and text.contains("start.")
 }
