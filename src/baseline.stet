@@ -2,13 +2,17 @@
 import time { Date, DayNumber }
 import ./calendar { Span }
 import ./network
+import ./ordering
 import ./plan { SavedDates, TaskId }
+import ./rules
 import ./schedule { Schedule }
 
 pub fn capture(schedule: Schedule) -> List<SavedDates> {
   claim result.size == schedule.plan.tasks.size
   claim every row, dates in result {
-    dates.task == schedule.plan.tasks[row].id and span_of(dates) == schedule.dates(row)
+    dates.task == schedule.plan.tasks[row].id
+      and span_of(dates)
+        == rules.start_and_end(schedule.plan.tasks[row], schedule.timings[row].earliest)
   }
 
   List.filled_by(schedule.plan.tasks.size, row => {
@@ -54,7 +58,8 @@ pub spec fn describes(comparison: Comparison?, schedule: Schedule) -> Bool {
   comparison is some(found)
     and found.movements.size == schedule.plan.tasks.size
     and every row, task in schedule.plan.tasks {
-      found.movements[row] == movement_since(saved, task.id, schedule.dates(row))
+      found.movements[row]
+        == movement_since(saved, task.id, rules.start_and_end(task, schedule.timings[row].earliest))
     }
 }
 
@@ -62,10 +67,35 @@ pub spec fn describes(comparison: Comparison?, schedule: Schedule) -> Bool {
 // task with that number and those dates at the time.
 pub proof fn only_what_was_seen_is_unmoved(then: Schedule, now: Schedule, row: Size) {
   require now.plan.baseline == capture(then), row < now.plan.tasks.size
-  claim compare(now) is some(comparison)
-    and (comparison.movements[row] is :unmoved) == any was, task in then.plan.tasks {
-      task.id == now.plan.tasks[row].id and then.dates(was) == now.dates(row)
+  claim if compare(now) returns found {
+    found is some(comparison)
+      and (comparison.movements[row] is :unmoved) == any was, task in then.plan.tasks {
+        task.id == now.plan.tasks[row].id and then.dates(was) == now.dates(row)
+      }
+  }
+
+  spec saved = now.plan.baseline else []
+  spec (id, dates) =
+    (now.plan.tasks[row].id, rules.start_and_end(now.plan.tasks[row], now.timings[row].earliest))
+  prove ordering.has_unique_ids(then.plan)
+  prove saved.size == then.plan.tasks.size and every was, entry in saved {
+    entry.task == then.plan.tasks[was].id
+      and span_of(entry) == rules.start_and_end(then.plan.tasks[was], then.timings[was].earliest)
+  }
+
+  unmoved_if_saved(saved, id, dates)
+}
+
+// In a baseline that has each task once, a task is unmoved just if it's there with the same dates.
+proof fn unmoved_if_saved(saved: [SavedDates], id: TaskId, now: Span) {
+  require every a, first in saved {
+    every b, second in saved {
+      if first.task == second.task { a == b }
     }
+  }
+
+  claim (movement_since(saved, id, now) is :unmoved)
+    == any entry in saved { entry.task == id and span_of(entry) == now }
 }
 
 // Returns none if no baseline has been saved.

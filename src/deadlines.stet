@@ -14,7 +14,11 @@ pub fn Schedule.overrun(self, row: Size) -> Int? {
   deadline = (try @plan.tasks[row].deadline).day_number()
   finish = @timing(row).earliest.finish
   proof calendar_counts_right(@plan, @network.calendar, deadline + 1, finish + 1)
+  proof ends_on_a_working_day(self, row)
   prove rules.allows(@plan, earliest_of(@timings)) and earliest_of(@timings)[row].finish == finish
+  proof calendar.tally_counts_working_days(@network.calendar, finish)
+  prove if finish > deadline { rules.working_days(@plan, deadline + 1, finish + 1) > 0 }
+  prove rules.has_impossible_deadline(@plan, row) == (finish > deadline)
   if finish > deadline { @calendar().working_days(deadline + 1, finish + 1) } else { none }
 }
 
@@ -56,10 +60,15 @@ pub spec fn is_chain(plan: Plan, chain: [ChainRow]) -> Bool {
   chain.size > 0
     and chain[0].wait == 0
     and (every link in chain { link.row < plan.tasks.size })
-    and every i in 1..chain.size {
-      not plan.tasks[chain[i].row].is_done() and any before in plan.tasks[chain[i].row].after {
-        before.task == plan.tasks[chain[i - 1].row].id and before.wait == chain[i].wait
-      }
+    and every i in 1..chain.size { follows(plan, chain[i - 1].row, chain[i]) }
+}
+
+pub spec fn follows(plan: Plan, earlier: Size, next: ChainRow) -> Bool {
+  earlier < plan.tasks.size
+    and next.row < plan.tasks.size
+    and not plan.tasks[next.row].is_done()
+    and any before in plan.tasks[next.row].after {
+      before.task == plan.tasks[earlier].id and before.wait == next.wait
     }
 }
 
@@ -93,6 +102,10 @@ pub fn Schedule.chain_to(self, row: Size) -> List<ChainRow> {
 
   steps = @network.chain_to(@earliest_by_step, @order.step_of_row[row])
   chain = steps.map(link => ChainRow { row: @order.row_of_step[link.at], wait: link.wait })
+  prove every i in 1..chain.size { follows(@plan, chain[i - 1].row, chain[i]) } by {
+    link_was_typed(self, steps[i - 1].at, steps[i])
+  }
+
   prove every dates: List<Span> {
     if allows_alone(@plan, chain, dates) {
       dates[dates.size - 1].finish >= @timing(row).earliest.finish
@@ -109,14 +122,41 @@ pub type Origin = project_start | status_date(Date) | done
 
 // In a tie with the status date, it's the project's start.
 pub fn Schedule.origin(self, chain: [ChainRow]) -> Origin {
+  // The status date is blamed only if the task could start a working day sooner without it.
+  spec task = @plan.tasks[chain[0].row]
+  spec first = @timings[chain[0].row].earliest.start
+  spec idle_days = rules.working_days(@plan, @plan.start.day_number(), first)
+  claim match result {
+    :done => task.is_done()
+    :project_start => not task.is_done() and (@plan.status_date is none or idle_days == 0)
+    :status_date(status) => not task.is_done() and @plan.status_date == status and idle_days > 0
+  }
+
   if @plan.tasks[chain[0].row].is_done() { return :done }
   start = @timing(chain[0].row).earliest.start
+  proof calendar_counts_right(@plan, @network.calendar, @plan.start.day_number(), start)
   if @plan.status_date is some(status)
       and @calendar().working_days(@plan.start.day_number(), start) > 0 {
     :status_date(status)
   } else {
     :project_start
   }
+}
+
+// A link of a traced chain is one that the user typed.
+proof fn link_was_typed(schedule: Schedule, from: Size, next: ChainLink) {
+  spec (plan, rows) = (schedule.plan, schedule.order.row_of_step)
+
+  require schedule.network.drives(schedule.earliest_by_step, from, next)
+
+  claim follows(plan, rows[from], ChainRow { row: rows[next.at], wait: next.wait })
+
+  prove ordering.is_step_of(
+    plan,
+    schedule.order,
+    plan.tasks[rows[next.at]],
+    schedule.network.steps[next.at],
+  )
 }
 
 // Each task of a traced chain finishes no sooner on its own than it does in the schedule.

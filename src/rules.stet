@@ -49,6 +49,18 @@ pub spec fn done_on(task: Task) -> Span? {
   Span { start: record.started.day_number(), finish: record.ended.day_number() }
 }
 
+// **Rule 11.** A task's Start and End, if the work that it still needs is on these dates.
+pub spec fn start_and_end(task: Task, work: Span) -> Span {
+  match task.progress {
+    none => work
+    some(:under_way(record)) => Span { start: record.started.day_number(), finish: work.finish }
+    some(:done(record)) => Span {
+      start: record.started.day_number(),
+      finish: record.ended.day_number(),
+    }
+  }
+}
+
 // The working days that an unfinished task still needs.
 pub spec fn days_to_do(task: Task) -> Int {
   if task.progress is some(:under_way(record)) { record.days_left } else { task.days }

@@ -99,18 +99,38 @@ pub fn Schedule.new(take plan: Plan) -> Schedule {
   Schedule { plan, finish, timings, safe_slips, network, order, earliest_by_step: earliest }
 }
 
+// Whether it's recorded or worked out, a task's End is a working day.
+proof fn ends_on_a_working_day(schedule: Schedule, row: Size) {
+  require row < schedule.timings.size
+  claim rules.works_on(schedule.plan, schedule.timings[row].earliest.finish)
+
+  prove earliest_of(schedule.timings)[row] == schedule.timings[row].earliest
+}
+
 // Nobody is told to start or finish on a Saturday, a Sunday or one of their holidays.
 pub proof fn no_date_is_a_day_off(schedule: Schedule, row: Size, date: Date) {
   require row < schedule.timings.size
 
   spec timing = schedule.timing(row)
   claim if date.weekday() > 5 or schedule.plan.holidays.has(date) {
-    every span in [timing.earliest, timing.latest] {
+    every span in [schedule.dates(row), timing.earliest, timing.latest] {
       span.start != date.day_number() and span.finish != date.day_number()
     }
   }
 
   calendar.weekdays_are_monday_to_friday(date)
+}
+
+// **Rule 11.** Nobody is told to do work on a day that they've already reported on.
+pub proof fn no_work_is_left_in_the_past(schedule: Schedule, row: Size, status: Date) {
+  require row < schedule.timings.size, schedule.plan.status_date == status
+
+  spec timing = schedule.timing(row)
+  claim if schedule.plan.tasks[row].progress is not some(:done(_)) {
+    every span in [timing.earliest, timing.latest] {
+      status.day_number() < span.start and span.start <= span.finish
+    }
+  }
 }
 
 // However the rest is rearranged, a task that slips by more than its slack makes the project late.
@@ -145,6 +165,8 @@ pub fn Schedule.timing(self, row: Size) -> Timing { @timings[row] }
 
 // A task's Start and End. For one under way, they take in more than the days left.
 pub fn Schedule.dates(self, row: Size) -> Span {
+  claim result == rules.start_and_end(@plan.tasks[row], @timings[row].earliest)
+
   work = @timing(row).earliest
   started = @plan.tasks[row].started() else return work
   Span { ..work, start: started.day_number() }
