@@ -80,19 +80,20 @@ pub spec fn is_open(plan: Plan, day: Int) -> Bool {
     and if plan.status_date is some(status) { status.day_number() < day }
 }
 
-// **Rule 2.** The project could be carried out on these dates. A done task has its recorded dates.
-// All other work starts on an open day, after the tasks that it follows have finished and their
-// waits have passed.
+// **Rule 2.** The project could be carried out on these dates.
 pub spec fn allows(plan: Plan, dates: [Span]) -> Bool {
-  dates.size == plan.tasks.size and every row, task in plan.tasks {
-    if done_on(task) is some(recorded) {
-      dates[row] == recorded
-    } else {
-      fits(plan, task, dates[row])
-        and is_open(plan, dates[row].start)
-        and every before in task.after { is_over(plan, dates, before, dates[row].start) }
-    }
-  }
+  dates.size == plan.tasks.size and every row in 0..dates.size { allows_task(plan, dates, row) }
+}
+
+// A done task has its recorded dates. All other work starts on an open day, after the tasks that it
+// follows have finished and their waits have passed.
+pub spec fn allows_task(plan: Plan, dates: [Span], row: Int) -> Bool {
+  if not (0 <= row < dates.size and row < plan.tasks.size) { return false }
+  task = plan.tasks[row]
+  if done_on(task) is some(recorded) { return dates[row] == recorded }
+  fits(plan, task, dates[row])
+    and is_open(plan, dates[row].start)
+    and every before in task.after { is_over(plan, dates, before, dates[row].start) }
 }
 
 // The task that's followed has finished, and the wait after it has passed, before this day.
