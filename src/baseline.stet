@@ -77,7 +77,6 @@ pub proof fn only_what_was_seen_is_unmoved(then: Schedule, now: Schedule, row: S
   spec saved = now.plan.baseline else []
   spec (id, dates) =
     (now.plan.tasks[row].id, rules.start_and_end(now.plan.tasks[row], now.timings[row].earliest))
-  prove ordering.has_unique_ids(then.plan)
   prove saved.size == then.plan.tasks.size and every was, entry in saved {
     entry.task == then.plan.tasks[was].id
       and span_of(entry) == rules.start_and_end(then.plan.tasks[was], then.timings[was].earliest)

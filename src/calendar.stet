@@ -83,7 +83,6 @@ pub fn Calendar.working_days(self, from: Boundary, to: Boundary) -> Int {
 pub fn Calendar.is_working_day(self, day: DayNumber) -> Bool {
   claim result == @works_on(day)
 
-  proof tally_counts_working_days(self, day)
   @working_days(day, day + 1) == 1
 }
 

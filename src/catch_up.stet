@@ -67,11 +67,8 @@ pub proof fn nothing_moves(before: Schedule, after: Schedule, status: Date, row:
     next_work: earliest_of(after.timings),
   }
 
-  prove change.holds()
   nothing_ends_later(change)
   nothing_is_sooner(change)
-  prove rules.start_and_end(change.next.tasks[row], change.next_work[row])
-    == rules.start_and_end(change.plan.tasks[row], change.work[row])
 }
 
 // What has been reported can't be taken back this way.

@@ -73,7 +73,6 @@ proof fn old_dates_fit(change: CatchUp, row: Size) {
 
   calendar_counts_right(change.plan, change.calendar, change.day() + 1, span.finish + 1)
   calendar_counts_right(change.plan, change.calendar, span.start, span.finish + 1)
-  calendar_counts_right(change.next, change.calendar, span.start, span.finish + 1)
 }
 
 proof fn nothing_ends_later(change: CatchUp) {
@@ -88,11 +87,9 @@ proof fn nothing_ends_later(change: CatchUp) {
     old_dates_fit(change, row)
   }
 
-  prove every row in 0..dates.size { rules.allows_task(change.next, dates, row) } by {
-    old_dates_fit(change, row)
-    prove rules.allows_task(change.plan, change.work, row)
-  }
+  prove every row in 0..dates.size { rules.allows_task(change.next, dates, row) }
 
+  // So the new plan's earliest dates are no later than these.
   prove rules.allows(change.next, dates)
 }
 
@@ -104,11 +101,7 @@ proof fn begun_work_ends_no_sooner(change: CatchUp, row: Size) {
   spec next = change.next_work[row]
   claim if work.start <= change.day() { work.finish <= next.finish }
 
-  prove rules.allows_task(change.plan, change.work, row)
-  prove rules.allows_task(change.next, change.next_work, row)
-  calendar_counts_right(change.plan, change.calendar, change.day() + 1, work.finish + 1)
   calendar_counts_right(change.next, change.calendar, next.start, next.finish + 1)
-  tally_counts_working_days(change.calendar, work.finish)
 }
 
 proof fn nothing_is_sooner(change: CatchUp) {
@@ -133,5 +126,6 @@ proof fn nothing_is_sooner(change: CatchUp) {
     calendar_counts_right(change.next, change.calendar, dates[row].start, dates[row].finish + 1)
   }
 
+  // So the old plan's earliest dates are no later than these.
   prove rules.allows(change.plan, dates)
 }

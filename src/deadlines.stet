@@ -15,10 +15,7 @@ pub fn Schedule.overrun(self, row: Size) -> Int? {
   finish = @timing(row).earliest.finish
   proof calendar_counts_right(@plan, @network.calendar, deadline + 1, finish + 1)
   proof ends_on_a_working_day(self, row)
-  prove rules.allows(@plan, earliest_of(@timings)) and earliest_of(@timings)[row].finish == finish
   proof calendar.tally_counts_working_days(@network.calendar, finish)
-  prove if finish > deadline { rules.working_days(@plan, deadline + 1, finish + 1) > 0 }
-  prove rules.has_impossible_deadline(@plan, row) == (finish > deadline)
   if finish > deadline { @calendar().working_days(deadline + 1, finish + 1) } else { none }
 }
 

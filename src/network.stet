@@ -67,6 +67,8 @@ pub fn Network.earliest(self) -> List<Span> {
   var spans = List<Span>()
   for at, step in @steps {
     invariant spans.size == at and @is_prompt(spans)
+
+    // Each step that has been placed keeps to the rules.
     invariant every done in 0..at { @allows_step(spans, done) }
 
     if step.done is some(span) {

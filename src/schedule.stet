@@ -103,8 +103,6 @@ pub fn Schedule.new(take plan: Plan) -> Schedule {
 proof fn ends_on_a_working_day(schedule: Schedule, row: Size) {
   require row < schedule.timings.size
   claim rules.works_on(schedule.plan, schedule.timings[row].earliest.finish)
-
-  prove earliest_of(schedule.timings)[row] == schedule.timings[row].earliest
 }
 
 // Nobody is told to start or finish on a Saturday, a Sunday or one of their holidays.
