@@ -1,5 +1,8 @@
 #!/usr/bin/env python3
-"""Prints a chain of 50,000 tasks that spans centuries, and checks every date by walking the days."""
+"""Prints a chain of 50,000 tasks that spans centuries, and checks every date by walking the days.
+
+Then it does so again, with the first half done and the next task under way.
+"""
 import datetime
 import json
 import os
@@ -29,15 +32,33 @@ for number in range(1, COUNT + 1):
 
 # The last task is a day late, and comes first in the table.
 tasks[-1]["deadline"] = str(end - DAY)
-with open("plan.json", "w") as file:
-    json.dump({"start": str(start), "holidays": [*map(str, holidays)], "tasks": tasks[::-1]}, file)
+plan = {"start": str(start), "holidays": [*map(str, holidays)], "tasks": tasks[::-1]}
 
-output = subprocess.check_output([os.environ["PROGRAM"], "plan.json", "--print"], text=True)
-sections = output.split("\n\n")
-rows = sections[1].splitlines()[1:]
-assert len(rows) == COUNT
-for number, row in zip(range(COUNT, 0, -1), rows):
-    assert expected[number] in row, row
 
-assert sections[-1].startswith(f"! Task {COUNT} misses its deadline"), sections[-1][:200]
-assert sections[-1].count(" Job") == COUNT
+def check(done):
+    """Checks the printed plan, in which this many tasks are done."""
+    with open("plan.json", "w") as file:
+        json.dump(plan, file)
+
+    output = subprocess.check_output([os.environ["PROGRAM"], "plan.json", "--print"], text=True)
+    sections = output.split("\n\n")
+    rows = sections[1].splitlines()[1:]
+    assert len(rows) == COUNT
+    for number, row in zip(range(COUNT, 0, -1), rows):
+        assert expected[number] in row and (" done" in row) == (number <= done), row
+
+    assert sections[-1].startswith(f"! Task {COUNT} misses its deadline"), sections[-1][:200]
+    assert sections[-1].count(" Job") == COUNT - done
+
+
+check(done=0)
+
+half = COUNT // 2
+for task in tasks[:half]:
+    started, ended = expected[task["id"]].split()
+    task["progress"] = {"done": {"started": started, "ended": ended}}
+
+# The next task has had the first of its three days.
+plan["status_date"] = started = expected[half + 1].split()[0]
+tasks[half]["progress"] = {"under_way": {"started": started, "days_left": tasks[half]["days"] - 1}}
+check(done=half)

@@ -16,6 +16,9 @@ COUNT = 50_000
 MAX_SLOWDOWN = 20
 # These make edits of each kind, open and close each page and dialog, and export over a file.
 KEYS = b"b+-urJKdu" b"gqlq?q!q" b"e\rs\rha2027-01-05\rdq" b"x\x15screen.txt\ry" b"aNew\t1\r"
+# These set a status date, catch up to a day in the long chain and to its end, and open the first
+# task's progress and its chain.
+KEYS += b"t\x152027-01-01\r" b"T\x152100-01-01\r" b"T\x152300-01-01\r" b"\x1b[Hp\r!q"
 
 # Each gives the tasks that task n follows.
 SHAPES = {
@@ -67,7 +70,9 @@ def time_keys(name, predecessors, limit):
     os.close(terminal)
     assert program.wait() == 0, f"{name}: it failed, or took over {limit} s"
     with open("screen.json") as file:
-        assert json.load(file)["tasks"][-1]["name"] == "New", f"{name}: a key went astray"
+        saved = json.load(file)["tasks"]
+        assert saved[-1]["name"] == "New", f"{name}: a key went astray"
+        assert all("done" in task["progress"] for task in saved), f"{name}: it didn't catch up"
     with open("screen.txt") as file:
         assert "Finish" in file.read(200), f"{name}: it wasn't exported"
 
