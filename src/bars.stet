@@ -26,17 +26,18 @@ pub fn chart(schedule: Schedule, columns: Size) -> Text {
 
   var rows: List<List<Text>> = [["", ruler(marks)]]
   for row, task in schedule.plan.tasks {
+    recorded = recorded_days(schedule, row)
     var bar = ""
     for from in marks {
-      bar.push_char(mark(schedule, row, from, min(from + days_per_mark, finish + 1)))
+      bar.push_char(mark(schedule, row, recorded, from, min(from + days_per_mark, finish + 1)))
     }
 
     rows.push([tui.truncate("{task.id} {task.name}", label_columns), "{bar.trim_end()}"])
   }
 
   scale = "Each mark is {days_per_mark.with_noun("calendar day", "calendar days")}."
-  recorded = if schedule.plan.status_date is none { "" } else { "   o done" }
-  "{unicode.format_table(rows, [])}\n{legend}{recorded}\n{scale} Days off are blank.\n"
+  done_key = if schedule.plan.status_date is none { "" } else { "   o done" }
+  "{unicode.format_table(rows, [])}\n{legend}{done_key}\n{scale} Days off are blank.\n"
 }
 
 fn ruler(marks: [DayNumber]) -> Text {
@@ -49,14 +50,14 @@ fn ruler(marks: [DayNumber]) -> Text {
 }
 
 // Chooses the mark for the days `from..to`.
-fn mark(schedule: Schedule, row: Size, from: Boundary, to: Boundary) -> Char {
+fn mark(schedule: Schedule, row: Size, recorded: Span?, from: Boundary, to: Boundary) -> Char {
   timing = schedule.timing(row)
   if not timing.is_done and has_work(schedule, timing.earliest, from, to) {
     if is_late(schedule, row, timing.earliest, from, to) { return '!' }
     return if timing.is_critical() { '#' } else { '=' }
   }
 
-  if recorded_days(schedule, row) is some(days) and has_work(schedule, days, from, to) {
+  if recorded is some(days) and has_work(schedule, days, from, to) {
     return if is_late(schedule, row, days, from, to) { '!' } else { 'o' }
   }
 
