@@ -1,6 +1,6 @@
 # Project Dates and Slack
 
-A task table for the terminal. Enter tasks, their lengths in working days, the tasks that each follows, waiting periods and deadlines. It works out the earliest and latest dates and the slack, says after each edit whether the finish moved, and highlights the rows that have moved against a saved baseline.
+A task table for the terminal. Enter tasks, their lengths in working days, the tasks that each follows, waiting periods and deadlines. It works out the earliest and latest dates and the slack, says after each edit whether the finish moved, and highlights the rows that have moved against a saved baseline. Once the work is under way, record its progress to see where the finish really stands.
 
     stet build                                    # writes tmp/main
     cp examples/office-move.json tmp/move.json
@@ -18,26 +18,41 @@ The example misses its last deadline by a day. Press `!` to see the chain that b
 | `+`, `-` | a day longer or shorter | `!` | show the next missed deadline's chain |
 | `K`, `J` | move the row up or down | `g`, `x` | show the bars, or export to a file |
 | `u`, `r` | undo, redo | `s`, `h` | set the start, or edit the holidays |
+| `t` | set or remove the status date | `p` | record a task's progress |
+| `T` | set it, and record work as planned | | |
 | `?` | help | `q` | quit |
 
-In After, `1 3+5` means after task 1, and after task 3 and a wait of 5 calendar days. Start and End are the earliest dates, and Start by and End by are the latest. `*` marks a critical task, and `!` a missed deadline. The window has to be at least 60 columns by 12 rows. The table has Start by and End by from 80 columns wide, Deadline from 96, and years from 120. The details below it have all of those for the selected task, if the window has the rows for them.
+In After, `1 3+5` means after task 1, and after task 3 and a wait of 5 calendar days. Start and End are the recorded dates or else the earliest, and Start by and End by are the latest. `*` marks a critical task, `!` a missed deadline, and `>` a task under way. The window has to be at least 60 columns by 12 rows. The table has Start by and End by from 80 columns wide, Deadline from 96, and years from 120. The details below it have all of those for the selected task, if the window has the rows for them.
+
+## Tracking progress
+The status date is the last day that you've reported on, and work that's still to do starts after it. Both `t` and `T` ask for it, and offer today's date. `t` only sets it, and an empty answer removes it. `T` also records that all the work scheduled up to that day happened, so it moves no date, and can't go back. So each week, press `T`, and then `p` on each task that went differently. Try `T` with 2027-03-24 in the example.
+
+| To say that a task | Fill in | Then |
+|-|-|-|
+| hasn't started | nothing | It's scheduled from its Days. |
+| is under way | Started and Days left | The days left are scheduled after the status date, its links and their waits. End, Slack, Start by and End by are theirs, and `+` and `-` change them. |
+| is done | Started and Ended | Those are its dates. It has no slack or latest dates, and is never critical. |
+
+Once a task has started, Days is only your first estimate. A recorded date has to be a working day, from the project's start to the status date, and any edit that would break that is refused. It stands even if it's ahead of a link or a wait, and the details then say "out of order". In the bars, `o` marks the recorded days. A task that was done after its deadline keeps its `!`, and is listed after the unfinished ones.
 
 ## What's proved
-These hold for every plan that's accepted. They're stated in terms of the rows, task numbers, waits and holidays that you entered (src/rules.stet), and claimed of `Schedule`, from which the screen and the export get every date that's worked out.
-- On both its earliest and its latest dates, a task starts and ends on working days, and spans exactly its number of them. Weekends and listed holidays never count.
-- No task starts before the project does, or before the tasks that it follows and their waits are over. No schedule that keeps those rules has a task sooner than its earliest dates. The finish is the last of the earliest ends.
-- Slack is the working days from the earliest start to the latest. Every task can use all of it without delaying the finish, and a task that slips further makes the project late, whatever the others do.
-- A task is critical exactly when it has no slack, which is when its earliest and latest dates are the same. Its cell of marks has a `*` just then.
-- A deadline is listed as missed, and its cell of marks has a `!`, exactly when no schedule could meet it. The overrun is the working days from the deadline to the task's earliest end.
-- The chain that's traced for a task ends at that task, and runs along links that you entered, with their waits. If the project had only that chain, the task could finish no sooner.
+These hold for every plan that's accepted. They're stated in terms of the rows, task numbers, waits, holidays and progress that you entered (src/rules.stet), and claimed of `Schedule`, from which the screen and the export get every date that's worked out.
+- A task's recorded dates are its Start and End, and each is a working day from the project's start to the status date.
+- A task's work that's still to do is its Days, or its days left if it's under way. On both its earliest and its latest dates, that work lies after the status date, starts and ends on working days, and spans exactly its number of them. Weekends and listed holidays never count.
+- No work that's still to do starts before the project does, or before the tasks that it follows and their waits are over. No schedule that keeps those rules has a task sooner than its earliest dates. The finish is the last of the earliest ends.
+- Slack is the working days from the earliest start to the latest. Every unfinished task can use all of it without delaying the finish, and a task that slips further makes the project late, whatever the others do.
+- A task is critical exactly when it's unfinished and has no slack, which is when its earliest and latest dates are the same. Its cell of marks has a `*` just then, and a `>` just when it's under way.
+- A deadline is listed as missed, and its cell of marks has a `!`, exactly when no schedule could meet it. The overrun is the working days from the deadline to the task's End. The unfinished tasks come before the done ones in that list.
+- The chain that's traced for a task ends at that task, and runs along links that you entered, with their waits. Only its first task can be done. If the project had only that chain, with the same status date and progress, the task could finish no sooner. It's said to begin at the status date just if that first task is unfinished and a working day lies between the project's start and its work.
 - The tasks that are looked up for a row's details are the ones that you entered in its After, with their waits.
-- A baseline holds each task's earliest dates. A row gets the highlight's style exactly when there's a baseline, and the task's earliest start or end differs from it or the task isn't in it. That leaves out the marks and the Deadline cell, which may be red instead.
+- A baseline holds each task's Start and End. A row gets the highlight's style exactly when there's a baseline, and the task's Start or End differs from it or the task isn't in it. That leaves out the marks and the Deadline cell, which may be red instead.
 - The days by which an end has moved are counted on the plan's holidays, with the new end and without the old. For a task's end or the finish, the count is never zero unless the date is the same.
 
 These hold for edits and refusals:
 - An edit is made unless the plan that it leads to can't be scheduled. One that's refused leaves the plan and its undo history as they were. Undo and redo each go by one version, and keep the one that they leave.
+- The plan that T leads to has each task done if it was to end by that day, or under way with the rest of its days if its work was to have begun, and the other tasks as they were. In that plan, no task's Start or End is different. That it can always be scheduled is only tested.
 - Whatever changes the plan leaves a save due. A save that's tried either succeeds with the current plan, or leaves an error to show.
-- A plan is refused as running past the year 9999 only if no dates would do, and for a repeated or an unknown task number only if it has one.
+- A plan is refused as running past the year 9999 only if no dates would do, and for a repeated or an unknown task number, or a recorded date that isn't allowed, only if it has one.
 
 For any window from 12 rows up, the rows are shared out so that the table is left room for its headings and three tasks, or one if a save has failed. The heading and a missed deadline get all the lines that they need. So does the last edit's result if it needs at most four, and a failed save if it needs at most two. Counting those lines, and drawing them, are only tested.
 
@@ -47,17 +62,19 @@ The proofs take the claims of Stet's own libraries as given, such as those on da
 
 ## What's checked as it runs
 - That the tasks have been put in an order in which each follows only earlier ones, each time that a plan is scheduled.
-- Numbers, names and dates, as they're typed or read from a file.
+- Numbers, names and dates, as they're typed or read from a file, and that no task ended before it started.
+- That T isn't given a date before the present status date.
 - That the heading and a missed deadline each need at most two lines, which the sharing of rows relies on.
 
 ## What's only tested
 - That a plan that's refused for a circle has that circle. This is tried on every way of linking four tasks.
-- That what's drawn or exported is what was worked out. After generated edits of every kind, each row's text and highlight are compared with a slow planner that walks day by day (src/model.tests). On generated plans, so are the alarms for missed deadlines, and the bars.
+- That what's drawn or exported is what was worked out. After generated edits of every kind, each row's text and highlight are compared with a slow planner that walks day by day (src/model.tests). On generated plans, with and without progress, so are the alarms for missed deadlines, the bars, and the tasks that the details call out of order.
+- That a link wins a tie at the start of a chain, which missed deadline is shown first, and the reason that's given for refusing a recorded date.
 - That the Moved column, the heading and the export give a move's count for the right two dates.
 - The baseline's finish and its count of deleted tasks, and the warning that a deadline would break before the slack runs out. These and the moves use that planner too.
 - That a window from 60 by 12 upward shows the selected row, whole cells and each message, and that a smaller one takes no key but q and loses nothing. That's tried on generated plans, sizes and keys.
-- Reading what's typed, the keys, and what each kind of edit does to the plan.
+- Reading what's typed, the date that t and T offer, the keys, and what each kind of edit does to the plan.
 - Saving: that a save that's due is made, even at q, Ctrl-C, SIGTERM or SIGHUP, that it doesn't replace someone else's changes, and that a spare file has the plan if its own can't. That's tried with simulated crashes, power cuts, disk faults and several copies at once.
 - That an export replaces only this session's own untouched export, the same text, or what you said yes to. That's tried with generated replies and changes to the file, and with several sessions at once.
 
-test/ drives the built program on a terminal, checks the earliest dates of a plan with 50,000 tasks, and times the keys on plans of that size.
+test/ drives the built program on a terminal, checks the earliest dates of a plan with 50,000 tasks, with and without progress, and times the keys on plans of that size.
