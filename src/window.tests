@@ -1,6 +1,6 @@
 // These tests read what's drawn in windows of different sizes.
 import io
-import system { FakeDisk }
+import system { FakeDisk, FakeEnv }
 import time { Date }
 import unicode
 import extra/term_ui as ui
@@ -13,7 +13,7 @@ import ./samples { example, january }
 import ./screen { Screen, down, saved_plan }
 import ./wording
 
-with Fs, Disk, FileInfo, FileControl = FakeDisk.new()
+with Fs, Disk, FileInfo, FileControl = FakeDisk.new(), Env = FakeEnv { vars: Map(), arguments: [] }
 
 const too_small = "Window too small: 60 by 12 is needed."
 
@@ -201,7 +201,7 @@ fn Screen.check_messages(edit self) {
   for message in wanted { expect text.contains(without_spaces(message)) }
 }
 
-// Each of these ends back at the table.
+// Each of these ends back at the table, unless its date clashes with the progress.
 const table_gestures: List<Text> = [
   down,
   "\x1b[A",
@@ -223,11 +223,19 @@ const table_gestures: List<Text> = [
   "ha2026-12-22\rq",
   "s\x152426-01-01\r",
   "s\x150001-01-01\r",
-  "T\x152027-01-05\r\x1b",
-  "T\x152426-01-01\r\x1b",
-  "t\x152426-01-01\r\x1b",
+  "T\x152027-01-05\r",
+  "T\x152426-01-01\r",
+  "t\x152426-01-01\r",
   "x\x15{"long name ".repeat(20)}\r",
 ]
+
+fn Screen.press_and_return(edit self, keys: Str) {
+  _ = @press(keys)
+  :asking(prompt) = @app.mode else return
+  expect prompt.error.contains("recorded date") or prompt.error.contains("present status date")
+  _ = @press("\x1b")
+  if @app.mode is :holidays(_) { _ = @press("q") }
+}
 
 type Step = press(u8) | resize(Window) | block_saves
 
@@ -242,7 +250,7 @@ test "from 60 by 12 upward, the screen has all that it must, whatever the plan" 
   _ = screen.press("b")
   for step in steps {
     match step {
-      :press(choice) => _ = screen.press(table_gestures[choice % table_gestures.size])
+      :press(choice) => screen.press_and_return(table_gestures[choice % table_gestures.size])
       :resize(next) => screen.session.resize(next.size())
       :block_saves => io.save("plan.json", "someone else's")
     }
