@@ -33,7 +33,7 @@ None.
 - A chain stops at a done task, and says that it's done. If the status date holds its first task, it begins there. In a tie a link wins, and then the project's start. A task under way appears with its days left, and their dates.
 - A task that was done after its deadline keeps its `!`, and is its own whole chain. These are listed after the unfinished tasks' missed deadlines. The main screen names one only if no unfinished task is late, even if it's selected. On a chain's page, `!` goes on through the whole list, and then round to its top.
 - The status date can be any day, even a day off, one in the future or one before the project's start. It never moves by itself.
-- Both t and T offer today's local date, as it is when the key is pressed, even if there's a status date already. For t, an empty answer removes the status date. T refuses that, and a date before the present status date.
+- Both t and T offer today's local date, as it is when the key is pressed, even if there's a status date already. If the time zone is unknown, they say so and offer nothing. For t, an empty answer removes the status date. T refuses that, and a date before the present status date.
 - T records a task as done if it ends by that day, and as under way if some of its work lies by then. Days left that haven't begun by then stay as they are.
 - A task is not started, under way (Started, and Days left of at least 1) or done (Started, and an Ended that's no earlier). Once it has started, Days decides no date, and editing the task keeps its progress.
 - Days left are scheduled as a task of that length would be. End, Slack, Start by and End by are theirs, and + and - change them.

@@ -43,7 +43,7 @@ These hold for every plan that's accepted. They're stated in terms of the rows, 
 - Slack is the working days from the earliest start to the latest. Every unfinished task can use all of it without delaying the finish, and a task that slips further makes the project late, whatever the others do.
 - A task is critical exactly when it's unfinished and has no slack, which is when its earliest and latest dates are the same. Its cell of marks has a `*` just then, and a `>` just when it's under way.
 - A deadline is listed as missed, and its cell of marks has a `!`, exactly when no schedule could meet it. The overrun is the working days from the deadline to the task's End. The unfinished tasks come before the done ones in that list.
-- The chain that's traced for a task ends at that task, and runs along links that you entered, with their waits. Only its first task can be done. If the project had only that chain, with the same status date and progress, the task could finish no sooner. It's said to begin at the status date just if that first task is unfinished and a working day lies between the project's start and its work.
+- The chain that's traced for a task ends at that task, and runs along links that you entered, with their waits. Only its first task can be done. If the project had only that chain, with the same status date and progress, the task could finish no sooner. It's said to begin at the status date just if there is one, that first task is unfinished, and a working day lies between the project's start and its work.
 - The tasks that are looked up for a row's details are the ones that you entered in its After, with their waits.
 - A baseline holds each task's Start and End. A row gets the highlight's style exactly when there's a baseline, and the task's Start or End differs from it or the task isn't in it. That leaves out the marks and the Deadline cell, which may be red instead.
 - The days by which an end has moved are counted on the plan's holidays, with the new end and without the old. For a task's end or the finish, the count is never zero unless the date is the same.
