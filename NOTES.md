@@ -5,7 +5,7 @@ None.
 
 ## Rules that must always hold
 1. No work lands on a weekend or a listed holiday, and each task gets exactly its number of working days. For a task under way, that's its days left, and a done task keeps its recorded dates.
-2. No task starts before the project does. No work that's still to do starts before the tasks that it follows have finished and their waiting periods have passed. Its earliest start is no later than that and the status date require.
+2. No task starts before the project does. No work that's still to do starts before the tasks that it follows have finished and their waiting periods have passed. Its earliest start is no later than that, the status date and its Not before date require.
 3. An unfinished task can slip by its slack without delaying the finish, and not by one day more.
 4. A task is marked critical exactly when it's unfinished and has no slack.
 5. Every impossible deadline is shown, with a chain of tasks that really breaks it.
@@ -17,6 +17,8 @@ None.
 11. A task's recorded dates are its dates, and no work that's still to do lies on or before the status date.
 12. A recorded date is a working day, from the project's start to the status date. An edit that would break this is refused, naming the task, and a file that breaks it isn't opened.
 13. T never changes any task's Start or End.
+14. No work is scheduled before its task's Not before date.
+15. That date holds a task no longer than it has to: its work starts on the first working day, on or after the date, that everything else allows.
 
 ## Other rules
 - A deadline doesn't reduce slack, and changes no date and no critical mark. The selected task's details warn when a deadline would break before its slack runs out.
@@ -30,7 +32,7 @@ None.
 - If a wait could run through a weekend or a holiday instead, the tasks before it have slack. So the critical tasks may not reach back to the start, and a task in a missed deadline's chain may have slack.
 - A task that ends on its deadline meets it. A plan with an impossible deadline is accepted, and shown as such.
 - If several chains break a deadline equally, the one through the first-listed predecessor is shown.
-- A chain stops at a done task, and says that it's done. If the status date holds its first task, it begins there. In a tie a link wins, and then the project's start. A task under way appears with its days left, and their dates.
+- A chain stops at a done task, and says that it's done. If the status date or a Not before date holds its first task, it begins there. In a tie a link wins, then the project's start, and then the status date. A task under way appears with its days left, and their dates.
 - A task that was done after its deadline keeps its `!`, and is its own whole chain. These are listed after the unfinished tasks' missed deadlines. The main screen names one only if no unfinished task is late, even if it's selected. On a chain's page, `!` goes on through the whole list, and then round to its top.
 - The status date can be any day, even a day off, one in the future or one before the project's start. It never moves by itself.
 - Both t and T offer today's local date, as it is when the key is pressed, even if there's a status date already. If the time zone is unknown, they say so and offer nothing. For t, an empty answer removes the status date. T refuses that, and a date before the present status date.
@@ -39,6 +41,7 @@ None.
 - Days left are scheduled as a task of that length would be. End, Slack, Start by and End by are theirs, and + and - change them.
 - A done task has no latest dates, limits no other task's slack, and refuses + and -. Its followers wait for its End, and not for the tasks that it follows.
 - A recorded date stands even if it's ahead of a link or a wait. The details then say "out of order", and name each such earlier task.
+- A Not before date holds the days left of a task under way, and does nothing to a done task. A recorded date stands even if it's ahead of the Not before date, and that isn't called out of order. The details and the export give the date whatever the task's progress.
 - A holiday may fall between a task's recorded dates, but not on one.
 - Slack, lateness and movement are counted in working days, on today's list of holidays. A move, in either direction, includes the new end and never the old one. The list of edits gives each one's move as it was counted at the time.
 - Moved says "start" if only a task's start has moved, and "new" if it isn't in the baseline.
@@ -56,7 +59,7 @@ None.
 - If the file changes while the question is showing, y looks at it afresh. So it asks again, unless the file is now missing, needs no question or is refused.
 - In an export, an After that's over 40 characters runs on to more lines. Its bars have a mark for each calendar day, or for several if the project is longer than 100 days.
 - In the bars, `o` marks the working days from Started to Ended, or to the status date for a task under way. Where one mark stands for several days, `!` comes first, then work that's still to do, and then `o`.
-- An export lists each task under way with its days left. It has that list, "As of" and the keys to `>` and `o` only if there's a status date.
+- An export lists each task under way with its days left. It has that list, "As of" and the keys to `>` and `o` only if there's a status date. The Not before dates come next, ahead of the bars.
 - From 60 by 12 upward, the main screen has the finish, any status date, the table's headings, three tasks or as many as there are, and the selected one among them. It has the line that names a missed deadline, the last edit's result and any failed save.
 - A failed save may take the table down to the selected row. If its reason still doesn't fit, the start of that is left out.
 - The rows that are left go to the lines around the table, the list of keys, the details and the short chain, in that order. The details are shown whole or not at all, and have the latest dates in full.
