@@ -9,8 +9,13 @@ pub type Wait = Int where 0 <= it <= max_days
 // `from` is the position of the step that has to finish first.
 pub data Link { from: Size, wait: Wait = 0 }
 
-// A step that's `done` stays on those dates, whatever its length and its links.
-pub data Step { length: Length, after: List<Link> = [], done: Span? = none }
+// A step that's `done` stays on those dates, whatever its other fields say.
+pub data Step {
+  length: Length,
+  after: List<Link> = [],
+  not_before: DayNumber? = none,
+  done: Span? = none,
+}
 
 // `start` is the first day on which work may be placed.
 pub data Network { calendar: Calendar, start: Boundary, steps: List<Step> }
@@ -21,8 +26,13 @@ pub data Network { calendar: Calendar, start: Boundary, steps: List<Step> }
 // The work wouldn't be finished by the end of the year 9999.
 pub data PastCalendar {}
 
+// The first day on which a step could be placed if it had no links.
+pub fn Network.opening(self, step: Step) -> Boundary {
+  if step.not_before is some(day) { max(@start, day) } else { @start }
+}
+
 // These dates for one step are those that it was done on, or else they obey the calendar, the
-// network's start and the step's links.
+// step's opening and its links.
 pub spec fn Network.allows_step(self, spans: [Span], at: Int) -> Bool {
   0 <= at < spans.size
     and at < @steps.size
@@ -30,7 +40,7 @@ pub spec fn Network.allows_step(self, spans: [Span], at: Int) -> Bool {
       spans[at] == span
     } else {
       @calendar.fits(spans[at], @steps[at].length)
-        and @start <= spans[at].start
+        and @opening(@steps[at]) <= spans[at].start
         and every link in @steps[at].after { spans[link.from].finish + link.wait < spans[at].start }
     }
 }
@@ -45,13 +55,14 @@ pub spec fn Network.starts_promptly(self, span: Span, ready: Int) -> Bool {
   @calendar.tally(span.start) == @calendar.tally(ready)
 }
 
-// Each step that isn't done starts as soon as the network does, or as soon as one of its waits is
-// over.
+// Each step that isn't done starts at its opening, or as soon as one of its waits is over.
 pub spec fn Network.is_prompt(self, spans: [Span]) -> Bool {
   spans.size <= @steps.size and every at, span in spans {
-    @steps[at].done is not none or @starts_promptly(span, @start) or any link in @steps[at].after {
-      @starts_promptly(span, spans[link.from].finish + link.wait + 1)
-    }
+    @steps[at].done is not none
+      or @starts_promptly(span, @opening(@steps[at]))
+      or any link in @steps[at].after {
+        @starts_promptly(span, spans[link.from].finish + link.wait + 1)
+      }
   }
 }
 
@@ -76,7 +87,7 @@ pub fn Network.earliest(self) -> List<Span> {
       continue
     }
 
-    ready = ready_day(@start, step.after, spans)
+    ready = ready_day(@opening(step), step.after, spans)
     prove every other: List<Span> {
       if @allows(other) {
         ready <= other[at].start and @calendar.fits(other[at], step.length)
@@ -285,8 +296,8 @@ pub fn Network.timings_to_finish(self, earliest: [Span]) -> List<Timing> {
 // One step of a chain, and the wait between the step before it and this one.
 pub data ChainLink { at: Size, wait: Wait }
 
-// Returns the steps that keep `last` from starting sooner, from the network's start or a step
-// that's done up to `last` itself. If several chains tie, this takes each step's first link among
+// Returns the steps that keep `last` from starting sooner, from one that starts at its opening or
+// is done, up to `last` itself. If several chains tie, this takes each step's first link among
 // them.
 pub fn Network.chain_to(self, earliest: [Span], last: Size) -> List<ChainLink> {
   require last < earliest.size
@@ -323,7 +334,7 @@ pub fn Network.chain_to(self, earliest: [Span], last: Size) -> List<ChainLink> {
 pub spec fn Network.begins_chain(self, spans: [Span], at: Size) -> Bool {
   at < spans.size
     and at < @steps.size
-    and (@steps[at].done is not none or @starts_promptly(spans[at], @start))
+    and (@steps[at].done is not none or @starts_promptly(spans[at], @opening(@steps[at])))
 }
 
 // `next` isn't done, follows the step at `from`, and starts as soon as its wait is over.

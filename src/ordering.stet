@@ -46,11 +46,12 @@ pub spec fn is_calendar_of(plan: Plan, calendar: Calendar) -> Bool {
   every day: DayNumber { calendar.works_on(day) == rules.works_on(plan, day) }
 }
 
-// The step has the task's days to do or its recorded dates, and its links in the order that they
-// were typed.
+// The step has the task's days to do or its recorded dates, its Not before date, and its links in
+// the order that they were typed.
 pub spec fn is_step_of(plan: Plan, order: Order, task: Task, step: Step) -> Bool {
   step.length == rules.days_to_do(task)
     and step.done == rules.done_on(task)
+    and step.not_before == task.not_before.map(date => date.day_number())
     and step.after.size == task.after.size
     and every i, link in step.after {
       link.wait == task.after[i].wait
@@ -98,6 +99,7 @@ pub fn network_of(plan: Plan) -> (Network, Order) {
   steps = order.row_of_step.map(row => Step {
     length: records.days_to_do(plan.tasks[row]),
     done: records.done_on(plan.tasks[row]),
+    not_before: plan.tasks[row].not_before.map(date => date.day_number()),
     after: links[row].map(link => Link { from: order.step_of_row[link.from], wait: link.wait }),
   })
 

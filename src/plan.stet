@@ -34,6 +34,8 @@ pub data Task {
   after: List<Predecessor> = [],
   // The last day on which the task may finish.
   deadline: Date? = none,
+  // The first day on which its work may be scheduled.
+  not_before: Date? = none,
   progress: Progress? = none,
 }
 

@@ -80,19 +80,25 @@ pub spec fn is_open(plan: Plan, day: Int) -> Bool {
     and if plan.status_date is some(status) { status.day_number() < day }
 }
 
+// **Rule 14.** The task has no Not before date, or that has come by this day.
+pub spec fn is_released(task: Task, day: Int) -> Bool {
+  if task.not_before is some(date) { date.day_number() <= day }
+}
+
 // **Rule 2.** The project could be carried out on these dates.
 pub spec fn allows(plan: Plan, dates: [Span]) -> Bool {
   dates.size == plan.tasks.size and every row in 0..dates.size { allows_task(plan, dates, row) }
 }
 
-// A done task has its recorded dates. All other work starts on an open day, after the tasks that it
-// follows have finished and their waits have passed.
+// A done task has its recorded dates. All other work starts on an open day, once it's released, and
+// after the tasks that it follows have finished and their waits have passed.
 pub spec fn allows_task(plan: Plan, dates: [Span], row: Int) -> Bool {
   if not (0 <= row < dates.size and row < plan.tasks.size) { return false }
   task = plan.tasks[row]
   if done_on(task) is some(recorded) { return dates[row] == recorded }
   fits(plan, task, dates[row])
     and is_open(plan, dates[row].start)
+    and is_released(task, dates[row].start)
     and every before in task.after { is_over(plan, dates, before, dates[row].start) }
 }
 

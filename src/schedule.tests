@@ -1,6 +1,6 @@
 import time { Date }
 import ./model { Sketch }
-import ./plan { Predecessor, Task }
+import ./plan { Done, Predecessor, Task, UnderWay }
 import ./samples { day, january, office_move, span }
 
 test "the office move is scheduled around its holiday and its wait" {
@@ -38,6 +38,37 @@ test "a plan that makes no sense is refused, with the reason" {
     == "A task can't follow itself: 1 after 4 after 2 after 1."
   expect problem_after((edit plan) => plan.tasks[0].days = 3_000_000)
     == "The project would run past the year 9999."
+}
+
+test "a Not before date only makes a task later, and gives slack to those ahead of it" {
+  // The 16th is a Saturday.
+  (date, work, slack) =
+    each((1, span(14, 18), 0), (14, span(14, 18), 0), (15, span(15, 19), 0), (16, span(18, 20), 2))
+  var plan = office_move()
+  plan.tasks[3].not_before = january(date)
+  schedule = Schedule.new(plan)
+  expect schedule.timing(3) == Timing { earliest: work, latest: work, slack: 0 }
+  expect schedule.timing(1).slack == slack
+}
+
+test "a Not before date holds the days left, and moves no recorded date" {
+  var plan = Plan { ..office_move(), status_date: january(8) }
+  plan.tasks[0].progress = :done(Done { started: january(4), ended: january(5) })
+  plan.tasks[1].progress = :under_way(UnderWay { started: january(7), days_left: 2 })
+  for row in 0..2 { plan.tasks[row].not_before = january(20) }
+  schedule = Schedule.new(plan)
+  expect schedule.dates(0) == span(4, 5) and schedule.dates(2) == span(11, 14)
+  expect schedule.dates(1) == span(7, 21) and schedule.timing(1).earliest == span(20, 21)
+  expect schedule.dates(3) == span(27, 29)
+}
+
+test "a task can be held to the end of the calendar, but not past it" {
+  var plan = office_move()
+  plan.tasks[3].not_before = Date.of(9999, 12, 29)
+  expect Schedule.new(plan).finish == calendar.last_day
+
+  plan.tasks[3].not_before = Date.of(9999, 12, 30)
+  expect Schedule.new(plan) fails :past_calendar
 }
 
 fn as_dates(work: Span) -> (Date, Date) {
