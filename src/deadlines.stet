@@ -79,6 +79,7 @@ pub spec fn allows_alone(plan: Plan, chain: [ChainRow], dates: [Span]) -> Bool {
         rules.fits(plan, plan.tasks[link.row], dates[i])
           and if i == 0 {
             rules.is_open(plan, dates[i].start)
+              and rules.is_released(plan.tasks[link.row], dates[i].start)
           } else {
             dates[i - 1].finish + link.wait < dates[i].start
           }
@@ -115,21 +116,31 @@ pub fn Schedule.chain_to(self, row: Size) -> List<ChainRow> {
 }
 
 // What holds the first task of a chain.
-pub type Origin = project_start | status_date(Date) | done
+pub type Origin = project_start | status_date(Date) | not_before(Date) | done
 
-// In a tie with the status date, it's the project's start.
+// In a tie, it's the project's start, or else the status date.
 pub fn Schedule.origin(self, chain: [ChainRow]) -> Origin {
-  // The status date is blamed only if the task could start a working day sooner without it.
+  // A Not before date is blamed just if it keeps the task from working on an open day. Otherwise
+  // the status date is, if it keeps the task from working since the project's start.
   spec task = @plan.tasks[chain[0].row]
   spec first = @timings[chain[0].row].earliest.start
   spec idle_days = rules.working_days(@plan, @plan.start.day_number(), first)
+  spec is_held = task.not_before is some(held_to)
+    and rules.working_days(@plan, ordering.first_open_day(@plan), held_to.day_number()) > 0
+  claim (result is :done) == task.is_done()
   claim match result {
-    :done => task.is_done()
-    :project_start => not task.is_done() and (@plan.status_date is none or idle_days == 0)
-    :status_date(status) => not task.is_done() and @plan.status_date == status and idle_days > 0
+    :done => true
+    :project_start => not is_held and (@plan.status_date is none or idle_days == 0)
+    :status_date(status) => not is_held and @plan.status_date == status and idle_days > 0
+    :not_before(date) => is_held and task.not_before == date
   }
 
   if @plan.tasks[chain[0].row].is_done() { return :done }
+  if @plan.tasks[chain[0].row].not_before is some(date) {
+    proof calendar_counts_right(@plan, @network.calendar, @network.start, date.day_number())
+    if @calendar().working_days(@network.start, date.day_number()) > 0 { return :not_before(date) }
+  }
+
   start = @timing(chain[0].row).earliest.start
   proof calendar_counts_right(@plan, @network.calendar, @plan.start.day_number(), start)
   if @plan.status_date is some(status)

@@ -141,7 +141,12 @@ pub fn chain_in_brief(schedule: Schedule, row: Size, max_tasks: Size) -> Text {
     if link.wait == 0 { name } else { "{waiting(link.wait)} → {name}" }
   })
 
-  origin = if schedule.origin(chain) is :status_date(_) { "status date → " } else { "" }
+  origin = match schedule.origin(chain) {
+    :status_date(_) => "status date → "
+    :not_before(date) => "not before {date} → "
+    :project_start | :done => ""
+  }
+
   origin + parts.join(" → ")
 }
 
@@ -153,6 +158,7 @@ pub fn chain_in_full(schedule: Schedule, row: Size) -> Text {
   match schedule.origin(chain) {
     :project_start => rows.push([schedule.plan.start.text(), "", "project starts"])
     :status_date(status) => rows.push([status.text(), "", "status date"])
+    :not_before(date) => rows.push([date.text(), "", "not before"])
     :done => {}
   }
 

@@ -69,3 +69,33 @@ test "a chain stops at a done task, which wins a tie with the status date" {
 
     """
 }
+
+test "a chain begins at the Not before date that breaks the deadline, but a link wins a tie" {
+  var plan = office_move()
+  plan.tasks[3].deadline = january(15)
+  plan.tasks[1].not_before = january(5)
+  expect chain_in_brief(Schedule.new(plan), 3, max_tasks: 9)
+    == "1 Sign lease → 2 Paint → wait 5 days → 4 Move in"
+
+  // This is a holiday.
+  plan.tasks[1].not_before = january(6)
+  expect chain_in_brief(Schedule.new(plan), 3, max_tasks: 9)
+    == "not before 2027-01-06 → 2 Paint → wait 5 days → 4 Move in"
+  expect chain_in_full(Schedule.new(plan), 3) == """
+    2027-01-06                    not before
+    2027-01-07 to 2027-01-11  3d  2 Paint
+                                  wait 5 days
+    2027-01-18 to 2027-01-20  3d  4 Move in
+
+    """
+}
+
+test "the project's start and the status date each win a tie with a Not before date" {
+  // Either way, work can begin on Monday the 11th.
+  (start, status, tie) = each((9, 1, "project starts"), (4, 8, "status date"))
+  for (day, origin) in [(11, tie), (12, "not before")] {
+    task = Task { id: 1, name: "Move", days: 1, not_before: january(day) }
+    plan = Plan { start: january(start), status_date: january(status), tasks: [task] }
+    expect chain_in_full(Schedule.new(plan), 0).lines()[0].ends_with(origin)
+  }
+}
