@@ -1,8 +1,7 @@
 // These tests record progress in README.md's example, from the keyboard.
 import system { FakeDisk }
-import ./export
 import ./samples { example }
-import ./screen { Screen, down, saved_plan }
+import ./screen { Screen, saved_plan, select }
 
 with Fs, Disk, FileInfo, FileControl = FakeDisk.new()
 
@@ -22,23 +21,8 @@ fn march_plan() -> Screen {
   screen
 }
 
-// The example's tasks are in the order of their numbers.
-fn select(id: Int) -> Text { "\x1b[H" + down.repeat(id - 1) }
-
 fn Screen.record(edit self, id: Int, started: Str, ended: Str = "", left: Str = "") -> Text {
   @press("{select(id)}p\x15{started}\t\x15{ended}\t\x15{left}\r")
-}
-
-fn Screen.exported(self) -> Text { export.text(@app.editor.current.value) }
-
-// The numbers of the tasks whose rows have this text.
-fn Screen.rows_with(edit self, text: Str) -> List<Int> {
-  rows = @press("").lines()[3..17].map(line => "{line}")
-  List.filled_by(14, row => row + 1).filter(id => rows[id - 1].contains(text))
-}
-
-fn Screen.has_highlight(edit self) -> Bool {
-  @render().runs().any(runs => runs.any(run => run.style.color == :yellow))
 }
 
 // The chain of the missed deadline that's shown first, by its tasks' numbers.

@@ -2,6 +2,7 @@
 import extra/term_ui as ui
 import extra/tui { Frame }
 import ./app { App }
+import ./export
 import ./plan { Plan }
 import ./plan_file
 import ./view
@@ -29,3 +30,26 @@ pub fn Screen.press(edit self, keys: Str) -> Text {
 }
 
 pub fn saved_plan() -> Plan? { plan_file.open("plan.json").1 }
+
+// The example's tasks are in the order of their numbers.
+pub fn select(id: Int) -> Text { "\x1b[H" + down.repeat(id - 1) }
+
+pub fn Screen.exported(self) -> Text { export.text(@app.editor.current.value) }
+
+// The numbers of the example's tasks whose rows have this text, if they're all in view.
+pub fn Screen.rows_with(edit self, text: Str) -> List<Int> {
+  rows = @press("").lines()[3..17].map(line => "{line}")
+  List.filled_by(14, row => row + 1).filter(id => rows[id - 1].contains(text))
+}
+
+pub fn Screen.has_highlight(edit self) -> Bool {
+  @render().runs().any(runs => runs.any(run => run.style.color == :yellow))
+}
+
+// The numbers of the example's tasks that are highlighted, if they're all in view.
+pub fn Screen.highlighted_rows(edit self) -> List<Int> {
+  runs = @render().runs()
+  List
+    .filled_by(14, row => row + 1)
+    .filter(id => runs[id + 2].any(run => run.style.color == :yellow))
+}

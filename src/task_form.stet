@@ -16,20 +16,22 @@ pub data TaskForm {
   days: Text = "",
   after: Text = "",
   deadline: Text = "",
+  not_before: Text = "",
   // This isn't typed here, and is only kept.
   progress: Progress? = none,
   error: Text = "",
 }
 
 // The last three are in the form for a task's progress.
-pub table Field | title: Str  | hint: Str {
-  task          | "Task"      | "what has to be done"
-  days          | "Days"      | "working days"
-  after         | "After"     | "task numbers, as in 1 3+5"
-  deadline      | "Deadline"  | "YYYY-MM-DD, or leave blank"
-  started       | "Started"   | "YYYY-MM-DD, once it has started"
-  ended         | "Ended"     | "YYYY-MM-DD, if it's done"
-  days_left     | "Days left" | "working days, if it's under way"
+pub table Field | title: Str   | hint: Str {
+  task          | "Task"       | "what has to be done"
+  days          | "Days"       | "working days"
+  after         | "After"      | "task numbers, as in 1 3+5"
+  deadline      | "Deadline"   | "YYYY-MM-DD, or leave blank"
+  not_before    | "Not before" | "YYYY-MM-DD, or leave blank"
+  started       | "Started"    | "YYYY-MM-DD, once it has started"
+  ended         | "Ended"      | "YYYY-MM-DD, if it's done"
+  days_left     | "Days left"  | "working days, if it's under way"
 }
 
 pub data Mistake { field: Field, message: Text }
@@ -42,6 +44,7 @@ pub fn TaskForm.for_task(task: Task, row: Size) -> TaskForm {
     days: "{task.days}",
     after: wording.predecessors(task.after),
     deadline: if task.deadline is some(date) { date.text() } else { "" },
+    not_before: if task.not_before is some(date) { date.text() } else { "" },
     progress: task.progress,
   }
 }
@@ -62,14 +65,16 @@ pub fn TaskForm.to_task(self) -> Task {
     message: "Can't read \"{item}\". Write a task's number, as in 3, or add a wait, as in 3+5.",
   })
 
-  task = Task { id: @id, name, days, after, progress: @progress }
-  if @deadline.is_blank() { return task }
-  deadline = Date.parse(@deadline.trim()) else fail Mistake {
-    field: :deadline,
-    message: "A deadline must be a real date, written as YYYY-MM-DD.",
-  }
+  deadline = optional_date(:deadline, @deadline, "A deadline")
+  not_before = optional_date(:not_before, @not_before, "Not before")
+  Task { id: @id, name, days, after, deadline, not_before, progress: @progress }
+}
 
-  Task { ..task, deadline }
+// Returns none if the field is blank. `subject` is what a mistake's message calls it.
+fn optional_date(field: Field, typed: Str, subject: Str) -> Date? {
+  if typed.is_blank() { return none }
+  Date.parse(typed.trim())
+    else fail Mistake { field, message: "{subject} must be a real date, written as YYYY-MM-DD." }
 }
 
 // Splits at spaces and commas.
@@ -96,8 +101,11 @@ pub fn TaskForm.show(edit self) -> Outcome {
       input(:days, edit @days),
       input(:after, edit @after),
       input(:deadline, edit @deadline),
+      input(:not_before, edit @not_before),
     ]
-    ui.label("")
+
+    // Without this gap, the smallest window has room for a reason of three lines.
+    if @error.is_empty() { ui.label("") }
     ui.text("3+5 means after task 3 and a wait of 5 calendar days.", style: ui.theme().muted)
     ui.text("Tab next field   Enter save   Esc cancel", style: ui.theme().muted)
     if not @error.is_empty() { ui.text(@error, style: alarm_style) }
@@ -119,7 +127,7 @@ pub fn TaskForm.show(edit self) -> Outcome {
 pub fn input(field: Field, edit typed: Text) -> Bool {
   var is_entered = false
   ui.row(() => {
-    ui.label(field.title, width: :fixed(10))
+    ui.label(field.title, width: :fixed(11))
     is_entered = ui.text_input(field.name, edit typed, placeholder: field.hint)
   })
 

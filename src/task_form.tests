@@ -30,6 +30,15 @@ test "a deadline is a real date" {
   expect TaskForm { ..filled(), deadline }.to_task() fails Mistake { field: :deadline, .. }
 }
 
+test "Not before is a real date, or blank" {
+  expect TaskForm { ..filled(), not_before: " 2027-05-01 " }.to_task().not_before
+    == Date.of(2027, 5, 1)
+  expect TaskForm { ..filled(), not_before: " " }.to_task().not_before is none
+
+  not_before = each("2027-02-29", "1/2/2027", "soon")
+  expect TaskForm { ..filled(), not_before }.to_task() fails Mistake { field: :not_before, .. }
+}
+
 test "opening a task and saving it changes nothing" (sketch: Sketch) {
   for row, task in sketch.tracked_plan().tasks {
     expect TaskForm.for_task(task, row).to_task() == task

@@ -374,3 +374,9 @@ test "the smallest window has room for the progress form, and for why it's refus
   expect ["Started 2027-02-26", "Ended 2027-03-02", "Days left"].all(row => text.contains(row))
   expect text.contains("Task 1's recorded date, Fri 2027-02-26") and text.contains("start.")
 }
+
+test "the smallest window has room for the task form, and a reason of three lines" {
+  var screen = Screen.new(example(), (60, 12))
+  text = screen.press("e\t\tsign_the_lease_and_then_design_the_floor_plan\r")
+  expect ["Task Sign", "Not before", "Can't read", "as in 3+5."].all(part => text.contains(part))
+}
