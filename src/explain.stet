@@ -19,6 +19,7 @@ pub fn details(version: Version, row: Size, width: Size) -> List<Text> {
     extras.push("Deadline {long_date(deadline.day_number())}, {verdict}")
   }
 
+  if task.not_before is some(date) { extras.push("Not before {long_date(date.day_number())}") }
   if columns.movement(version, row) is :moved(was) { extras.push("Baseline {range(was)}") }
 
   estimate = if task.progress is none { "" } else { "first estimated at " }
@@ -61,6 +62,18 @@ pub fn tasks_under_way(schedule: Schedule) -> Text {
   for row, task in schedule.plan.tasks {
     if task.progress is some(:under_way(record)) {
       lines.add("> {title(task)}: under way, with {work_left(schedule, row, record)}\n")
+    }
+  }
+
+  lines
+}
+
+// Has a line for each task with a Not before date, or nothing if there are none.
+pub fn not_before_dates(schedule: Schedule) -> Text {
+  var lines = ""
+  for task in schedule.plan.tasks {
+    if task.not_before is some(date) {
+      lines.add("{title(task)}: not before {long_date(date.day_number())}\n")
     }
   }
 

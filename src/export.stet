@@ -1,5 +1,5 @@
-// The schedule as a plain text document: the table, any tasks under way, the bars, and any missed
-// deadlines.
+// The schedule as a plain text document: the table, any tasks under way, any Not before dates, the
+// bars, and any missed deadlines.
 import io
 import sha256
 import unicode
@@ -23,6 +23,8 @@ pub fn text(version: Version) -> Text {
   var sections: List<Text> = [first_line + summary(version), task_table(version)]
   under_way = explain.tasks_under_way(schedule)
   if not under_way.is_empty() { sections.push(under_way) }
+  held = explain.not_before_dates(schedule)
+  if not held.is_empty() { sections.push(held) }
   sections.push(bars.chart(schedule, page_columns))
   for row in schedule.late_rows() {
     sections.push(

@@ -82,6 +82,17 @@ test "an export has the status date, the recorded work and the days left" {
     """
 }
 
+test "an export lists every Not before date in the table's order, even a done task's" {
+  var plan = Plan { ..office_move(), status_date: january(4) }
+  plan.tasks[0].progress = :done(Done { started: january(4), ended: january(4) })
+  plan.tasks[0].not_before = january(2)
+  plan.tasks[3].not_before = january(21)
+  plan.tasks.reverse()
+  expect text(Editor.new(plan).current.value).contains(
+    "\n\n4 Move in: not before Thu 2027-01-21\n1 Sign lease: not before Sat 2027-01-02\n\n"
+  )
+}
+
 test "a task that follows many others doesn't widen every row" {
   jobs = List.filled_by(60, at => Task { id: at + 1, name: "Job", days: 1 })
   last = Task {

@@ -84,6 +84,18 @@ test "after a quit, --print shows the progress" {
   )
 }
 
+test "after a quit, --print shows a held task's dates" {
+  run_as_written()
+  io.save("plan.json", plan_file.encode(samples.example()))
+  Stdin.after(1s, "b{screen.select(13)}e\t\t\t\t2027-04-22\rurq")
+  expect main() == 0
+
+  Env.arguments = ["plan.json", "--print"]
+  expect main() == 0 and Stdout.out.contains("\n13 Move: not before Thu 2027-04-22\n")
+  expect Stdout.out.contains("Finish    Mon 2027-04-26 (5 days after baseline)")
+  expect Stdout.out.contains("9 10 12   2027-04-22  2027-04-23  2027-04-22  2027-04-23")
+}
+
 test "a plan that can't be saved anywhere is printed at the end" {
   run_as_written()
   Fs.free_bytes = 0

@@ -28,6 +28,17 @@ test "a held task takes its followers with it, and those ahead of it gain slack"
   expect screen.highlighted_rows() == [13, 14]
   expect text.contains("\n9 Assemble furniture 3 4+21 8+2 Apr 12 Apr 14 Apr 19 Apr 21 5\n")
   expect text.contains("\n6 Build partitions 8 3+10 Mar 22 Apr 02 Apr 02 Apr 13 7\n")
+  expect text.contains("Not before Thu 2027-04-22")
+}
+
+test "the details have room for a deadline, a Not before date and the baseline's dates" {
+  var screen = Screen.new(example(), (each(60, 80, 110), 24))
+  _ = screen.press("b")
+  text = screen.hold(14, "2027-04-22")
+  expect text.contains("Deadline Fri 2027-04-16, missed")
+  expect text.contains("Not before Thu 2027-04-22")
+  expect text.contains("Baseline 2027-04-19 to 2027-04-19")
+  expect text.contains("\nnot before 2027-04-22 → 14 Hand back the old keys\n")
 }
 
 test "holding a task is one edit, which is saved, and can be undone and redone" {
@@ -60,9 +71,12 @@ test "the date can be a holiday or before the project's start, and can be remove
 
   early = screen.hold(12, "2027-02-01")
   expect early.contains("\n12 Pack 4 2 Mar 10 Mar 15 ") and not screen.has_highlight()
+  expect early.contains("Not before Mon 2027-02-01")
+  expect screen.exported().contains("\n12 Pack: not before Mon 2027-02-01\n")
 
   emptied = screen.hold(12, "")
   expect emptied.contains("Changed task 12: the finish stays") and saved_plan() == before
+  expect not emptied.contains("Not before") and not screen.exported().contains("not before")
 }
 
 test "T starts a held task only once its date has come, and e keeps both date and progress" {

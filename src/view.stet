@@ -27,6 +27,7 @@ const help = """
   !          the task misses its deadline
   >          the task is under way
   After      the tasks it follows; 3+5 is task 3, then 5 calendar days' wait
+  Not before holds the task's work until that date; set or empty it with e
   Start, End          the recorded dates, or else the earliest
   Start by, End by    the latest dates that don't delay the finish
   Slack      the working days it can slip without delaying the finish
