@@ -9,6 +9,7 @@ pub type Change =
   | add_link(row: Few, other: Few, wait: Few)
   | drop_links(row: Few)
   | set_deadline(row: Few, Offset?)
+  | set_not_before(row: Few, Offset?)
   | set_progress(row: Few, ProgressSketch)
   | toggle_holiday(Offset)
   | set_start(Few)
@@ -36,6 +37,10 @@ pub fn Change.edit_for(self, plan: Plan, unused_id: TaskId) -> Edit? {
     :drop_links(row) => replacing(plan, row, task => Task { ..task, after: [] })
     :set_deadline(row, offset) =>
       replacing(plan, row, task => Task { ..task, deadline: offset.map(days => sketch_date(days)) })
+    :set_not_before(row, offset) => replacing(plan, row, task => Task {
+      ..task,
+      not_before: offset.map(days => sketch_date(days)),
+    })
     :set_progress(row, progress) =>
       Edit.set_progress(try row_in(plan, row), progress.on(model.reported_days(plan)))
     :toggle_holiday(offset) if plan.holidays.has(sketch_date(offset)) =>

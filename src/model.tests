@@ -16,7 +16,14 @@ pub data TaskSketch {
   progress: ProgressSketch,
 }
 
-pub data Sketch { start: Few, status: Offset?, holidays: List<Offset>, tasks: [TaskSketch?; 8] }
+pub data Sketch {
+  start: Few,
+  status: Offset?,
+  holidays: List<Offset>,
+  tasks: [TaskSketch?; 8],
+  // Each is a row and its Not before date. They're few, so that links still decide most dates.
+  holds: [(Few, Offset)?; 3],
+}
 
 // Builds a plan with no circles, whose rows are in any order. It runs over a new year.
 pub fn Sketch.plan(self) -> Plan {
@@ -32,6 +39,13 @@ pub fn Sketch.plan(self) -> Plan {
     deadline = sketch.deadline.map(offset => sketch_date(offset))
     task = Task { id: count + 1, name: "Job {count + 1}", days: sketch.days + 1, after, deadline }
     tasks.insert(sketch.row % (count + 1), task)
+  }
+
+  for hold in @holds {
+    if not tasks.is_empty() and hold is some((choice, offset)) {
+      row = choice % tasks.size
+      tasks[row].not_before = sketch_date(offset)
+    }
   }
 
   holidays = @holidays.map(offset => sketch_date(offset))
@@ -134,6 +148,8 @@ fn place_work(plan: Plan, slipping: Int, slip: Int) -> Map<TaskId, (Date, Date)>
       (_, finish) = dates.get(before.task) else panic("it has a lower number")
       if later(finish, before.wait + 1).is_after(ready) { ready = later(finish, before.wait + 1) }
     }
+
+    while task.not_before is some(date) and ready.is_before(date) { ready = later(ready, 1) }
 
     delay = if task.id == slipping { slip } else { 0 }
     start = working_days_later(plan, first_working(plan, ready), delay)

@@ -119,12 +119,17 @@ test "every missed deadline is found, and its chain alone would break it" (sketc
     expect alone.tasks.last()?.id == id
     expect model.dates_of(alone, id) == model.dates_of(plan, id)
 
-    // The status date is named just if the chain would end sooner without it.
+    // A Not before date is named just if the first task would be sooner without it. Otherwise the
+    // status date is, if the task would be sooner with neither.
     origin = schedule.origin(schedule.chain_to(row))
     first = alone.tasks[0]
-    is_held =
-      model.work_of(Plan { ..alone, status_date: none }, first.id) != model.work_of(alone, first.id)
-    expect (origin is :status_date(_)) == is_held and (origin is :done) == first.is_done()
+    released = Plan { ..plan, tasks: [Task { ..first, not_before: none }] }
+    work = model.work_of(alone, first.id)
+    is_held = model.work_of(released, first.id) != work
+    is_delayed = model.work_of(Plan { ..released, status_date: none }, first.id) != work
+    expect (origin is :not_before(_)) == is_held
+    expect (origin is :status_date(_)) == (is_delayed and not is_held)
+    expect (origin is :done) == first.is_done()
   }
 }
 

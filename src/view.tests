@@ -212,7 +212,8 @@ const gestures: List<Text> = [
   "\x1b", "\x1b[A", "\x1b[B", "\x1b[C", "\x15", "2", " 1+9", "2027-01-12", "0000-01-01",
   "9999-12-31", "a家具\t2\t\t2027-01-04\r", "e\t\t\t\x152027-01-08\r", "ha2027-01-05\rq",
   "s\x150000-01-01\r", "t", "T", "p", "t\x152027-01-08\r", "T\x152027-01-07\r", "T\x159999-12-31\r",
-  "p\x152027-01-05\t\x15\t\x152\r",
+  "p\x152027-01-05\t\x15\t\x152\r", "e\t\t\t\t\x152027-01-16\r", "e\t\t\t\t\x150000-01-01\r",
+  "aParty\t1\t\t\t9999-12-31\r",
 ]
 
 // Each gesture draws the screen several times, so thousands of them would take minutes.

@@ -226,6 +226,7 @@ const table_gestures: List<Text> = [
   "T\x152027-01-05\r",
   "T\x152426-01-01\r",
   "t\x152426-01-01\r",
+  "e\t\t\t\t\x152426-01-01\r",
   "x\x15{"long name ".repeat(20)}\r",
 ]
 
