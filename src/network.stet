@@ -303,7 +303,7 @@ pub fn Network.chain_to(self, earliest: [Span], last: Size) -> List<ChainLink> {
   require last < earliest.size
   proved require @allows(earliest) and @is_prompt(earliest)
 
-  // **The chain is the cause.** It begins as the network does, or with a step that's done, and has
+  // **The chain is the cause.** It begins at a step's opening, or with a step that's done, and has
   // no idle working day.
   claim result.size > 0 and result[result.size - 1].at == last and result[0].wait == 0
   claim @begins_chain(earliest, result[0].at)

@@ -24,7 +24,7 @@ pub type Schedule {
   order: Order,
   earliest_by_step: List<Span>,
 }
-  // **Rules 1 and 2.** The earliest dates keep to the plan, and none could be sooner.
+  // **Rules 1, 2, 14 and 15.** The earliest dates keep to the plan, and none could be sooner.
   claim @timings.size == @plan.tasks.size
   claim rules.are_earliest(@plan, earliest_of(@timings))
   claim rules.is_finish(earliest_of(@timings), @finish)
@@ -82,6 +82,8 @@ pub fn Schedule.new(take plan: Plan) -> Schedule {
   timings = order.step_of_row.map(at => to_finish[at])
   finish = finish_of(earliest)
 
+  prove every at, row in order.row_of_step { earliest_of(timings)[row] == earliest[at] }
+  prove rules.is_finish(earliest_of(timings), finish)
   proof earliest_carries_over(plan, network, order, earliest_of(timings), earliest)
   prove if finish is some(day) { rules.are_latest(plan, latest_of(timings), day) } by {
     if finish is some(last) {
@@ -129,6 +131,45 @@ pub proof fn no_work_is_left_in_the_past(schedule: Schedule, row: Size, status: 
       status.day_number() < span.start and span.start <= span.finish
     }
   }
+}
+
+// **Rule 14.** Nobody is told to work on a task before its Not before date.
+pub proof fn no_work_is_ahead_of_its_date(schedule: Schedule, row: Size, date: Date) {
+  require row < schedule.timings.size, schedule.plan.tasks[row].not_before == date
+
+  spec timing = schedule.timings[row]
+  claim if schedule.plan.tasks[row].progress is not some(:done(_)) {
+    date.day_number() <= timing.earliest.start and date.day_number() <= timing.latest.start
+  }
+
+  prove rules.allows_task(schedule.plan, earliest_of(schedule.timings), row)
+  prove rules.allows_task(schedule.plan, latest_of(schedule.timings), row)
+}
+
+// **Rule 15.** Once its Not before date has come, a task is never left waiting on a working day
+// that all else allows.
+pub proof fn no_task_is_held_too_long(schedule: Schedule, row: Size, date: Date, day: DayNumber) {
+  require row < schedule.timings.size, schedule.plan.tasks[row].not_before == date
+
+  spec (plan, dates) = (schedule.plan, earliest_of(schedule.timings))
+  claim if plan.tasks[row].progress is not some(:done(_))
+      and date.day_number() <= day
+      and rules.works_on(plan, day)
+      and rules.is_open(plan, day)
+      and (every before in plan.tasks[row].after { rules.is_over(plan, dates, before, day) }) {
+    dates[row].start <= day
+  }
+
+  spec at = schedule.order.step_of_row[row]
+  spec step = schedule.network.steps[at]
+  prove ordering.is_step_of(plan, schedule.order, plan.tasks[row], step)
+  prove every i, link in step.after {
+    if rules.is_over(plan, dates, plan.tasks[row].after[i], day) {
+      schedule.earliest_by_step[link.from].finish + link.wait < day
+    }
+  }
+
+  calendar.tally_counts_working_days(schedule.network.calendar, day)
 }
 
 // However the rest is rearranged, a task that slips by more than its slack makes the project late.
