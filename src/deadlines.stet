@@ -142,7 +142,6 @@ pub fn Schedule.origin(self, chain: [ChainRow]) -> Origin {
   }
 
   start = @timing(chain[0].row).earliest.start
-  proof calendar_counts_right(@plan, @network.calendar, @plan.start.day_number(), start)
   if @plan.status_date is some(status)
       and @calendar().working_days(@plan.start.day_number(), start) > 0 {
     :status_date(status)

@@ -77,6 +77,7 @@ pub fn Network.earliest(self) -> List<Span> {
 
   var spans = List<Span>()
   for at, step in @steps {
+    // Each step that has been placed starts as soon as it can.
     invariant spans.size == at and @is_prompt(spans)
 
     // Each step that has been placed keeps to the rules.

@@ -142,6 +142,7 @@ pub proof fn no_work_is_ahead_of_its_date(schedule: Schedule, row: Size, date: D
     date.day_number() <= timing.earliest.start and date.day_number() <= timing.latest.start
   }
 
+  // The plan allows both sets of dates.
   prove rules.allows_task(schedule.plan, earliest_of(schedule.timings), row)
   prove rules.allows_task(schedule.plan, latest_of(schedule.timings), row)
 }
