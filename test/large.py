@@ -1,7 +1,8 @@
 #!/usr/bin/env python3
 """Prints a chain of 50,000 tasks that spans centuries, and checks every date by walking the days.
 
-Then it does so again, with the first half done and the next task under way.
+Then it does so again, with the first half done and the next task under way. Last, it swaps every
+wait for a Not before date that should give the same dates.
 """
 import datetime
 import json
@@ -35,8 +36,8 @@ tasks[-1]["deadline"] = str(end - DAY)
 plan = {"start": str(start), "holidays": [*map(str, holidays)], "tasks": tasks[::-1]}
 
 
-def check(done):
-    """Checks the printed plan, in which this many tasks are done."""
+def check(done, in_chain):
+    """Checks and returns the printed sections, given how many tasks are done and in the chain."""
     with open("plan.json", "w") as file:
         json.dump(plan, file)
 
@@ -48,10 +49,11 @@ def check(done):
         assert expected[number] in row and (" done" in row) == (number <= done), row
 
     assert sections[-1].startswith(f"! Task {COUNT} misses its deadline"), sections[-1][:200]
-    assert sections[-1].count(" Job") == COUNT - done
+    assert sections[-1].count(" Job") == in_chain
+    return sections
 
 
-check(done=0)
+check(done=0, in_chain=COUNT)
 
 half = COUNT // 2
 for task in tasks[:half]:
@@ -61,4 +63,20 @@ for task in tasks[:half]:
 # The next task has had the first of its three days.
 plan["status_date"] = started = expected[half + 1].split()[0]
 tasks[half]["progress"] = {"under_way": {"started": started, "days_left": tasks[half]["days"] - 1}}
-check(done=half)
+check(done=half, in_chain=COUNT - half)
+
+# The chain begins at the last task that would be sooner without its date.
+ready = start
+for task in tasks:
+    task["not_before"], ended = expected[task["id"]].split()
+    task["after"] = [{"task": link["task"]} for link in task["after"]]
+    if task["not_before"] > str(first_working(ready)):
+        last_held = task
+    ready = datetime.date.fromisoformat(ended) + DAY
+
+sections = check(done=half, in_chain=COUNT - last_held["id"] + 1)
+assert sections[-1].splitlines()[1].split() == [last_held["not_before"], "not", "before"]
+assert sections[4].splitlines() == [
+    f"{task['id']} Job: not before {datetime.date.fromisoformat(task['not_before']):%a %F}"
+    for task in plan["tasks"]
+]

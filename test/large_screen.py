@@ -16,6 +16,8 @@ COUNT = 50_000
 MAX_SLOWDOWN = 20
 # These make edits of each kind, open and close each page and dialog, and export over a file.
 KEYS = b"b+-urJKdu" b"gqlq?q!q" b"e\rs\rha2027-01-05\rdq" b"x\x15screen.txt\ry" b"aNew\t1\r"
+# These hold the first task until a date, and show its chain.
+KEYS += b"\x1b[He\t\t\t\t2030-01-01\r!q"
 # These set a status date, catch up to a day in the long chain and to its end, and open the first
 # task's progress and its chain.
 KEYS += b"t\x152027-01-01\r" b"T\x152100-01-01\r" b"T\x152300-01-01\r" b"\x1b[Hp\r!q"
@@ -72,6 +74,7 @@ def time_keys(name, predecessors, limit):
     with open("screen.json") as file:
         saved = json.load(file)["tasks"]
         assert saved[-1]["name"] == "New", f"{name}: a key went astray"
+        assert saved[0]["not_before"] == "2030-01-01", f"{name}: its first task wasn't held"
         assert all("done" in task["progress"] for task in saved), f"{name}: it didn't catch up"
     with open("screen.txt") as file:
         assert "Finish" in file.read(200), f"{name}: it wasn't exported"
