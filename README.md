@@ -24,26 +24,32 @@ The example misses its last deadline by a day. Press `!` to see the chain that b
 
 In After, `1 3+5` means after task 1, and after task 3 and a wait of 5 calendar days. Start and End are the recorded dates or else the earliest, and Start by and End by are the latest. `*` marks a critical task, `!` a missed deadline, and `>` a task under way. The window has to be at least 60 columns by 12 rows. The table has Start by and End by from 80 columns wide, Deadline from 96, and years from 120. The details below it have all of those for the selected task, if the window has the rows for them.
 
+## Holding a task until a date
+If the movers are booked for 22 April, press `e` on task 13 and type 2027-04-22 in Not before. Its work then starts on the first working day, on or after that date, that everything else allows. So the date can only make a task later. The tasks that follow it move with it, and those ahead of it may gain slack. Empty the field to remove the date.
+
+Any real date will do, even a day off or one before the project's start, unless the project would then run past the year 9999. It's shown in the task's details, and listed in the export and by `--print`. If it's why a deadline is missed, the chain begins with it. It holds the days left of a task under way too, but never changes a recorded date.
+
 ## Tracking progress
 The status date is the last day that you've reported on, and work that's still to do starts after it. Both `t` and `T` ask for it, and offer today's date. `t` only sets it, and an empty answer removes it. `T` also records that all the work scheduled up to that day happened, so it moves no date, and can't go back. So each week, press `T`, and then `p` on each task that went differently. Try `T` with 2027-03-24 in the example.
 
 | To say that a task | Fill in | Then |
 |-|-|-|
 | hasn't started | nothing | It's scheduled from its Days. |
-| is under way | Started and Days left | The days left are scheduled after the status date, its links and their waits. End, Slack, Start by and End by are theirs, and `+` and `-` change them. |
+| is under way | Started and Days left | The days left are scheduled after the status date, its links and their waits, and no sooner than any Not before date. End, Slack, Start by and End by are theirs, and `+` and `-` change them. |
 | is done | Started and Ended | Those are its dates. It has no slack or latest dates, and is never critical. |
 
 Once a task has started, Days is only your first estimate. A recorded date has to be a working day, from the project's start to the status date, and any edit that would break that is refused. It stands even if it's ahead of a link or a wait, and the details then say "out of order". In the bars, `o` marks the recorded days. A task that was done after its deadline keeps its `!`, and is listed after the unfinished ones.
 
 ## What's proved
-These hold for every plan that's accepted. They're stated in terms of the rows, task numbers, waits, holidays and progress that you entered (src/rules.stet), and claimed of `Schedule`, from which the screen and the export get every date that's worked out.
+These hold for every plan that's accepted. They're stated in terms of the rows, task numbers, waits, holidays, Not before dates and progress that you entered (src/rules.stet), and claimed of `Schedule`, from which the screen and the export get every date that's worked out.
 - A task's recorded dates are its Start and End, and each is a working day from the project's start to the status date.
 - A task's work that's still to do is its Days, or its days left if it's under way. On both its earliest and its latest dates, that work lies after the status date, starts and ends on working days, and spans exactly its number of them. Weekends and listed holidays never count.
-- No work that's still to do starts before the project does, or before the tasks that it follows and their waits are over. No schedule that keeps those rules has a task sooner than its earliest dates. The finish is the last of the earliest ends.
+- No work that's still to do starts before the project does, before its task's Not before date, or before the tasks that it follows and their waits are over. No schedule that keeps those rules has a task sooner than its earliest dates. The finish is the last of the earliest ends.
+- A Not before date holds a task no longer than it has to: its work that's still to do starts on the first working day, on or after the date, that the project's start, the status date, its links and their waits allow.
 - Slack is the working days from the earliest start to the latest. Every unfinished task can use all of it without delaying the finish, and a task that slips further makes the project late, whatever the others do.
 - A task is critical exactly when it's unfinished and has no slack, which is when its earliest and latest dates are the same. Its cell of marks has a `*` just then, and a `>` just when it's under way.
 - A deadline is listed as missed, and its cell of marks has a `!`, exactly when no schedule could meet it. The overrun is the working days from the deadline to the task's End. The unfinished tasks come before the done ones in that list.
-- The chain that's traced for a task ends at that task, and runs along links that you entered, with their waits. Only its first task can be done. If the project had only that chain, with the same status date and progress, the task could finish no sooner. It's said to begin at the status date just if there is one, that first task is unfinished, and a working day lies between the project's start and its work.
+- The chain that's traced for a task ends at that task, and runs along links that you entered, with their waits. Only its first task can be done. If the project had only that chain, with the same status date, Not before dates and progress, the task could finish no sooner. It's said to begin at its first task's Not before date just if that task is unfinished, and the project's start and the status date would allow a working day before that date. Otherwise it's said to begin at the status date just if there is one, that first task is unfinished, and a working day lies between the project's start and its work.
 - The tasks that are looked up for a row's details are the ones that you entered in its After, with their waits.
 - A baseline holds each task's Start and End. A row gets the highlight's style exactly when there's a baseline, and the task's Start or End differs from it or the task isn't in it. That leaves out the marks and the Deadline cell, which may be red instead.
 - The days by which an end has moved are counted on the plan's holidays, with the new end and without the old. For a task's end or the finish, the count is never zero unless the date is the same.
@@ -73,8 +79,9 @@ The proofs take the claims of Stet's own libraries as given, such as those on da
 - That the Moved column, the heading and the export give a move's count for the right two dates.
 - The baseline's finish and its count of deleted tasks, and the warning that a deadline would break before the slack runs out. These and the moves use that planner too.
 - That a window from 60 by 12 upward shows the selected row, whole cells and each message, and that a smaller one takes no key but q and loses nothing. That's tried on generated plans, sizes and keys.
+- That the details and the export give each Not before date.
 - Reading what's typed, the date that t and T offer, the keys, and what each kind of edit does to the plan.
 - Saving: that a save that's due is made, even at q, Ctrl-C, SIGTERM or SIGHUP, that it doesn't replace someone else's changes, and that a spare file has the plan if its own can't. That's tried with simulated crashes, power cuts, disk faults and several copies at once.
 - That an export replaces only this session's own untouched export, the same text, or what you said yes to. That's tried with generated replies and changes to the file, and with several sessions at once.
 
-test/ drives the built program on a terminal, checks the earliest dates of a plan with 50,000 tasks, with and without progress, and times the keys on plans of that size.
+test/ drives the built program on a terminal, checks the earliest dates of a plan with 50,000 tasks, with and without progress and Not before dates, and times the keys on plans of that size.
