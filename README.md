@@ -41,7 +41,7 @@ The status date is the last day that you've reported on, and work that's still t
 Once a task has started, Days is only your first estimate. A recorded date has to be a working day, from the project's start to the status date, and any edit that would break that is refused. It stands even if it's ahead of a link or a wait, and the details then say "out of order". In the bars, `o` marks the recorded days. A task that was done after its deadline keeps its `!`, and is listed after the unfinished ones.
 
 ## What's proved
-These hold for every plan that's accepted. They're stated in terms of the rows, task numbers, waits, holidays, Not before dates and progress that you entered (src/rules.stet), and claimed of `Schedule`, from which the screen and the export get every date that's worked out.
+These hold for every plan that's accepted, in terms of the tasks, links, waits, holidays, dates and progress that it has (src/rules.stet). They're about what's worked out from the plan. Reading what you type, and putting the answers on the screen or in an export, are only tested.
 - A task's recorded dates are its Start and End, and each is a working day from the project's start to the status date.
 - A task's work that's still to do is its Days, or its days left if it's under way. On both its earliest and its latest dates, that work lies after the status date, starts and ends on working days, and spans exactly its number of them. Weekends and listed holidays never count.
 - No work that's still to do starts before the project does, before its task's Not before date, or before the tasks that it follows and their waits are over. No schedule that keeps those rules has a task sooner than its earliest dates. The finish is the last of the earliest ends.
@@ -49,16 +49,17 @@ These hold for every plan that's accepted. They're stated in terms of the rows, 
 - Slack is the working days from the earliest start to the latest. Every unfinished task can use all of it without delaying the finish, and a task that slips further makes the project late, whatever the others do.
 - A task is critical exactly when it's unfinished and has no slack, which is when its earliest and latest dates are the same. Its cell of marks has a `*` just then, and a `>` just when it's under way.
 - A deadline is listed as missed, and its cell of marks has a `!`, exactly when no schedule could meet it. The overrun is the working days from the deadline to the task's End. The unfinished tasks come before the done ones in that list.
-- The chain that's traced for a task ends at that task, and runs along links that you entered, with their waits. Only its first task can be done. If the project had only that chain, with the same status date, Not before dates and progress, the task could finish no sooner. It's said to begin at its first task's Not before date just if that task is unfinished, and the project's start and the status date would allow a working day before that date. Otherwise it's said to begin at the status date just if there is one, that first task is unfinished, and a working day lies between the project's start and its work.
+- A missed deadline's chain ends at the late task, and runs along links that you entered, with their waits. Only its first task can be done. Even with every task outside the chain deleted, the late one could finish no sooner.
+- If a chain's first task is unfinished, the chain begins at whichever lets its work start latest: the project's start, the status date or its Not before date. A tie goes to the first of those.
 - The tasks that are looked up for a row's details are the ones that you entered in its After, with their waits.
-- A baseline holds each task's Start and End. A row gets the highlight's style exactly when there's a baseline, and the task's Start or End differs from it or the task isn't in it. That leaves out the marks and the Deadline cell, which may be red instead.
-- The days by which an end has moved are counted on the plan's holidays, with the new end and without the old. For a task's end or the finish, the count is never zero unless the date is the same.
+- A baseline holds each task's Start and End. Once there is one, a row is highlighted exactly when its Start or End differs from the baseline's, or its task is new. That leaves out the marks and the Deadline cell, which may be red instead.
+- A move is counted in working days on the plan's holidays, with the new end and without the old. For a task's end or the finish, the count is zero only if the date is the same.
 
 These hold for edits and refusals:
-- An edit is made unless the plan that it leads to can't be scheduled. One that's refused leaves the plan and its undo history as they were. Undo and redo each go by one version, and keep the one that they leave.
-- The plan that T leads to has each task done if it was to end by that day, or under way with the rest of its days if its work was to have begun, and the other tasks as they were. In that plan, no task's Start or End is different. That it can always be scheduled is only tested.
-- Whatever changes the plan leaves a save due. A save that's tried either succeeds with the current plan, or leaves an error to show.
-- A plan is refused as running past the year 9999 only if no dates would do, and for a repeated or an unknown task number, or a recorded date that isn't allowed, only if it has one.
+- An edit that has passed the checks on what's typed is made, unless the plan that it leads to can't be scheduled. A refused edit leaves the plan and its undo history as they were. Undo and redo each go by one version, and keep the one that they leave.
+- T marks a task as done if it was to end by that day, or as under way with the rest of its days if its work was to have begun. It leaves the other tasks alone, and changes no task's Start or End. That the resulting plan is never refused is only tested.
+- Whatever changes the plan leaves a save due, and a save that fails leaves an error to show. That a save which succeeds puts your whole plan in the file, so that it opens the same again, is only tested.
+- A plan is refused as running past the year 9999 only if no dates would do. It's refused for a repeated or unknown task number, or for a recorded date that isn't allowed, only if it has one. The one other reason is a circle of tasks, and that such a circle is real is only tested.
 
 For any window from 12 rows up, the rows are shared out so that the table is left room for its headings and three tasks, or one if a save has failed. The heading and a missed deadline get all the lines that they need. So does the last edit's result if it needs at most four, and a failed save if it needs at most two. Counting those lines, and drawing them, are only tested.
 
@@ -73,7 +74,7 @@ The proofs take the claims of Stet's own libraries as given, such as those on da
 - That the heading and a missed deadline each need at most two lines, which the sharing of rows relies on.
 
 ## What's only tested
-- That a plan that's refused for a circle has that circle. This is tried on every way of linking four tasks.
+- Refusing a circle, which is tried on every way of linking four tasks.
 - That what's drawn or exported is what was worked out. After generated edits of every kind, each row's text and highlight are compared with a slow planner that walks day by day (src/model.tests). On generated plans, with and without progress, so are the alarms for missed deadlines, the bars, and the tasks that the details call out of order.
 - That a link wins a tie at the start of a chain, which missed deadline is shown first, and the reason that's given for refusing a recorded date.
 - That the Moved column, the heading and the export give a move's count for the right two dates.
@@ -81,7 +82,7 @@ The proofs take the claims of Stet's own libraries as given, such as those on da
 - That a window from 60 by 12 upward shows the selected row, whole cells and each message, and that a smaller one takes no key but q and loses nothing. That's tried on generated plans, sizes and keys.
 - That the details and the export give each Not before date.
 - Reading what's typed, the date that t and T offer, the keys, and what each kind of edit does to the plan.
-- Saving: that a save that's due is made, even at q, Ctrl-C, SIGTERM or SIGHUP, that it doesn't replace someone else's changes, and that a spare file has the plan if its own can't. That's tried with simulated crashes, power cuts, disk faults and several copies at once.
+- Saving: that a saved plan reads back the same, that a save that's due is made, even at q, Ctrl-C, SIGTERM or SIGHUP, that it doesn't replace someone else's changes, and that a spare file has the plan if its own can't. That's tried with simulated crashes, power cuts, disk faults and several copies at once.
 - That an export replaces only this session's own untouched export, the same text, or what you said yes to. That's tried with generated replies and changes to the file, and with several sessions at once.
 
 test/ drives the built program on a terminal, checks the earliest dates of a plan with 50,000 tasks, with and without progress and Not before dates, and times the keys on plans of that size.
