@@ -29,6 +29,9 @@ pub fn Screen.press(edit self, keys: Str) -> Text {
   @render().text().lines().map(line => line.words().list().join(" ")).join("\n")
 }
 
+// The same on one line, so that a sentence is whole wherever it was wrapped.
+pub fn Screen.read_after(edit self, keys: Str) -> Text { @press(keys).replace("\n", " ") }
+
 pub fn saved_plan() -> Plan? { plan_file.open("plan.json").1 }
 
 // The example's tasks are in the order of their numbers.

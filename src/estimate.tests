@@ -1,0 +1,69 @@
+// These tests change the Days of tasks that have started, which is only a first estimate by then.
+import system { FakeDisk }
+import ./samples { example }
+import ./screen { Screen, select }
+
+with Fs, Disk, FileInfo, FileControl = FakeDisk.new()
+
+const reminder = "Days is only the first estimate now: use p."
+
+// Tasks 1 to 5 are done, and task 6 is under way.
+fn on_march_24(size: (Int, Int) = (80, 24)) -> Screen {
+  var screen = Screen.new(example(), size)
+  _ = screen.press("T\x152027-03-24\r")
+  screen
+}
+
+test "new Days for a task under way are called its first estimate, which moves no date" {
+  var screen = on_march_24(each((80, 24), (60, 12)))
+  expect screen.press("{select(6)}e").contains(reminder)
+  expect screen.press("\t\x150\r").contains("Days must be a whole number from 1 to 3,652,425.")
+
+  (name, effect) = ("Task 6's first estimate is 20 days", "the finish stays Mon 2027-04-19.")
+  expect screen.read_after("\x1520\r").contains("{name}: {effect} Days moves no date now: use p.")
+  expect screen.exported().contains("6 Build partitions: under way, with 5 days left")
+
+  _ = screen.press("u")
+  expect screen.app.notice.text == "Undone ({name}): {effect}"
+  _ = screen.press("r")
+  expect screen.app.notice.text == "Redone ({name}): {effect}"
+  expect screen.press("l").contains("\n{name}: the finish stays")
+  expect screen.press("qu{"+".repeat(12)}").contains("Finish Mon 2027-05-03")
+}
+
+test "only an edit of a started task's Days is answered that it moves no date" {
+  (keys, answer) = each(
+    (
+      "{select(2)}e\x15Draw\t\x156\r",
+      "Changed task 2: the finish stays Mon 2027-04-19. Days moves no date now: use p.",
+    ),
+    ("{select(2)}e\x15Draw\r", "Changed task 2: the finish stays Mon 2027-04-19."),
+    ("{select(2)}e\r", "Nothing changed."),
+    (
+      "{select(8)}e\t\x152\r",
+      "Task 8 takes 2 days: the finish is 1 working day earlier, Fri 2027-04-16.",
+    ),
+  )
+  var screen = on_march_24()
+  _ = screen.press(keys)
+  expect screen.app.notice.text == answer
+}
+
+test "the form says nothing of an estimate until its task has started" {
+  var screen = on_march_24()
+  expect not screen.press("{select(8)}{each("e", "a")}").contains("estimate")
+}
+
+test "the form's reminder gives way only to a refusal that needs its row" {
+  long_item = "sign_the_lease_and_then_design_the_floor_plan"
+  (size, typed, has_room) = each(
+    ((60, 12), "x", true),
+    ((60, 12), long_item, false),
+    ((60, 13), long_item, true),
+    ((80, 24), long_item, true),
+  )
+  var screen = on_march_24(size)
+  text = screen.press("{select(2)}e\t\t\x15{typed}\r")
+  expect ["Task Design", "Not before", "Can't read", "3+5."].all(part => text.contains(part))
+  expect text.contains(reminder) == has_room
+}
