@@ -1,4 +1,5 @@
 import ./calendar { Length }
+import ./model { Few, Offset, Sketch }
 import ./plan { Predecessor }
 import ./samples { january, office_move }
 
@@ -14,6 +15,36 @@ test "each edit says whether it moved the finish" {
   expect editor.set_days(2, 7) == "Nothing changed."
   expect editor.apply(:set_start(january(1)))
     == "Start set to 2027-01-01: the finish is 1 working day earlier, Mon 2027-01-18."
+}
+
+test "a task is said to take its new Days only if it will, and else that they move no date" (
+  sketch: Sketch,
+  choice: Few,
+  days: Few?,
+  hold: Offset?,
+) {
+  before = sketch.tracked_plan()
+  if before.tasks.is_empty() { return }
+
+  row = choice % before.tasks.size
+  var task = copy before.tasks[row]
+  if days is some(few) { task.days = few + 1 }
+  if hold is some(offset) { task.not_before = model.sketch_date(offset) }
+  var editor = Editor.new(before)
+  answer = editor.apply(:replace_task(row, task))
+
+  // The slow planner says whether the new Days made any difference.
+  var with_old_days = copy editor.plan()
+  with_old_days.tasks[row].days = before.tasks[row].days
+  has_effect = model.carry_out(editor.plan()) != model.carry_out(with_old_days)
+  is_idle = editor.plan() != with_old_days and not has_effect
+  expect answer.ends_with(" Days moves no date now: use p.") == is_idle
+
+  is_all = with_old_days == before
+  for report in [answer, editor.history(), editor.undo(), editor.redo()] {
+    expect report.contains(" takes ") == (is_all and has_effect)
+    expect report.contains("'s first estimate is {task.days} day") == (is_all and is_idle)
+  }
 }
 
 test "holidays are kept in order, once each, and move the work" {
