@@ -19,6 +19,7 @@ None.
 13. T never changes any task's Start or End.
 14. No work is scheduled before its task's Not before date.
 15. That date holds a task no longer than it has to: its work starts on the first working day, on or after the date, that everything else allows.
+16. A change to a started task's Days is never reported as a change in how long it will take.
 
 ## Other rules
 - A deadline doesn't reduce slack, and changes no date and no critical mark. The selected task's details warn when a deadline would break before its slack runs out.
@@ -38,6 +39,7 @@ None.
 - Both t and T offer today's local date, as it is when the key is pressed, even if there's a status date already. If the time zone is unknown, they say so and offer nothing. For t, an empty answer removes the status date. T refuses that, and a date before the present status date.
 - T records a task as done if it ends by that day, and as under way if some of its work lies by then. Days left that haven't begun by then stay as they are.
 - A task is not started, under way (Started, and Days left of at least 1) or done (Started, and an Ended that's no earlier). Once it has started, Days decides no date, and editing the task keeps its progress.
+- An edit of just a started task's Days is called as in "Task 6's first estimate is 20 days", also in undo, redo and the list of edits. If its Days changed, alone or not, the edit's own answer ends "Days moves no date now: use p." Its form says "Days is only the first estimate now: use p.", unless a refusal needs that row of the window.
 - Days left are scheduled as a task of that length would be. End, Slack, Start by and End by are theirs, and + and - change them.
 - A done task has no latest dates, limits no other task's slack, and refuses + and -. Its followers wait for its End, and not for the tasks that it follows.
 - A recorded date stands even if it's ahead of a link or a wait. The details then say "out of order", and name each such earlier task.

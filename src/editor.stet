@@ -75,7 +75,8 @@ pub fn Editor.apply(edit self, change: Edit) -> Text {
   if plan == @plan() { return "Nothing changed." }
 
   next = Version.new(plan, describe(@plan(), change))
-  outcome = "{next.description}: {effect_on_finish(@current.schedule, next.schedule)}."
+  advice = if changes_estimate(@plan(), change) { " Days moves no date now: use p." } else { "" }
+  outcome = "{next.description}: {effect_on_finish(@current.schedule, next.schedule)}.{advice}"
   @past.push(replace(edit @current, Frozen.of(next)))
   @undone.clear()
   outcome
@@ -107,11 +108,17 @@ pub fn edited(schedule: Schedule, change: Edit) -> Plan {
   plan
 }
 
+// Whether the edit changes the Days of a task that has started.
+fn changes_estimate(before: Plan, change: Edit) -> Bool {
+  :replace_task(row, task) = change else return false
+  task.progress is not none and task.days != before.tasks[row].days
+}
+
 fn describe(before: Plan, change: Edit) -> Text {
   match change {
     :add_task(task) => "Added task {task.id}"
     :replace_task(row, task) if Task { ..before.tasks[row], days: task.days } == task =>
-      "Task {task.id} takes {task.days.with_noun("day", "days")}"
+      describe_days(task)
     :replace_task(_, task) => "Changed task {task.id}"
     :set_progress(row, progress) => "Task {before.tasks[row].id} {describe_progress(progress)}"
     :delete_task(row) => {
@@ -128,6 +135,15 @@ fn describe(before: Plan, change: Edit) -> Text {
     :add_holidays(dates) => "Added {dates.size} holidays"
     :remove_holiday(date) => "Removed holiday {date}"
     :save_baseline => "Saved the baseline"
+  }
+}
+
+fn describe_days(task: Task) -> Text {
+  days = task.days.with_noun("day", "days")
+  if task.progress is none {
+    "Task {task.id} takes {days}"
+  } else {
+    "Task {task.id}'s first estimate is {days}"
   }
 }
 

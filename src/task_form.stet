@@ -2,6 +2,7 @@
 import time { Date }
 import unicode
 import extra/term_ui as ui
+import extra/tui { Run }
 import ./calendar { Length, max_days }
 import ./network { Wait }
 import ./plan { Name, Predecessor, Progress, Task, TaskId }
@@ -92,10 +93,18 @@ fn parse_predecessor(item: Str) -> Predecessor? {
 
 pub type Outcome = open | canceled | entered(Task)
 
-pub fn TaskForm.show(edit self) -> Outcome {
+const dialog_columns = 68
+
+// What the dialog's border takes of its width, and the rows of the border, the fields and the
+// hints.
+const border_columns = 4
+const fixed_rows = 9
+
+// `width` and `height` are the window's.
+pub fn TaskForm.show(edit self, width: Size, height: Size) -> Outcome {
   var outcome = Outcome.open
   title = if @row is none { "New task {@id}" } else { "Task {@id}" }
-  ui.dialog("task", title, width: :fixed(68), children: () => {
+  ui.dialog("task", title, width: :fixed(dialog_columns), children: () => {
     entered = [
       input(:task, edit @task),
       input(:days, edit @days),
@@ -104,8 +113,13 @@ pub fn TaskForm.show(edit self) -> Outcome {
       input(:not_before, edit @not_before),
     ]
 
-    // Without this gap, the smallest window has room for a reason of three lines.
-    if @error.is_empty() { ui.label("") }
+    // Without this row, the smallest window has room for a reason of three lines.
+    if @progress is not none and @has_spare_row(width, height) {
+      ui.label("Days is only the first estimate now: use p.")
+    } else if @error.is_empty() {
+      ui.label("")
+    }
+
     ui.text("3+5 means after task 3 and a wait of 5 calendar days.", style: ui.theme().muted)
     ui.text("Tab next field   Enter save   Esc cancel", style: ui.theme().muted)
     if not @error.is_empty() { ui.text(@error, style: alarm_style) }
@@ -121,6 +135,11 @@ pub fn TaskForm.show(edit self) -> Outcome {
   })
 
   outcome
+}
+
+fn TaskForm.has_spare_row(self, width: Size, height: Size) -> Bool {
+  reason = tui.wrap([Run { text: @error }], min(width, dialog_columns) - border_columns)
+  fixed_rows + reason.size < height
 }
 
 // Returns true at Enter.

@@ -41,15 +41,16 @@ const columns_for_keys = 80
 
 // This runs again after every key, so it changes the state only inside a handler.
 pub fn show(edit app: App) {
-  ui.with_size((width, height) => {
+  ui.with_size((columns, rows) => {
     // A widget that isn't drawn forgets its cursor, focus and scrolling. So in a window that's too
     // small they're all still there, but have no rows and are covered up.
-    is_hidden = width < least_columns or height < least_rows
+    is_hidden = columns < least_columns or rows < least_rows
+    (width, height) = (max(columns, least_columns), max(rows, least_rows))
     ui.column(height: if is_hidden { :fixed(0) } else { :fill }, children: () => {
-      contents(edit app, max(width, least_columns), max(height, least_rows), is_hidden)
+      contents(edit app, width, height, is_hidden)
     })
 
-    dialogs(edit app)
+    dialogs(edit app, width, height)
     if is_hidden { too_small() }
   })
 
@@ -82,10 +83,10 @@ fn too_small() {
   })
 }
 
-fn dialogs(edit app: App) {
+fn dialogs(edit app: App, width: Size, height: Size) {
   if edit app.mode is :typing_task(form) {
     row = form.row
-    match form.show() {
+    match form.show(width, height) {
       :open => {}
       :canceled => app.mode = :tasks
       :entered(task) => app.enter_task(row, task)
