@@ -1,4 +1,5 @@
 // Runs the view with no terminal, for the tests to share.
+import file_details
 import extra/term_ui as ui
 import extra/tui { Frame }
 import ./app { App }
@@ -33,6 +34,8 @@ pub fn Screen.press(edit self, keys: Str) -> Text {
 pub fn Screen.read_after(edit self, keys: Str) -> Text { @press(keys).replace("\n", " ") }
 
 pub fn saved_plan() -> Plan? { plan_file.open("plan.json").1 }
+
+pub fn mode_of(name: Str) -> Int? { file_details.metadata("./{name}", follow: false)?.mode }
 
 // The example's tasks are in the order of their numbers.
 pub fn select(id: Int) -> Text { "\x1b[H" + down.repeat(id - 1) }

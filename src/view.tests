@@ -1,10 +1,11 @@
+import file_details
 import io
 import system { FakeDisk }
 import tasks
 import ./plan { Plan }
 import ./plan_file
-import ./samples { january, office_move }
-import ./screen { Screen, down, saved_plan }
+import ./samples { example, january, office_move }
+import ./screen { Screen, down, mode_of, saved_plan }
 
 with Fs, Disk, FileInfo, FileControl = FakeDisk.new()
 
@@ -74,6 +75,34 @@ test "while saves fail, one spare file keeps up with the edits, and the screen n
   // The spare is now out of date, so it mustn't be offered.
   Fs.free_bytes = 0
   expect not screen.press("+").contains("Kept in")
+}
+
+test "a spare file is private, and the plan and a later export have their usual modes" {
+  plan_mode = each(0o600, 0o644)
+  io.save("plan.json", plan_file.encode(example()))
+  file_details.chmod("plan.json", plan_mode)
+  var screen = Screen.new(example())
+  io.save("plan.json", plan_file.encode(example()) + " ")
+  for days in [3, 4] {
+    _ = screen.press("+")
+    ["plan.json", spare] = io.list_names(".") else panic("there should be just one spare")
+    expect mode_of(spare) == 0o600
+    expect plan_file.open("./{spare}").1.map(plan => plan.tasks[0].days) == days
+  }
+
+  _ = screen.press("x\r")
+  expect mode_of("plan.json") == plan_mode and mode_of("schedule.txt") == 0o644
+}
+
+test "a new plan has the usual mode, and a save keeps any other" {
+  var screen = Screen.new(office_move())
+  _ = screen.press("+")
+  expect mode_of("plan.json") == 0o644
+
+  mode = each(0o600, 0o664)
+  file_details.chmod("plan.json", mode)
+  _ = screen.press("+")
+  expect mode_of("plan.json") == mode and saved_plan() == screen.app.editor.plan()
 }
 
 test "the details warn of a deadline that would break before the slack runs out" {
