@@ -20,6 +20,7 @@ None.
 14. No work is scheduled before its task's Not before date.
 15. That date holds a task no longer than it has to: its work starts on the first working day, on or after the date, that everything else allows.
 16. A change to a started task's Days is never reported as a change in how long it will take.
+17. No other user can read a spare file.
 
 ## Other rules
 - A deadline doesn't reduce slack, and changes no date and no critical mark. The selected task's details warn when a deadline would break before its slack runs out.
@@ -55,6 +56,7 @@ None.
 - A plan file with an unknown field, a bad value or a circle isn't opened.
 - A save goes ahead if the file is missing, or holds what this copy last read or saved, or the very plan that's being saved. For this, a save that fails counts as made if the file then holds its plan, or can't be read to tell.
 - A save that fails is shown in red, and is tried again at the next edit and at exit. Each time that it fails, the plan goes to unsaved-NUMBER.json in the working folder. A session keeps to one such file unless that can't be replaced, and never deletes it.
+- A spare file has mode 600 from the moment that it exists, whatever the plan's mode. A plan or an export keeps its mode, and a new one gets what the umask allows.
 - If the save still fails at exit, the exit code is 1, and a plan that no file would take is printed.
 - An export goes in the working folder. A file that isn't an export, and the plan's own name, are refused outright.
 - Before it replaces an earlier export, it asks and names the file, unless that holds exactly what this session last exported under that name, or exactly what's about to be written. Only y replaces it. Both n and Esc go back to the name, and Enter does nothing.

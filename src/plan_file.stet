@@ -12,6 +12,8 @@ pub type PlanFile {
   // Digests of the contents that may be replaced: the last that were read or saved, and those of
   // any saves since then that failed, but may have changed the file first.
   own_digests: List<[u8; 32]> = [],
+  // Each save gives it mode 600. Otherwise it keeps its mode, or gets the usual one if it's new.
+  is_private: Bool = false,
 }
 
 pub data ChangedElsewhere {}
@@ -31,29 +33,42 @@ pub fn open(path: Path) -> (PlanFile, Plan?) {
 }
 
 // A new file in the working folder, for a plan that can't be saved in its own.
-pub fn spare() -> PlanFile { PlanFile { path: "unsaved-{Clock.now().ms()}.json" } }
+pub fn spare() -> PlanFile {
+  PlanFile { path: "unsaved-{Clock.now().ms()}.json", is_private: true }
+}
 
 pub fn encode(plan: Plan) -> Text { json.pretty(json.encode(plan)) + "\n" }
 
 pub fn PlanFile.save(edit self, plan: Plan, wait: Duration = time_to_wait) {
-  // `update` replaces the whole file or none of it, and takes turns with other copies.
-  claim never uses files except [files.read, io.update]
-  claim if succeeds { io.update returned _ }
+  // An update replaces the whole file or none of it, and takes turns with other copies.
+  claim never uses files except [files.read, io.update, io.update_private]
+  claim if succeeds {
+    if @is_private { io.update_private returned _ } else { io.update returned _ }
+  }
 
   contents = encode(plan)
   digest = sha256.sha256(contents)
-  io.update(@path, wait: wait, f: found => {
-    if found is some(bytes) and bytes != contents.bytes and not @is_own(bytes) {
-      fail ChangedElsewhere {}
+  {
+    if @is_private {
+      io.update_private(@path, wait: wait, f: found => @replacement(found, contents))
+    } else {
+      io.update(@path, wait: wait, f: found => @replacement(found, contents))
     }
-
-    copy contents.bytes
-  }) catch io.Error(e) {
+  } catch io.Error(e) {
     if @may_hold(contents) { @own_digests.push_unique(digest) }
     fail e
   }
 
   @own_digests = [digest]
+}
+
+// Returns the bytes to save, unless what was found in the file is someone else's.
+fn PlanFile.replacement(self, found: [u8]?, contents: Str) -> List<u8> {
+  if found is some(bytes) and bytes != contents.bytes and not @is_own(bytes) {
+    fail ChangedElsewhere {}
+  }
+
+  copy contents.bytes
 }
 
 fn PlanFile.is_own(self, contents: [u8]) -> Bool { @own_digests.has(sha256.sha256(contents)) }
