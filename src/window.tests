@@ -381,3 +381,10 @@ test "the smallest window has room for the task form, and a reason of three line
   text = screen.press("e\t\tsign_the_lease_and_then_design_the_floor_plan\r")
   expect ["Task Sign", "Not before", "Can't read", "as in 3+5."].all(part => text.contains(part))
 }
+
+test "sixty columns have the whole of a missed deadline above its chain" {
+  var screen = Screen.new(example(), (60, 12))
+  text = screen.read_after("!")
+  expect text.starts_with("Task 14 misses its deadline, Fri 2027-04-16, by 1 working day ─")
+  expect text.contains("project starts") and text.contains("back")
+}

@@ -1,0 +1,67 @@
+// These tests read the selected task's details off the screen.
+import system { FakeDisk }
+import ./plan { Plan, Predecessor, Task, UnderWay }
+import ./samples { example }
+import ./screen { Screen, select }
+
+with Fs, Disk, FileInfo, FileControl = FakeDisk.new()
+
+const lead = "Started out of order, ahead of "
+
+test "sixty columns have the whole warning that a deadline would break" {
+  var screen = Screen.new(example(), (60, 24))
+  text = screen.read_after(select(11))
+  expect text.contains("Slack of 29 working days, but a slip of 12 would break a deadline.")
+  expect text.contains("Deadline Fri 2027-03-19, met")
+  expect text.contains("11 Tell clients 2 1 Mar 03 Mar 04 29")
+}
+
+test "work that's out of order has all of its names, or else there are no details" {
+  var screen = Screen.new(example(), (each(80, 60), 24))
+  _ = screen.press("T\x152027-03-12\r{select(13)}p2027-03-12\t\t1\r")
+  expect screen.read_after("e\t\t\x159 10 12 6\r")
+    .contains("{lead}9 Assemble furniture, 10 Connect the network, 12 Pack, 6 Build partitions")
+
+  screen.session.resize((60, 12))
+  text = screen.press("")
+  expect text.contains("> 13 Move ") and not text.contains("Started")
+  expect not text.contains("first estimated")
+}
+
+// Its first row is a task that has started, though the ones that it follows haven't.
+fn started_early(others: [Task], after: [Predecessor]) -> Plan {
+  start = example().start
+  early = Task {
+    id: others.size + 1,
+    name: "Move",
+    days: 1,
+    after,
+    progress: :under_way(UnderWay { started: start, days_left: 1 }),
+  }
+
+  Plan { start, status_date: start, tasks: [early] + others }
+}
+
+// Returns the lines of the warning. In such a plan, a blank one follows them.
+fn warning_in(plan: Plan, width: Int) -> List<Text> {
+  var screen = Screen.new(plan, (width, 24))
+  text = screen.press("")
+  from = text.find_bytes(lead) else return []
+  text[from..].cut_text("\n\n").0.lines().map(line => "{line}")
+}
+
+fn ahead_of_rooms(count: Size) -> List<Text> {
+  rooms = List.filled_by(60, at => Task { id: at + 1, name: "Prepare a room", days: 1 })
+  warning_in(started_early(rooms, rooms[..count].map(room => Predecessor { task: room.id })), 80)
+}
+
+test "if the names don't fit two lines, the numbers are given alone" {
+  expect ahead_of_rooms(12) == ["{lead}1, 2, 3, 4, 5, 6, 7, 8, 9, 10, 11, 12"]
+}
+
+test "if the numbers don't fit either, the rest are counted" {
+  expect ahead_of_rooms(60) == [
+    "{lead}1, 2, 3, 4, 5, 6, 7, 8, 9, 10, 11, 12, 13, 14,",
+    "15, 16, 17, 18, 19, 20, 21, 22, 23, 24, 25, 26, 27, 28, 29, 30, 31 and 29 more",
+  ]
+}
