@@ -1,5 +1,7 @@
 // These tests read the selected task's details off the screen.
 import system { FakeDisk }
+import extra/tui { Run }
+import ./model { Few }
 import ./plan { Plan, Predecessor, Task, UnderWay }
 import ./samples { example }
 import ./screen { Screen, select }
@@ -32,7 +34,7 @@ test "work that's out of order has all of its names, or else there are no detail
 fn started_early(others: [Task], after: [Predecessor]) -> Plan {
   start = example().start
   early = Task {
-    id: others.size + 1,
+    id: others[others.size - 1].id + 1,
     name: "Move",
     days: 1,
     after,
@@ -64,4 +66,47 @@ test "if the numbers don't fit either, the rest are counted" {
     "{lead}1, 2, 3, 4, 5, 6, 7, 8, 9, 10, 11, 12, 13, 14,",
     "15, 16, 17, 18, 19, 20, 21, 22, 23, 24, 25, 26, 27, 28, 29, 30, 31 and 29 more",
   ]
+}
+
+const names: List<Text> = [
+  "A",
+  "Prepare a room",
+  "Re-paint   the in/out door  ",
+  "新しい事務所に\u{3000}家具を運び込む\u{3000}",
+  "cafe\u{301} 👩‍👩‍👧\u{a0}",
+  "x".repeat(70),
+]
+
+fn without_spaces(text: Str) -> Text { text.replace("\u{3000}", " ").words().list().join("") }
+
+type Links = List<(u8, Few?)> where 1 <= it.size <= 100
+
+test "each task that it started ahead of is named, numbered or counted, as fully as two lines allow" (
+  links: Links,
+  more_columns: u8,
+  id_digits: Few,
+) {
+  (width, first_id) = (60 + more_columns / 4, Int(100).pow(id_digits))
+  others =
+    List.filled_by(256, at => Task { id: first_id + at, name: names[at % names.size], days: 1 })
+  var after = List<Predecessor>(), titles = List<Text>(), ids = List<Text>()
+  for (at, wait) in links {
+    (other, days) = (others[at], wait else 0)
+    after.push(Predecessor { task: other.id, wait: days })
+    waiting = if days == 0 { "" } else { " (wait {days.with_noun("day", "days")})" }
+    titles.push("{other.id} {other.name}{waiting}")
+    ids.push_unique("{other.id}")
+  }
+
+  // These are all the ways to say it, the fullest first.
+  var ways: List<Text> = [titles.join(", "), ids.join(", ")]
+  for more in 1..ids.size {
+    ways.push("{ids[..ids.size - more].join(", ")} and {more} more")
+  }
+
+  best = ways.first_where(way => tui.wrap([Run { text: lead + way }], width).size <= 2)
+    else panic("one number always fits")
+
+  shown = warning_in(started_early(others, after), width)
+  expect shown.size <= 2 and without_spaces(shown.join(" ")) == without_spaces(lead + best)
 }

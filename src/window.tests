@@ -5,11 +5,13 @@ import time { Date }
 import unicode
 import extra/term_ui as ui
 import extra/tui
+import ./baseline
 import ./columns { Column }
 import ./explain
 import ./model { Few, Sketch }
 import ./plan { Plan, Predecessor, SavedDates, Task, UnderWay }
 import ./samples { example, january }
+import ./schedule { Schedule }
 import ./screen { Screen, down, saved_plan }
 import ./wording
 
@@ -258,6 +260,27 @@ test "from 60 by 12 upward, the screen has all that it must, whatever the plan" 
 
     screen.check_table()
     screen.check_messages()
+  }
+}
+
+test "below their first line, the details say all that they would in the widest window" (
+  shape: Shape,
+  more_columns: Few,
+) {
+  // With a deadline on its End, a task that has any slack gets the longest warning.
+  var plan = shape.plan()
+  ends = baseline.capture(Schedule.new(plan)).map(dates => dates.finish)
+  for row, edit task in plan.tasks { task.deadline = task.deadline else ends[row] }
+
+  var screen = Screen.new(plan, (60 + more_columns, 30))
+  _ = screen.press("b+")
+  for row in 0..plan.tasks.size {
+    screen.app.selected = row
+    text = without_spaces(screen.render().text())
+    for line in explain.details(screen.app.editor.current.value, row, width: 1000)[1..] {
+      // Work that's out of order has shorter forms, which details.tests reads.
+      expect text.contains(without_spaces(line.cut_text(", ahead of").0))
+    }
   }
 }
 
