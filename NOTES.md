@@ -21,6 +21,7 @@ None.
 15. That date holds a task no longer than it has to: its work starts on the first working day, on or after the date, that everything else allows.
 16. A change to a started task's Days is never reported as a change in how long it will take.
 17. No other user can read a spare file.
+18. When the details are shown, no warning is cut off, and every task that the selected one started ahead of is named, numbered or counted.
 
 ## Other rules
 - A deadline doesn't reduce slack, and changes no date and no critical mark. The selected task's details warn when a deadline would break before its slack runs out.
@@ -43,7 +44,7 @@ None.
 - An edit of just a started task's Days is called as in "Task 6's first estimate is 20 days", also in undo, redo and the list of edits. If its Days changed, alone or not, the edit's own answer ends "Days moves no date now: use p." Its form says "Days is only the first estimate now: use p.", unless a refusal needs that row of the window.
 - Days left are scheduled as a task of that length would be. End, Slack, Start by and End by are theirs, and + and - change them.
 - A done task has no latest dates, limits no other task's slack, and refuses + and -. Its followers wait for its End, and not for the tasks that it follows.
-- A recorded date stands even if it's ahead of a link or a wait. The details then say "out of order", and name each such earlier task.
+- A recorded date stands even if it's ahead of a link or a wait. The details then say "out of order", and name each such earlier task, in two lines at most. If the names don't fit, they give the numbers alone, in the order of After, once each and without waits. If those don't fit either, they give as many as do, and end as in "and 12 more".
 - A Not before date holds the days left of a task under way, and does nothing to a done task. A recorded date stands even if it's ahead of the Not before date, and that isn't called out of order. The details and the export give the date whatever the task's progress.
 - A holiday may fall between a task's recorded dates, but not on one.
 - Slack, lateness and movement are counted in working days, on today's list of holidays. A move, in either direction, includes the new end and never the old one. The list of edits gives each one's move as it was counted at the time.
@@ -66,6 +67,6 @@ None.
 - An export lists each task under way with its days left. It has that list, "As of" and the keys to `>` and `o` only if there's a status date. The Not before dates come next, ahead of the bars.
 - From 60 by 12 upward, the main screen has the finish, any status date, the table's headings, three tasks or as many as there are, and the selected one among them. It has the line that names a missed deadline, the last edit's result and any failed save.
 - A failed save may take the table down to the selected row. If its reason still doesn't fit, the start of that is left out.
-- The rows that are left go to the lines around the table, the list of keys, the details and the short chain, in that order. The details are shown whole or not at all, and have the latest dates in full.
+- The rows that are left go to the lines around the table, the list of keys, the details and the short chain, in that order. The details are shown whole or not at all, and have the latest dates in full. Only their first line may be cut. The others run on to another line, and so does the missed deadline at the top of a chain's page.
 - Each row in view has at least 12 characters of its name, however wide they are, and its Start, End, Slack and Moved whole. If they need more room, After narrows, and then Deadline, After, Days and the task's number go, in that order, and last of all a name's ellipsis.
 - Below 60 by 12, the screen says only that the window is too small, and what size is needed. Keys and clicks do nothing, but q and Ctrl-C quit, even from a dialog. When it grows, all is as it was.

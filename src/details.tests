@@ -77,7 +77,9 @@ const names: List<Text> = [
   "x".repeat(70),
 ]
 
-fn without_spaces(text: Str) -> Text { text.replace("\u{3000}", " ").words().list().join("") }
+fn without_spaces(text: Str) -> Text {
+  text.replace("\u{3000}", " ").replace("\u{a0}", " ").words().list().join("")
+}
 
 type Links = List<(u8, Few?)> where 1 <= it.size <= 100
 

@@ -1,15 +1,19 @@
 // Sentences about one task: its progress, its dates, its slack, and the chain that breaks its
 // deadline.
 import unicode
+import extra/tui { Run }
 import ./calendar { Span }
 import ./columns
 import ./editor { Version }
 import ./network { Wait }
-import ./plan { Task, UnderWay }
+import ./plan { Task, TaskId, UnderWay }
 import ./records
 import ./schedule { RowLink, Schedule }
 import ./wording { days_left, iso_date, long_date, working_days }
 
+const out_of_order_lines = 2
+
+// Only the first line can be wider than `width`.
 pub fn details(version: Version, row: Size, width: Size) -> List<Text> {
   schedule = version.schedule
   task = schedule.plan.tasks[row]
@@ -22,14 +26,19 @@ pub fn details(version: Version, row: Size, width: Size) -> List<Text> {
   if task.not_before is some(date) { extras.push("Not before {long_date(date.day_number())}") }
   if columns.movement(version, row) is :moved(was) { extras.push("Baseline {range(was)}") }
 
+  var rest = standing(schedule, row, width)
+  if out_of_order(schedule, row, width) is some(warning) { rest.push(warning) }
+  rest.append(side_by_side(extras, width))
+
   estimate = if task.progress is none { "" } else { "first estimated at " }
-  var lines: List<Text> = [
-    "{title(task)}: {estimate}{working_days(task.days)}{follows(schedule, row)}",
-  ]
-  lines.append(standing(schedule, row, width))
-  if out_of_order(schedule, row) is some(warning) { lines.push(warning) }
-  lines.append(side_by_side(extras, width))
-  lines
+  first = "{title(task)}: {estimate}{working_days(task.days)}{follows(schedule, row)}"
+  [first] + rest.flat_map(line => wrapped(line, width))
+}
+
+// Empty text takes a line too.
+fn wrapped(text: Str, width: Size) -> List<Text> {
+  if text.is_empty() { return [""] }
+  tui.wrap([Run { text }], width).map(runs => "{unicode.trim(runs.map(run => run.text).join(""))}")
 }
 
 // Says what has been done of a task, and when the rest can be.
@@ -80,16 +89,40 @@ pub fn not_before_dates(schedule: Schedule) -> Text {
   lines
 }
 
-// Names the tasks that weren't over, with their waits, when this one started.
-fn out_of_order(schedule: Schedule, row: Size) -> Text? {
+// Names the tasks that weren't over, with their waits, when this one started. If there's no room
+// for that, it gives as many of their numbers as it can, and counts the rest.
+fn out_of_order(schedule: Schedule, row: Size, width: Size) -> Text? {
   started = (try schedule.plan.tasks[row].started()).day_number()
   skipped =
     schedule.links_to(row).filter(link => started <= schedule.dates(link.row).finish + link.wait)
-  if skipped.is_empty() {
-    none
-  } else {
-    "Started out of order, ahead of {names(schedule, skipped)}"
+  if skipped.is_empty() { return none }
+
+  // Each task takes several columns, so it's no use trying to fit more than this.
+  max_tasks = width
+  if skipped.size <= max_tasks {
+    named = ahead_of(names(schedule, skipped))
+    if has_room(named, width) { return named }
   }
+
+  // A task may be followed by more than one link.
+  ids = Set.of(skipped.map(link => schedule.plan.tasks[link.row].id)).keys()
+  if ids.size <= max_tasks and has_room(numbered(ids, ids.size), width) {
+    return numbered(ids, ids.size)
+  }
+
+  counts = List.filled_by(min(ids.size - 1, max_tasks), at => at + 1)
+  numbered(ids, counts.partition_point(count => has_room(numbered(ids, count), width)))
+}
+
+fn ahead_of(tasks: Str) -> Text { "Started out of order, ahead of {tasks}" }
+
+fn numbered(ids: [TaskId], given: Size) -> Text {
+  more = if given < ids.size { " and {ids.size - given} more" } else { "" }
+  ahead_of(ids[..given].map(id => "{id}").join(", ") + more)
+}
+
+fn has_room(warning: Str, width: Size) -> Bool {
+  wrapped(warning, width).size <= out_of_order_lines
 }
 
 // Returns one line with all of these, or a line for each if that would cut a date off.

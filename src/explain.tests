@@ -11,8 +11,8 @@ fn begun() -> Plan {
   plan
 }
 
-fn details_of(plan: Plan, row: Size) -> Text {
-  details(Editor.new(plan).current.value, row, 80).join("\n")
+fn details_of(plan: Plan, row: Size, width: Size = 80) -> Text {
+  details(Editor.new(plan).current.value, row, width).join("\n")
 }
 
 test "the details give a done task's dates, and no latest ones" {
@@ -43,7 +43,7 @@ test "the details name just the tasks that a recorded date is ahead of" (sketch:
       not started.is_after(wait_ends)
     })
 
-    text = details_of(plan, row)
+    text = details_of(plan, row, width: 200)  // The warning fits one line.
     warning = text.lines().first_where(line => line.contains("out of order")) else ""
     expect warning.is_empty() == skipped.is_empty()
     for other in plan.tasks {

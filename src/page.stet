@@ -12,7 +12,7 @@ pub fn Page.new(title: Str, text: Str) -> Page {
 
 // Returns false when the user closes it.
 pub fn Page.show(edit self) -> Bool {
-  ui.label(@title, style: Style { bold: true })
+  ui.text(@title, style: Style { bold: true })
   ui.separator()
 
   // The list is named after the page, so that another page starts at its top.
