@@ -3,7 +3,7 @@ import sim
 import system { FakeDisk }
 import tasks
 import ./baseline
-import ./model { Sketch }
+import ./model { Few, Offset, Sketch, sketch_date }
 import ./samples { january, office_move }
 import ./schedule { Schedule }
 
@@ -34,6 +34,28 @@ test "a file with a bad value or an unknown field is refused" {
   )
   io.save("plan.json", encode(office_move()).replace(good, bad))
   expect open("plan.json") fails json.Error { .. }
+}
+
+test "a baseline opens just if each entry is possible, or else the first that isn't is named" (
+  drawn: [(Few, Offset, Offset)?; 4],
+) {
+  // Some tasks are there twice, and some aren't in the plan.
+  entries = drawn.filter_map(entry => entry)
+  written = entries.map(((task, start, finish)) => {
+    "\{\"task\":{task + 1},\"start\":\"{sketch_date(start)}\",\"finish\":\"{sketch_date(finish)}\"}"
+  })
+
+  empty = encode(Plan { ..office_move(), baseline: some([]) })
+  io.save("plan.json", empty.replace(`"baseline": [`, `"baseline": [` + written.join(",")))
+  refused_at: Text? = {
+    _ = open("plan.json")
+    none
+  } catch json.Error(e) {
+    some(e.path)
+  }
+
+  impossible = entries.find_where(((_, start, finish)) => finish < start)
+  expect refused_at == impossible.map(at => "baseline[{at}]")
 }
 
 test "of several copies that save at once, one wins and the rest are told" {
