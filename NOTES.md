@@ -54,7 +54,7 @@ None.
 - A task keeps its number. A new one gets the next after the highest in the table or the baseline.
 - There's one baseline, which is saved with the plan. Saving it is an edit, and can be undone. Undo and the list of edits last only for the session.
 - If a file that was edited by hand has a task twice in its baseline, the last entry counts.
-- A plan file with an unknown field, a bad value or a circle isn't opened.
+- A plan file with an unknown field, a bad value or a circle isn't opened. A baseline entry that finishes before it starts is a bad value, even if it's repeated or a deleted task's. The first such entry is named by its place, counting from 0, as in `baseline[0]`.
 - A save goes ahead if the file is missing, or holds what this copy last read or saved, or the very plan that's being saved. For this, a save that fails counts as made if the file then holds its plan, or can't be read to tell.
 - A save that fails is shown in red, and is tried again at the next edit and at exit. Each time that it fails, the plan goes to unsaved-NUMBER.json in the working folder. A session keeps to one such file unless that can't be replaced, and never deletes it.
 - A spare file has mode 600 from the moment that it exists, whatever the plan's mode. A plan or an export keeps its mode, and a new one gets what the umask allows.

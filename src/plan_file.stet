@@ -2,7 +2,7 @@
 import io
 import json
 import sha256
-import ./plan { Plan }
+import ./plan { Plan, SavedDates }
 
 // The screen is frozen while a save waits for another copy of the program.
 const time_to_wait = 2s
@@ -25,11 +25,27 @@ ChangedElsewhere is Shown {
 // The plan is none if there's no such file yet. An unknown field is refused, because the next save
 // would drop it.
 pub fn open(path: Path) -> (PlanFile, Plan?) {
+  // **No impossible baseline is believed.**
+  claim if succeeds {
+    if result.1 is some(opened) and opened.baseline is some(saved) {
+      every dates in saved { dates.start.day_number() <= dates.finish.day_number() }
+    }
+  }
+
   contents = io.read(path) catch io.Error { reason: :missing, .. } {
     return (PlanFile { path }, none)
   }
 
-  (PlanFile { path, own_digests: [sha256.sha256(contents)] }, json.decode_strict<Plan>(contents))
+  plan = json.decode_strict<Plan>(contents)
+  if plan.baseline is some(saved) { check_baseline(saved) }
+  (PlanFile { path, own_digests: [sha256.sha256(contents)] }, plan)
+}
+
+// Fails as any other bad value does. It isn't a `where`, since a saved type can't be narrowed.
+fn check_baseline(saved: [SavedDates]) {
+  at = saved.find_where(dates => dates.finish.day_number() < dates.start.day_number()) else return
+  refusal = json.Error { path: "baseline[{at}]", reason: "can't finish before it starts" }
+  fail refusal.with_logged_path("baseline[{at}]")  // Otherwise its message would hide the path.
 }
 
 // A new file in the working folder, for a plan that can't be saved in its own.
