@@ -1,3 +1,5 @@
+import time { Date }
+import ./calendar { Length }
 import ./editor { Editor }
 import ./network { Wait }
 import ./plan { Done, Plan, Predecessor, Task, UnderWay }
@@ -91,6 +93,21 @@ test "an export lists every Not before date in the table's order, even a done ta
   expect text(Editor.new(plan).current.value).contains(
     "\n\n4 Move in: not before Thu 2027-01-21\n1 Sign lease: not before Sat 2027-01-02\n\n"
   )
+}
+
+fn one_task(start: Date, days: Length) -> Plan {
+  Plan { start, tasks: [Task { id: 1, name: "A", days }] }
+}
+
+test "a project of 97 or 100 days has a mark for each, and one of 101 for every two" {
+  (of_march, days, scale) =
+    each((5, 69, "1 calendar day"), (7, 71, "1 calendar day"), (7, 72, "2 calendar days"))
+  start = Date.of(2027, 3, of_march) else panic("it's a date")
+  exported = text(Editor.new(one_task(start, days)).current.value)
+  expect exported.contains("Each mark is {scale}.") and exported.contains("\n     |2027-03-01 ")
+  if days < 72 {
+    expect exported.lines().any(line => line.starts_with("1 A ") and line.count("#") == days)
+  }
 }
 
 test "a task that follows many others doesn't widen every row" {

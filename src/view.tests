@@ -2,7 +2,7 @@ import file_details
 import io
 import system { FakeDisk }
 import tasks
-import ./plan { Plan }
+import ./plan { Plan, Task }
 import ./plan_file
 import ./samples { example, january, office_move }
 import ./screen { Screen, down, mode_of, saved_plan }
@@ -195,6 +195,14 @@ test "holidays can be added and deleted" {
 test "g shows the bars" {
   var screen = Screen.new(office_move())
   expect screen.press("g").contains("3 Pack = == =..")
+}
+
+test "the bars on the screen fit its width, even where an export's would run on" {
+  // This is 97 days from a Friday, and 101 from the Monday before.
+  plan = Plan { start: january(8), tasks: [Task { id: 1, name: "A", days: 69 }] }
+  (width, scale) = each((80, 2), (124, 2), (125, 1))
+  var screen = Screen.new(plan, (width, 24))
+  expect screen.press("g").contains("Each mark is {scale} calendar day")
 }
 
 test "an export replaces an earlier one, but no other file" {
