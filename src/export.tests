@@ -4,6 +4,7 @@ import ./editor { Editor }
 import ./network { Wait }
 import ./plan { Done, Plan, Predecessor, Task, UnderWay }
 import ./samples { january, office_move }
+import ./model
 
 test "an export has the table, the bars and the chain of a missed deadline" {
   var editor = Editor.new(office_move())
@@ -108,6 +109,23 @@ test "a project of 97 or 100 days has a mark for each, and one of 101 for every 
   if days < 72 {
     expect exported.lines().any(line => line.starts_with("1 A ") and line.count("#") == days)
   }
+}
+
+test "from any weekday, only a project of over 100 days has its bars squeezed into 100 marks" {
+  // These lengths lie around 100 and 200 calendar days.
+  plan = one_task(january(each(4..=10)), each(65, 135) + each(0..=10))
+  finish = model.finish(plan) else panic("it has a task")
+  days = plan.start.monday().through(finish)
+  scale = if plan.start.through(finish).size <= 100 { 1 } else { days.size.ceil_div(100) }
+
+  var bar = ""
+  for dates in days.chunks(scale) {
+    has_work = dates.any(date => plan.start <= date and model.is_working(plan, date))
+    bar.push(if has_work { '#' } else { ' ' })
+  }
+
+  exported = text(Editor.new(plan).current.value)
+  expect exported.contains("\n1 A  {bar}\n") and exported.contains("Each mark is {scale} calendar")
 }
 
 test "a task that follows many others doesn't widen every row" {
