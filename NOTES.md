@@ -62,7 +62,7 @@ None.
 - An export goes in the working folder. A file that isn't an export, and the plan's own name, are refused outright.
 - Before it replaces an earlier export, it asks and names the file, unless that holds exactly what this session last exported under that name, or exactly what's about to be written. Only y replaces it. Both n and Esc go back to the name, and Enter does nothing.
 - If the file changes while the question is showing, y looks at it afresh. So it asks again, unless the file is now missing, needs no question or is refused.
-- In an export, an After that's over 40 characters runs on to more lines. Its bars have a mark for each calendar day, or for several if the project is longer than 100 days.
+- In an export, an After that's over 40 characters runs on to more lines. Its bars have a mark for each calendar day, or for several if the project is longer than 100 days, counted from its start to its finish and including both. The bars begin on the Monday on or before the start. A longer project's are fitted into 100 marks, and those on the screen into the window.
 - In the bars, `o` marks the working days from Started to Ended, or to the status date for a task under way. Where one mark stands for several days, `!` comes first, then work that's still to do, and then `o`.
 - An export lists each task under way with its days left. It has that list, "As of" and the keys to `>` and `o` only if there's a status date. The Not before dates come next, ahead of the bars.
 - From 60 by 12 upward, the main screen has the finish, any status date, the table's headings, three tasks or as many as there are, and the selected one among them. It has the line that names a missed deadline, the last edit's result and any failed save.

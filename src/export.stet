@@ -14,6 +14,9 @@ import ./wording { long_date }
 const first_line = "PROJECT DATES AND SLACK\n"
 const page_columns = 124
 
+// A project of up to this many calendar days has a mark for each in the bars.
+const max_unscaled_days = 100
+
 // Every row is as wide as the longest After, so a longer one than this is wrapped.
 const after_columns = 40.0
 const time_to_wait = 2s
@@ -25,7 +28,7 @@ pub fn text(version: Version) -> Text {
   if not under_way.is_empty() { sections.push(under_way) }
   held = explain.not_before_dates(schedule)
   if not held.is_empty() { sections.push(held) }
-  sections.push(bars.chart(schedule, page_columns))
+  sections.push(bars.chart(schedule, page_columns, max_unscaled_days))
   for row in schedule.late_rows() {
     sections.push(
       "! {explain.missed_deadline(schedule, row)}\n{explain.chain_in_full(schedule, row)}"
