@@ -18,6 +18,8 @@ MAX_SLOWDOWN = 20
 KEYS = b"b+-urJKdu" b"gqlq?q!q" b"e\rs\rha2027-01-05\rdq" b"x\x15screen.txt\ry" b"aNew\t1\r"
 # These hold the first task until a date, and show its chain.
 KEYS += b"\x1b[He\t\t\t\t2030-01-01\r!q"
+# These start it ahead of all that it follows, change its first estimate, and undo all that.
+KEYS += b"t\x152027-01-04\r" b"p2027-01-04\t\t1\r" b"e\t\x155\r" b"uuu"
 # These set a status date, catch up to a day in the long chain and to its end, and open the first
 # task's progress and its chain.
 KEYS += b"t\x152027-01-01\r" b"T\x152100-01-01\r" b"T\x152300-01-01\r" b"\x1b[Hp\r!q"
