@@ -1,4 +1,5 @@
 # Reviews
+Nothing below is still open. The bugs are mended, and NOTES.md has the owner's answers as rules.
 
 ## 2027-01-06, at ab0f7d9
 One small bug, in what the details show. I found no wrong date, no lost data and no panic.
