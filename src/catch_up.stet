@@ -52,7 +52,7 @@ pub fn as_planned(schedule: Schedule, status: Date) -> Plan {
   Plan { ..schedule.plan, status_date: status, tasks }
 }
 
-// **Rule 13.** Catching up never changes any task's Start or End.
+// **Rule 12.** Catching up never changes any task's Start or End.
 pub proof fn nothing_moves(before: Schedule, after: Schedule, status: Date, row: Size) {
   require is_forward(before.plan, status), after.plan == as_planned(before, status)
   require row < before.plan.tasks.size

@@ -6,7 +6,7 @@ import ./plan { Plan, Task }
 import ./problem { Fault, Problem }
 import ./rules
 
-// Fails at the first recorded date that breaks rule 12.
+// Fails at the first recorded date that breaks rule 11.
 pub fn check(plan: Plan, calendar: Calendar) {
   proved require is_calendar_of(plan, calendar)
   claim succeeds == rules.has_sound_records(plan)

@@ -18,7 +18,7 @@ pub spec fn working_days(plan: Plan, from: Int, to: Int) -> Int {
   working_days(plan, from, to - 1) + if works_on(plan, to - 1) { 1 } else { 0 }
 }
 
-// **Rule 12.** The date is a working day, from the project's start to the status date.
+// **Rule 11.** The date is a working day, from the project's start to the status date.
 pub spec fn may_record(plan: Plan, date: Date) -> Bool {
   plan.status_date is some(status)
     and plan.start.day_number() <= date.day_number() <= status.day_number()
@@ -73,14 +73,14 @@ pub spec fn fits(plan: Plan, task: Task, span: Span) -> Bool {
     and working_days(plan, span.start, span.finish + 1) == days_to_do(task)
 }
 
-// **Rules 2 and 11.** Work that's still to do may lie on this day. The project has started, and the
+// **Rule 2.** Work that's still to do may lie on this day. The project has started, and the
 // day hasn't been reported on.
 pub spec fn is_open(plan: Plan, day: Int) -> Bool {
   plan.start.day_number() <= day
     and if plan.status_date is some(status) { status.day_number() < day }
 }
 
-// **Rule 14.** The task has no Not before date, or that has come by this day.
+// **Rule 2.** The task has no Not before date, or that has come by this day.
 pub spec fn is_released(task: Task, day: Int) -> Bool {
   if task.not_before is some(date) { date.day_number() <= day }
 }

@@ -24,12 +24,12 @@ pub type Schedule {
   order: Order,
   earliest_by_step: List<Span>,
 }
-  // **Rules 1, 2, 14 and 15.** The earliest dates keep to the plan, and none could be sooner.
+  // **Rules 1 and 2.** The earliest dates keep to the plan, and none could be sooner.
   claim @timings.size == @plan.tasks.size
   claim rules.are_earliest(@plan, earliest_of(@timings))
   claim rules.is_finish(earliest_of(@timings), @finish)
 
-  // **Rule 12.** Each recorded date is a working day that has been reported on.
+  // **Rule 11.** Each recorded date is a working day that has been reported on.
   claim rules.has_sound_records(@plan)
 
   // **Rule 3.** Slack is the working days up to the latest start that doesn't delay the finish.
@@ -121,7 +121,7 @@ pub proof fn no_date_is_a_day_off(schedule: Schedule, row: Size, date: Date) {
   calendar.weekdays_are_monday_to_friday(date)
 }
 
-// **Rule 11.** Nobody is told to do work on a day that they've already reported on.
+// **Rule 2.** Nobody is told to do work on a day that they've already reported on.
 pub proof fn no_work_is_left_in_the_past(schedule: Schedule, row: Size, status: Date) {
   require row < schedule.timings.size, schedule.plan.status_date == status
 
@@ -133,7 +133,7 @@ pub proof fn no_work_is_left_in_the_past(schedule: Schedule, row: Size, status: 
   }
 }
 
-// **Rule 14.** Nobody is told to work on a task before its Not before date.
+// **Rule 2.** Nobody is told to work on a task before its Not before date.
 pub proof fn no_work_is_ahead_of_its_date(schedule: Schedule, row: Size, date: Date) {
   require row < schedule.timings.size, schedule.plan.tasks[row].not_before == date
 
@@ -147,7 +147,7 @@ pub proof fn no_work_is_ahead_of_its_date(schedule: Schedule, row: Size, date: D
   prove rules.allows_task(schedule.plan, latest_of(schedule.timings), row)
 }
 
-// **Rule 15.** Once its Not before date has come, a task is never left waiting on a working day
+// **Rule 2.** Once its Not before date has come, a task is never left waiting on a working day
 // that all else allows.
 pub proof fn no_task_is_held_too_long(schedule: Schedule, row: Size, date: Date, day: DayNumber) {
   require row < schedule.timings.size, schedule.plan.tasks[row].not_before == date
