@@ -1,10 +1,11 @@
 // These tests read the selected task's details off the screen.
 import system { FakeDisk }
 import extra/tui { Run }
+import ./keys { edit_progress, edit_task, select }
 import ./model { Few }
 import ./plan { Plan, Predecessor, Task, UnderWay }
 import ./samples { example }
-import ./screen { Screen, select }
+import ./screen { Screen }
 
 with Fs, Disk, FileInfo, FileControl = FakeDisk.new()
 
@@ -20,8 +21,9 @@ test "sixty columns have the whole warning that a deadline would break" {
 
 test "work that's out of order has all of its names, or else there are no details" {
   var screen = Screen.new(example(), (each(80, 60), 24))
-  _ = screen.press("T\x152027-03-12\r{select(13)}p2027-03-12\t\t1\r")
-  expect screen.read_after("e\t\t\x159 10 12 6\r")
+  _ = screen.press("T\x152027-03-12\r")
+  _ = screen.press(select(13) + edit_progress(started: "2027-03-12", days_left: "1"))
+  expect screen.read_after(edit_task(after: "9 10 12 6"))
     .contains("{lead}9 Assemble furniture, 10 Connect the network, 12 Pack, 6 Build partitions")
 
   screen.session.resize((60, 12))

@@ -1,7 +1,8 @@
 // These tests change the Days of tasks that have started, which is only a first estimate by then.
 import system { FakeDisk }
+import ./keys { edit_task, retype, select, tab }
 import ./samples { example }
-import ./screen { Screen, select }
+import ./screen { Screen }
 
 with Fs, Disk, FileInfo, FileControl = FakeDisk.new()
 
@@ -17,10 +18,11 @@ fn on_march_24(size: (Int, Int) = (80, 24)) -> Screen {
 test "new Days for a task under way are called its first estimate, which moves no date" {
   var screen = on_march_24(each((80, 24), (60, 12)))
   expect screen.press("{select(6)}e").contains(reminder)
-  expect screen.press("\t\x150\r").contains("Days must be a whole number from 1 to 3,652,425.")
+  expect screen.press(tab(from: :task, to: :days) + retype("0"))
+    .contains("Days must be a whole number from 1 to 3,652,425.")
 
   (name, effect) = ("Task 6's first estimate is 20 days", "the finish stays Mon 2027-04-19.")
-  expect screen.read_after("\x1520\r").contains("{name}: {effect} Days moves no date now: use p.")
+  expect screen.read_after(retype("20")).contains("{name}: {effect} Days moves no date now: use p.")
   expect screen.exported().contains("6 Build partitions: under way, with 5 days left")
 
   _ = screen.press("u")
@@ -34,13 +36,13 @@ test "new Days for a task under way are called its first estimate, which moves n
 test "only an edit of a started task's Days is answered that it moves no date" {
   (keys, answer) = each(
     (
-      "{select(2)}e\x15Draw\t\x156\r",
+      select(2) + edit_task(task: "Draw", days: "6"),
       "Changed task 2: the finish stays Mon 2027-04-19. Days moves no date now: use p.",
     ),
-    ("{select(2)}e\x15Draw\r", "Changed task 2: the finish stays Mon 2027-04-19."),
-    ("{select(2)}e\r", "Nothing changed."),
+    (select(2) + edit_task(task: "Draw"), "Changed task 2: the finish stays Mon 2027-04-19."),
+    (select(2) + edit_task(), "Nothing changed."),
     (
-      "{select(8)}e\t\x152\r",
+      select(8) + edit_task(days: "2"),
       "Task 8 takes 2 days: the finish is 1 working day earlier, Fri 2027-04-16.",
     ),
   )
@@ -63,7 +65,7 @@ test "the form's reminder gives way only to a refusal that needs its row" {
     ((80, 24), long_item, true),
   )
   var screen = on_march_24(size)
-  text = screen.press("{select(2)}e\t\t\x15{typed}\r")
+  text = screen.press(select(2) + edit_task(after: typed))
   expect ["Task Design", "Not before", "Can't read", "3+5."].all(part => text.contains(part))
   expect text.contains(reminder) == has_room
 }

@@ -2,6 +2,7 @@
 import sockets { FakeSignals }
 import system { FakeDisk, FakeEnv, FakeLog, FakeStdin, FakeStdout }
 import unix { FakeTerminal }
+import ./keys { add_task, edit_task, select }
 import ./samples { office_move }
 import ./screen { saved_plan }
 
@@ -111,7 +112,7 @@ test "after a quit, --print shows the progress" {
 test "after a quit, --print shows a held task's dates" {
   run_as_written()
   io.save("plan.json", plan_file.encode(samples.example()))
-  Stdin.after(1s, "b{screen.select(13)}e\t\t\t\t2027-04-22\rurq")
+  Stdin.after(1s, "b" + select(13) + edit_task(not_before: "2027-04-22") + "urq")
   expect main() == 0
 
   Env.arguments = ["plan.json", "--print"]
@@ -123,7 +124,7 @@ test "after a quit, --print shows a held task's dates" {
 test "a plan that can't be saved anywhere is printed at the end" {
   run_as_written()
   Fs.free_bytes = 0
-  Stdin.after(1s, "aPaint\t3\r")
+  Stdin.after(1s, add_task("Paint", days: "3"))
   Stdin.after(2s, "q")
   expect main() == 1
   expect Stdout.out.contains("Not saved") and Stdout.out.contains(`"name": "Paint"`)

@@ -1,8 +1,9 @@
 // These tests hold tasks in README.md's example, from the keyboard.
 import system { FakeDisk }
 import time { Date }
+import ./keys { add_task, edit_task, select }
 import ./samples { example }
-import ./screen { Screen, saved_plan, select }
+import ./screen { Screen, saved_plan }
 
 with Fs, Disk, FileInfo, FileControl = FakeDisk.new()
 
@@ -16,7 +17,7 @@ fn fresh() -> Screen {
 }
 
 fn Screen.hold(edit self, id: Int, date: Str) -> Text {
-  @press("{select(id)}e\t\t\t\t\x15{date}\r")
+  @press(select(id) + edit_task(not_before: date))
 }
 
 test "a held task takes its followers with it, and those ahead of it gain slack" {
@@ -96,7 +97,8 @@ test "T starts a held task only once its date has come, and e keeps both date an
 test "a held task can be added in the smallest window" {
   var screen = fresh()
   screen.session.resize((60, 12))
-  expect screen.press("aOpening party\t1\t\t\t2027-05-01").contains("Not before 2027-05-01")
+  party = add_task("Opening party", days: "1", not_before: "2027-05-01")
+  expect screen.press(party.trim_suffix("\r")).contains("Not before 2027-05-01")
   expect screen.press("\r").contains("Finish Mon 2027-05-03")
 
   screen.session.resize((110, 32))

@@ -1,7 +1,8 @@
 // These tests record progress in README.md's example, from the keyboard.
 import system { FakeDisk }
+import ./keys { edit_progress, edit_task, select }
 import ./samples { example }
-import ./screen { Screen, saved_plan, select }
+import ./screen { Screen, saved_plan }
 
 with Fs, Disk, FileInfo, FileControl = FakeDisk.new()
 
@@ -22,7 +23,7 @@ fn march_plan() -> Screen {
 }
 
 fn Screen.record(edit self, id: Int, started: Str, ended: Str = "", left: Str = "") -> Text {
-  @press("{select(id)}p\x15{started}\t\x15{ended}\t\x15{left}\r")
+  @press(select(id) + edit_progress(started, ended, left))
 }
 
 // The chain of the missed deadline that's shown first, by its tasks' numbers.
@@ -72,7 +73,7 @@ test "+ and - change the days left, down to one, and e leaves them alone" {
   _ = screen.record(1, "2027-03-01", left: "1")
   expect screen.press("-").contains("A task under way has at least 1 day left")
   expect screen.press("++-").contains("Task 1 has 2 days left: the finish")
-  text = screen.press("e\t\x1520\r")
+  text = screen.press(edit_task(days: "20"))
   expect text.contains("> 1 Sign the lease 20 Mar 01 Mar 09 ") and text.contains("the finish stays")
 }
 
@@ -120,7 +121,7 @@ test "more days left move the finish, and a new first estimate doesn't" {
   expect text.contains("8 days left from") and text.contains("Finish Thu 2027-04-22")
   expect text.contains("Task 14 misses its deadline, Fri 2027-04-16, by 4 working days")
 
-  expect screen.press("e\t\x1520\r").lines()[..17]
+  expect screen.press(edit_task(days: "20")).lines()[..17]
     == text.replace("partitions 8 3", "partitions 20 3").lines()[..17]
   expect screen.press("{select(1)}+").contains("Task 1 is done, so")
 }
@@ -128,7 +129,7 @@ test "more days left move the finish, and a new first estimate doesn't" {
 test "a task that ended late holds back its followers, and begins the chain" {
   var screen = with_baseline()
   _ = screen.press("T\x152027-03-17\r")
-  text = screen.press("{select(3)}p\t\x152027-03-16\r")
+  text = screen.press(select(3) + edit_progress(ended: "2027-03-16"))
   expect text.contains("\n3 Get the building permit 1 2 Mar 10 Mar 16 done +4\n")
   expect text.contains("\n* 6 Build partitions 8 3+10 Mar 30 Apr 08 ")
   expect text.contains("Finish Fri 2027-04-23")
@@ -166,12 +167,21 @@ test "a task that was done after its deadline is its own chain, and is listed la
 
 test "an edit that would break a recorded date, or isn't progress, is refused" {
   (keys, reason) = each(
-    ("{select(7)}p2027-03-25\t\t2\r", "Task 7's recorded date, Thu 2027-03-25, can't be after"),
-    ("{select(7)}p2027-03-20\t\t2\r", "Task 7's recorded date, Sat 2027-03-20, has to be a"),
-    ("{select(7)}p2027-03-24\r", "Fill in either Ended or Days left"),
-    ("{select(7)}p\t2027-03-24\r", "Fill in Started"),
-    ("{select(7)}p2027-03-23\t2027-03-24\t2\r", "Fill in either Ended or Days left"),
-    ("{select(6)}p\t\t\x150\r", "Days left must be a whole number from 1"),
+    (
+      select(7) + edit_progress(started: "2027-03-25", days_left: "2"),
+      "Task 7's recorded date, Thu 2027-03-25, can't be after",
+    ),
+    (
+      select(7) + edit_progress(started: "2027-03-20", days_left: "2"),
+      "Task 7's recorded date, Sat 2027-03-20, has to be a",
+    ),
+    (select(7) + edit_progress(started: "2027-03-24"), "Fill in either Ended or Days left"),
+    (select(7) + edit_progress(ended: "2027-03-24"), "Fill in Started"),
+    (
+      select(7) + edit_progress(started: "2027-03-23", ended: "2027-03-24", days_left: "2"),
+      "Fill in either Ended or Days left",
+    ),
+    (select(6) + edit_progress(days_left: "0"), "Days left must be a whole number from 1"),
     ("t\x152027-03-19\r", "Task 6's recorded date, Mon 2027-03-22, can't be after"),
     ("t\x15\r", "Task 1's recorded date, Mon 2027-03-01, needs a status date."),
     ("T\x152027-03-23\r", "2027-03-23 is before the present status date."),

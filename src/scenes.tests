@@ -3,6 +3,7 @@ import json
 import tasks
 import extra/tui
 import server/scenarios { HostProcess, becomes_true, read_file, start_command }
+import ./keys { add_task }
 import ./main as program
 import ./plan { Plan }
 import ./plan_file
@@ -111,7 +112,7 @@ test "edits that can't go in the plan's file outlive a power cut" with scenarios
     expect shows_after(process, "", "Paint")
     scenarios.write_file("plan.json", "someone else's")
     expect shows_after(process, "+", "Not saved")
-    expect shows_after(process, "aWater the plants\t1\r", "Added task 5")
+    expect shows_after(process, add_task("Water the plants", days: "1"), "Added task 5")
     expect tasks.sleep(1s) is :woke
 
     scenarios.power_loss()

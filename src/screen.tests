@@ -8,8 +8,6 @@ import ./plan { Plan }
 import ./plan_file
 import ./view
 
-pub const down = "\x1b[B"
-
 pub data Screen { app: App, session: ui.Session }
 
 pub fn Screen.new(plan: Plan, size: (Int, Int) = (80, 24), path: Path = "plan.json") -> Screen {
@@ -36,9 +34,6 @@ pub fn Screen.read_after(edit self, keys: Str) -> Text { @press(keys).replace("\
 pub fn saved_plan() -> Plan? { plan_file.open("plan.json").1 }
 
 pub fn mode_of(name: Str) -> Int? { file_details.metadata("./{name}", follow: false)?.mode }
-
-// The example's tasks are in the order of their numbers.
-pub fn select(id: Int) -> Text { "\x1b[H" + down.repeat(id - 1) }
 
 pub fn Screen.exported(self) -> Text { export.text(@app.editor.current.value) }
 

@@ -3,10 +3,11 @@ import system { FakeDisk }
 import ./changes { Changes }
 import ./editor
 import ./export
+import ./keys { down, edit_task }
 import ./model { Few, Offset, Sketch, sketch_date }
 import ./plan { Plan, SavedDates, Task }
 import ./samples { january, office_move }
-import ./screen { Screen, down }
+import ./screen { Screen }
 
 with Fs, Disk, FileInfo, FileControl = FakeDisk.new()
 
@@ -145,7 +146,7 @@ test "every missed deadline is on the screen, under ! and in an export, and no o
 
 test "a row that's earlier is highlighted, and so is one whose start alone has moved" {
   var screen = Screen.new(office_move())
-  expect screen.press("b{down}{down}e\t\x153\t+2\r")
+  expect screen.press("b{down}{down}" + edit_task(days: "3", after: "1+2"))
     .contains("Jan 07 Jan 11 Jan 11 Jan 13 2 start\n")
   text = screen.press("{down}-")
   expect text.contains("1 day before baseline") and text.contains("Jan 14 Jan 15 0 -1\n")

@@ -2,10 +2,11 @@ import file_details
 import io
 import system { FakeDisk }
 import tasks
+import ./keys { add_task, down, edit_progress, edit_task, tab }
 import ./plan { Plan, Task }
 import ./plan_file
 import ./samples { example, january, office_move }
-import ./screen { Screen, down, mode_of, saved_plan }
+import ./screen { Screen, mode_of, saved_plan }
 
 with Fs, Disk, FileInfo, FileControl = FakeDisk.new()
 
@@ -144,20 +145,25 @@ test "an impossible deadline is shown with its chain, and ! goes through them al
 test "a plan can be typed from nothing" {
   var screen = Screen.new(Plan { start: january(4), holidays: [january(6)] })
   expect screen.press("ed+J").contains("There are no tasks yet")
-  _ = screen.press("aSign lease\t1\raPaint\t3\t1\raPack\t4\t1\raMove in\t3\t2+5, 3\r")
+  _ = screen.press(
+    add_task("Sign lease", days: "1")
+      + add_task("Paint", days: "3", after: "1")
+      + add_task("Pack", days: "4", after: "1")
+      + add_task("Move in", days: "3", after: "2+5, 3")
+  )
   expect saved_plan() == office_move() and screen.app.selected == 3
 }
 
 test "a mistake keeps the form open, with the cursor in its field" {
   var screen = Screen.new(office_move())
   expect screen.press("aClean\r").contains("Days must be a whole number")
-  expect screen.press("2\t9\r").contains("Task 5 can't follow 9")
+  expect screen.press("2{tab(from: :days, to: :after)}9\r").contains("Task 5 can't follow 9")
   expect screen.press("\x7f4\r").contains("Added task 5: the finish is 2 working days later")
 }
 
 test "Esc leaves a task as it was, after a circle has been refused" {
   var screen = Screen.new(office_move())
-  expect screen.press("e\t\t4\r").contains("A task can't follow itself")
+  expect screen.press(edit_task(after: "4")).contains("A task can't follow itself")
   _ = screen.press("\x1b")
   expect screen.app.mode is :tasks and screen.app.editor.plan() == office_move()
 }
@@ -169,7 +175,7 @@ test "rows can be moved and deleted, and a new one is highlighted" {
   expect highlighted_tasks(edit screen).is_empty()
 
   expect screen.press("d").contains("baseline, 1 deleted") and screen.app.selected == 2
-  expect screen.press("uaClean\t1\r").contains(" new\n")
+  expect screen.press("u" + add_task("Clean", days: "1")).contains(" new\n")
   expect highlighted_tasks(edit screen) == ["Clean"]
 }
 
@@ -220,7 +226,7 @@ test "an export can't take the name of a plan that hasn't been saved yet" {
   var screen = Screen.new(Plan { start: january(4) })
   expect screen.press("x\x15plan.json\r").contains("isn't an earlier export")
   _ = screen.press("\x1b")
-  _ = screen.press("aPaint\t3\r")
+  _ = screen.press(add_task("Paint", days: "3"))
   expect saved_plan() == screen.app.editor.plan()
 }
 
@@ -243,14 +249,25 @@ test "the line of keys and the help both fit a standard terminal" {
   expect text.contains("since the baseline") and not text.contains("…")
 }
 
+const short_gestures: List<Text> = [
+  "a", "e", "d", "+", "-", "K", "J", "u", "r", "b", "s", "h", "x", "g", "l", "!", "?", "t", "T",
+  "p", "\r", "\t", "\x1b", "\x1b[A", "\x1b[B", "\x1b[C", "\x15", "2", " 1+9", "2027-01-12",
+  "0000-01-01", "9999-12-31",
+]
+
 // Whole entries are among these, since single keys would seldom get through a dialog.
-const gestures: List<Text> = [
-  "a", "e", "d", "+", "-", "K", "J", "u", "r", "b", "s", "h", "x", "g", "l", "!", "?", "\r", "\t",
-  "\x1b", "\x1b[A", "\x1b[B", "\x1b[C", "\x15", "2", " 1+9", "2027-01-12", "0000-01-01",
-  "9999-12-31", "a家具\t2\t\t2027-01-04\r", "e\t\t\t\x152027-01-08\r", "ha2027-01-05\rq",
-  "s\x150000-01-01\r", "t", "T", "p", "t\x152027-01-08\r", "T\x152027-01-07\r", "T\x159999-12-31\r",
-  "p\x152027-01-05\t\x15\t\x152\r", "e\t\t\t\t\x152027-01-16\r", "e\t\t\t\t\x150000-01-01\r",
-  "aParty\t1\t\t\t9999-12-31\r",
+const gestures: List<Text> = short_gestures + [
+  "ha2027-01-05\rq",
+  "s\x150000-01-01\r",
+  "t\x152027-01-08\r",
+  "T\x152027-01-07\r",
+  "T\x159999-12-31\r",
+  add_task("家具", days: "2", deadline: "2027-01-04"),
+  add_task("Party", days: "1", not_before: "9999-12-31"),
+  edit_task(deadline: "2027-01-08"),
+  edit_task(not_before: "2027-01-16"),
+  edit_task(not_before: "0000-01-01"),
+  edit_progress(started: "2027-01-05", ended: "", days_left: "2"),
 ]
 
 // Each gesture draws the screen several times, so thousands of them would take minutes.

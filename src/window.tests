@@ -8,11 +8,12 @@ import extra/tui
 import ./baseline
 import ./columns { Column }
 import ./explain
+import ./keys { down, edit_task, tab }
 import ./model { Few, Sketch }
 import ./plan { Plan, Predecessor, SavedDates, Task, UnderWay }
 import ./samples { example, january }
 import ./schedule { Schedule }
-import ./screen { Screen, down, saved_plan }
+import ./screen { Screen, saved_plan }
 import ./wording
 
 with Fs, Disk, FileInfo, FileControl = FakeDisk.new(), Env = FakeEnv { vars: Map(), arguments: [] }
@@ -228,7 +229,7 @@ const table_gestures: List<Text> = [
   "T\x152027-01-05\r",
   "T\x152426-01-01\r",
   "t\x152426-01-01\r",
-  "e\t\t\t\t\x152426-01-01\r",
+  edit_task(not_before: "2426-01-01"),
   "x\x15{"long name ".repeat(20)}\r",
 ]
 
@@ -294,7 +295,7 @@ const any_gestures: List<Text> = [
   "\t",
   "\r",
   "\x1b",
-  "e\t\t",
+  "e" + tab(from: :task, to: :after),
   "a",
   "d",
   "+",
@@ -304,7 +305,7 @@ const any_gestures: List<Text> = [
   "s",
   "t",
   "T\x152027-03-24\r",
-  "p\t",
+  "p" + tab(from: :started, to: :ended),
   "x",
   "x\r",
   "?",
@@ -401,7 +402,7 @@ test "the smallest window has room for the progress form, and for why it's refus
 
 test "the smallest window has room for the task form, and a reason of three lines" {
   var screen = Screen.new(example(), (60, 12))
-  text = screen.press("e\t\tsign_the_lease_and_then_design_the_floor_plan\r")
+  text = screen.press(edit_task(after: "sign_the_lease_and_then_design_the_floor_plan"))
   expect ["Task Sign", "Not before", "Can't read", "as in 3+5."].all(part => text.contains(part))
 }
 

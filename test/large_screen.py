@@ -14,12 +14,24 @@ import termios
 COUNT = 50_000
 # Work that grows with the square of COUNT takes far more times as long than this.
 MAX_SLOWDOWN = 20
+TASK_FIELDS = ["task", "days", "after", "deadline", "not_before"]
+PROGRESS_FIELDS = ["started", "ended", "days_left"]
+
+
+def fill_in(fields, **values):
+    """Returns the keys that type over these fields of a form that has just opened, and save it."""
+    typed = ["\x15" + values[field] if field in values else "" for field in fields]
+    return ("\t".join(typed).rstrip("\t") + "\r").encode()
+
+
 # These make edits of each kind, open and close each page and dialog, and export over a file.
-KEYS = b"b+-urJKdu" b"gqlq?q!q" b"e\rs\rha2027-01-05\rdq" b"x\x15screen.txt\ry" b"aNew\t1\r"
+KEYS = b"b+-urJKdu" b"gqlq?q!q" b"e\rs\rha2027-01-05\rdq" b"x\x15screen.txt\ry"
+KEYS += b"a" + fill_in(TASK_FIELDS, task="New", days="1")
 # These hold the first task until a date, and show its chain.
-KEYS += b"\x1b[He\t\t\t\t2030-01-01\r!q"
+KEYS += b"\x1b[He" + fill_in(TASK_FIELDS, not_before="2030-01-01") + b"!q"
 # These start it ahead of all that it follows, change its first estimate, and undo all that.
-KEYS += b"t\x152027-01-04\r" b"p2027-01-04\t\t1\r" b"e\t\x155\r" b"uuu"
+KEYS += b"t\x152027-01-04\r" b"p" + fill_in(PROGRESS_FIELDS, started="2027-01-04", days_left="1")
+KEYS += b"e" + fill_in(TASK_FIELDS, days="5") + b"uuu"
 # These set a status date, catch up to a day in the long chain and to its end, and open the first
 # task's progress and its chain.
 KEYS += b"t\x152027-01-01\r" b"T\x152100-01-01\r" b"T\x152300-01-01\r" b"\x1b[Hp\r!q"
