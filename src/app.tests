@@ -2,7 +2,7 @@ import file_details
 import io
 import system { FakeDisk }
 import tasks
-import ./samples { office_move }
+import ./samples { small_plan }
 import ./screen { mode_of }
 
 with Fs, Disk, FileInfo, FileControl = FakeDisk.new()
@@ -21,8 +21,8 @@ fn chosen_file(choice: u8) -> Text {
 test "whatever others do, each edit is on the disk, and none of their files is replaced" (
   steps: Steps,
 ) {
-  io.save("plan.json", plan_file.encode(office_move()))
-  var app = App.new(plan_file.open("plan.json").0, office_move()), theirs = Set<Text>()
+  io.save("plan.json", plan_file.encode(small_plan()))
+  var app = App.new(plan_file.open("plan.json").0, small_plan()), theirs = Set<Text>()
   for step in steps {
     match step {
       some(:overwrite(choice)) => {
@@ -58,8 +58,8 @@ fn is_plan_private() -> Bool {
 const most_changes = 40
 
 test "a private plan is never in a file that others can read, even for a moment" {
-  io.save_private("plan.json", plan_file.encode(office_move()))
-  var app = App.new(plan_file.open("plan.json").0, office_move())
+  io.save_private("plan.json", plan_file.encode(small_plan()))
+  var app = App.new(plan_file.open("plan.json").0, small_plan())
   Fs.default_umask = 0
   if each(true, false) { io.save("plan.json", their_contents) }
 
@@ -75,7 +75,7 @@ test "a private plan is never in a file that others can read, even for a moment"
 }
 
 test "a spare file that has been opened to others is private again at its next save" {
-  var app = App.new(plan_file.open("plan.json").0, office_move())
+  var app = App.new(plan_file.open("plan.json").0, small_plan())
   io.save("plan.json", their_contents)
   app.save()
   spare = app.save_error?.kept_in else panic("it wasn't kept")

@@ -1,10 +1,10 @@
 import time { Date }
 import ./model { Sketch }
 import ./plan { Plan, Task }
-import ./samples { january, office_move }
+import ./samples { january, small_plan }
 
 test "bars show work, slack and lateness, and leave days off blank" {
-  var plan = office_move()
+  var plan = small_plan()
   plan.tasks[3].deadline = january(15)
   expect chart(Schedule.new(plan), 80).starts_with("""
                   |2027-01-04   |2027-01-18

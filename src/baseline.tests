@@ -2,16 +2,16 @@ import ./changes { Changes }
 import ./editor { Editor, edited }
 import ./model { Sketch }
 import ./plan { Plan, Task }
-import ./samples { day, january, office_move, span }
+import ./samples { day, january, small_plan, span }
 
 fn with_baseline(plan: Plan) -> Plan { Plan { ..plan, baseline: capture(Schedule.new(plan)) } }
 
 test "there's nothing to compare until a baseline is saved" {
-  expect compare(Schedule.new(office_move())) is none
+  expect compare(Schedule.new(small_plan())) is none
 }
 
 test "rows are matched by number, wherever they are in the table" {
-  var plan = with_baseline(office_move())
+  var plan = with_baseline(small_plan())
   plan.tasks[2].days = 5
   plan.tasks[3] = Task { id: 5, name: "Celebrate", days: 1 }
   plan.tasks.reverse()
@@ -36,7 +36,7 @@ test "a row has moved exactly when the slow planner's dates have" (sketch: Sketc
 }
 
 fn movements_after(change: fn(edit Plan)) -> List<Movement> {
-  var plan = with_baseline(office_move())
+  var plan = with_baseline(small_plan())
   change(edit plan)
   (compare(Schedule.new(plan)) else panic("it has a baseline")).movements
 }

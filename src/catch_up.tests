@@ -1,7 +1,7 @@
 import ./calendar { last_day }
 import ./model { Offset, Sketch, sketch_date }
 import ./plan { Task }
-import ./samples { office_move }
+import ./samples { small_plan }
 
 test "whatever was recorded before, just the work up to the day is recorded, and no date moves" (
   sketch: Sketch,
@@ -33,7 +33,7 @@ test "whatever was recorded before, just the work up to the day is recorded, and
 }
 
 test "on the calendar's last day, everything is done" {
-  before = Schedule.new(office_move())
+  before = Schedule.new(small_plan())
   after = Schedule.new(as_planned(before, Date.from_day_number(last_day)))
   expect after.plan.tasks.all(task => task.is_done()) and after.finish == before.finish
 }

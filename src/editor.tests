@@ -1,14 +1,14 @@
 import ./calendar { Length }
 import ./model { Few, Offset, Sketch }
 import ./plan { Predecessor }
-import ./samples { january, office_move }
+import ./samples { january, small_plan }
 
 fn Editor.set_days(edit self, row: Size, days: Length) -> Text {
   @apply(:replace_task(row, Task { ..@plan().tasks[row], days }))
 }
 
 test "each edit says whether it moved the finish" {
-  var editor = Editor.new(office_move())
+  var editor = Editor.new(small_plan())
   expect editor.set_days(2, 6) == "Task 3 takes 6 days: the finish stays Mon 2027-01-18."
   expect editor.set_days(2, 7)
     == "Task 3 takes 7 days: the finish is 1 working day later, Tue 2027-01-19."
@@ -48,7 +48,7 @@ test "a task is said to take its new Days only if it will, and else that they mo
 }
 
 test "holidays are kept in order, once each, and move the work" {
-  var editor = Editor.new(office_move())
+  var editor = Editor.new(small_plan())
   expect editor.apply(:add_holidays([january(18), january(1), january(6)]))
     == "Added 3 holidays: the finish is 1 working day later, Tue 2027-01-19."
   expect editor.plan().holidays == [january(1), january(6), january(18)]
@@ -57,25 +57,25 @@ test "holidays are kept in order, once each, and move the work" {
 }
 
 test "deleting a task removes the links to it" {
-  var editor = Editor.new(office_move())
+  var editor = Editor.new(small_plan())
   expect editor.apply(:delete_task(1)).starts_with("Deleted task 2 and its links:")
   expect editor.plan().tasks[2].after == [Predecessor { task: 3 }]
 }
 
 test "an edit that makes a circle is refused" {
-  var editor = Editor.new(office_move())
+  var editor = Editor.new(small_plan())
   circular = Task { ..editor.plan().tasks[0], after: [Predecessor { task: 4 }] }
   expect editor.apply(:replace_task(0, circular)) fails :circle(_)
-  expect editor.plan() == office_move() and editor.past.is_empty()
+  expect editor.plan() == small_plan() and editor.past.is_empty()
 }
 
 test "edits can be undone and redone, until there's a new one" {
-  var editor = Editor.new(office_move())
+  var editor = Editor.new(small_plan())
   _ = editor.set_days(3, 1)
   shorter = copy editor.plan()
   expect editor.undo()
     == "Undone (Task 4 takes 1 day): the finish is 2 working days later, Mon 2027-01-18."
-  expect editor.plan() == office_move() and editor.undo() == "There's nothing to undo."
+  expect editor.plan() == small_plan() and editor.undo() == "There's nothing to undo."
 
   _ = editor.redo()
   expect editor.plan() == shorter
@@ -85,7 +85,7 @@ test "edits can be undone and redone, until there's a new one" {
 }
 
 test "a new task doesn't get the number of one in the baseline" {
-  var editor = Editor.new(office_move())
+  var editor = Editor.new(small_plan())
   _ = editor.apply(:save_baseline)
   _ = editor.apply(:delete_task(3))
   expect editor.unused_id() == 5
@@ -95,7 +95,7 @@ test "a new task doesn't get the number of one in the baseline" {
 }
 
 test "each edit changes just what it names" {
-  var editor = Editor.new(office_move()), expected = office_move()
+  var editor = Editor.new(small_plan()), expected = small_plan()
   clean = Task { id: 9, name: "Clean", days: 2, after: [Predecessor { task: 4, wait: 1 }] }
   match each(0..5) {
     0 => {
@@ -104,11 +104,11 @@ test "each edit changes just what it names" {
     }
     1 => {
       _ = editor.apply(:swap_rows(0, 3))
-      expected.tasks = [3, 1, 2, 0].map(row => office_move().tasks[row])
+      expected.tasks = [3, 1, 2, 0].map(row => small_plan().tasks[row])
     }
     2 => {
       _ = editor.apply(:delete_task(2))
-      expected.tasks = [0, 1, 3].map(row => office_move().tasks[row])
+      expected.tasks = [0, 1, 3].map(row => small_plan().tasks[row])
       expected.tasks[2].after = [Predecessor { task: 2, wait: 5 }]
     }
     3 => {
@@ -125,7 +125,7 @@ test "each edit changes just what it names" {
 }
 
 test "a plan can lose its last task, even with a baseline" {
-  var editor = Editor.new(Plan { start: january(4), tasks: office_move().tasks[..1] })
+  var editor = Editor.new(Plan { start: january(4), tasks: small_plan().tasks[..1] })
   _ = editor.apply(:save_baseline)
   expect editor.apply(:delete_task(0)) == "Deleted task 1: there are no tasks."
   expect editor.current.against_baseline() == "Baseline saved, 1 deleted"

@@ -1,11 +1,11 @@
 import ./editor { Editor }
 import ./model { Sketch }
 import ./plan { Done, Plan }
-import ./samples { january, office_move }
+import ./samples { january, small_plan }
 
 // As of Friday the 8th, the lease was signed a day late, and painting has begun.
 fn begun() -> Plan {
-  var plan = Plan { ..office_move(), status_date: january(8) }
+  var plan = Plan { ..small_plan(), status_date: january(8) }
   plan.tasks[0].progress = :done(Done { started: january(4), ended: january(5) })
   plan.tasks[1].progress = :under_way(UnderWay { started: january(7), days_left: 2 })
   plan
@@ -71,7 +71,7 @@ test "a chain stops at a done task, which wins a tie with the status date" {
 }
 
 test "a chain begins at the Not before date that breaks the deadline, but a link wins a tie" {
-  var plan = office_move()
+  var plan = small_plan()
   plan.tasks[3].deadline = january(15)
   plan.tasks[1].not_before = january(5)
   expect chain_in_brief(Schedule.new(plan), 3, max_tasks: 9)

@@ -3,11 +3,11 @@ import ./calendar { Length }
 import ./editor { Editor }
 import ./network { Wait }
 import ./plan { Done, Plan, Predecessor, Task, UnderWay }
-import ./samples { january, office_move }
+import ./samples { january, small_plan }
 import ./model
 
 test "an export has the table, the bars and the chain of a missed deadline" {
-  var editor = Editor.new(office_move())
+  var editor = Editor.new(small_plan())
   _ = editor.apply(:save_baseline)
   _ = editor.apply(:replace_task(3, Task {
     ..editor.plan().tasks[3],
@@ -49,7 +49,7 @@ test "an export has the table, the bars and the chain of a missed deadline" {
 }
 
 test "an export has the status date, the recorded work and the days left" {
-  var plan = Plan { ..office_move(), status_date: january(8) }
+  var plan = Plan { ..small_plan(), status_date: january(8) }
   plan.tasks[0].progress = :done(Done { started: january(4), ended: january(5) })
   plan.tasks[0].deadline = january(4)
   plan.tasks[1].progress = :under_way(UnderWay { started: january(7), days_left: 2 })
@@ -86,7 +86,7 @@ test "an export has the status date, the recorded work and the days left" {
 }
 
 test "an export lists every Not before date in the table's order, even a done task's" {
-  var plan = Plan { ..office_move(), status_date: january(4) }
+  var plan = Plan { ..small_plan(), status_date: january(4) }
   plan.tasks[0].progress = :done(Done { started: january(4), ended: january(4) })
   plan.tasks[0].not_before = january(2)
   plan.tasks[3].not_before = january(21)

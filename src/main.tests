@@ -3,7 +3,7 @@ import sockets { FakeSignals }
 import system { FakeDisk, FakeEnv, FakeLog, FakeStdin, FakeStdout }
 import unix { FakeTerminal }
 import ./keys { add_task, edit_task, select }
-import ./samples { office_move }
+import ./samples { small_plan }
 import ./screen { saved_plan }
 
 with Env = FakeEnv { vars: Map(), arguments: ["plan.json"] },
@@ -17,7 +17,7 @@ with Env = FakeEnv { vars: Map(), arguments: ["plan.json"] },
 test "q quits, and the terminal is put back" {
   // If the q were lost, the program would rightly keep running.
   run_as_written()
-  io.save("plan.json", plan_file.encode(office_move()))
+  io.save("plan.json", plan_file.encode(small_plan()))
   Stdin.after(1s, "+")
   Stdin.after(2s, "q")
   expect main() == 0 and Terminal.mode is :normal
@@ -92,7 +92,7 @@ test "--print needs a plan, but no terminal" {
   Env.arguments = ["plan.json", "--print"]
   expect main() == 1 and Log.lines.any(line => line.contains("there's no such plan"))
 
-  io.save("plan.json", plan_file.encode(office_move()))
+  io.save("plan.json", plan_file.encode(small_plan()))
   expect main() == 0 and Stdout.out.starts_with("PROJECT DATES AND SLACK\n")
 }
 

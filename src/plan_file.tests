@@ -4,7 +4,7 @@ import system { FakeDisk }
 import tasks
 import ./baseline
 import ./model { Few, Offset, Sketch, sketch_date }
-import ./samples { january, office_move }
+import ./samples { january, small_plan }
 import ./schedule { Schedule }
 
 with Fs, Disk, FileInfo, FileControl = FakeDisk.new()
@@ -13,7 +13,7 @@ fn opened() -> PlanFile { open("plan.json").0 }
 
 fn saved() -> Plan? { open("plan.json").1 }
 
-fn starting_on(day: Int) -> Plan { Plan { ..office_move(), start: january(day) } }
+fn starting_on(day: Int) -> Plan { Plan { ..small_plan(), start: january(day) } }
 
 test "a plan, its progress and its baseline read back the same" (sketch: Sketch) {
   plan = Plan { ..sketch.tracked_plan(), baseline: baseline.capture(Schedule.new(sketch.plan())) }
@@ -32,7 +32,7 @@ test "a file with a bad value or an unknown field is refused" {
     ("Paint", `\u001b[2J`),
     ("2027-01-06", "2027-02-30"),
   )
-  io.save("plan.json", encode(office_move()).replace(good, bad))
+  io.save("plan.json", encode(small_plan()).replace(good, bad))
   expect open("plan.json") fails json.Error { .. }
 }
 
@@ -45,7 +45,7 @@ test "a baseline opens just if each entry is possible, or else the first that is
     "\{\"task\":{task + 1},\"start\":\"{sketch_date(start)}\",\"finish\":\"{sketch_date(finish)}\"}"
   })
 
-  empty = encode(Plan { ..office_move(), baseline: some([]) })
+  empty = encode(Plan { ..small_plan(), baseline: some([]) })
   io.save("plan.json", empty.replace(`"baseline": [`, `"baseline": [` + written.join(",")))
   refused_at: Text? = {
     _ = open("plan.json")
@@ -59,7 +59,7 @@ test "a baseline opens just if each entry is possible, or else the first that is
 }
 
 test "of several copies that save at once, one wins and the rest are told" {
-  io.save("plan.json", encode(office_move()))
+  io.save("plan.json", encode(small_plan()))
   copies = [(11, opened()), (12, opened()), (13, opened())]
   simulate(only: [], () => {
     winners = tasks
@@ -86,7 +86,7 @@ test "whatever fails, the file is whole, and the next save isn't taken for a con
 }
 
 test "a save that was refused gives no right to replace the same plan from someone else" {
-  io.save("plan.json", encode(office_move()))
+  io.save("plan.json", encode(small_plan()))
   var mine = opened(), theirs = opened()
   theirs.save(starting_on(11))
   expect mine.save(starting_on(12)) fails ChangedElsewhere {}
@@ -111,14 +111,14 @@ fn while_busy<E>(work: fn() fails E) {
 }
 
 test "a save that never got its turn gives no right to replace the same plan from someone else" {
-  io.save("plan.json", encode(office_move()))
+  io.save("plan.json", encode(small_plan()))
   var mine = opened(), theirs = opened()
   while_busy(() => {
     expect mine.save(starting_on(12)) fails io.Error { reason: :busy, .. }
   })
 
   theirs.save(starting_on(12))
-  expect mine.save(office_move()) fails ChangedElsewhere {}
+  expect mine.save(small_plan()) fails ChangedElsewhere {}
   expect saved() == starting_on(12)
 }
 

@@ -2,12 +2,12 @@ import json
 import ./model { Offset, ProgressSketch, Sketch, sketch_date }
 import ./plan { Done, Progress, UnderWay }
 import ./plan_file
-import ./samples { january, office_move }
+import ./samples { january, small_plan }
 import ./schedule { Schedule }
 
-// The office move as of Monday the 11th, with this progress on painting.
+// The small plan as of Monday the 11th, with this progress on painting.
 fn with_paint(progress: Progress) -> Plan {
-  var plan = Plan { ..office_move(), status_date: january(11) }
+  var plan = Plan { ..small_plan(), status_date: january(11) }
   plan.tasks[1].progress = progress
   plan
 }
@@ -62,6 +62,6 @@ test "a file with progress that isn't one of the three kinds can't be read" {
 }
 
 test "a plan with no status date is written as it always was" {
-  contents = plan_file.encode(office_move())
+  contents = plan_file.encode(small_plan())
   expect not contents.contains("status") and not contents.contains("progress")
 }

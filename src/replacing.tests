@@ -3,7 +3,7 @@ import io
 import system { FakeDisk }
 import tasks
 import ./export
-import ./samples { example, office_move }
+import ./samples { example, small_plan }
 import ./screen { Screen }
 
 with Fs, Disk, FileInfo, FileControl = FakeDisk.new()
@@ -39,7 +39,7 @@ test "an export asks before it replaces another plan's, and again if that change
   }
 
   first = io.read_text("schedule.txt")
-  var screen = Screen.new(office_move())
+  var screen = Screen.new(small_plan())
   expect screen.press("x\r").contains(question)
   expect screen.press("\r").contains(question) and io.read_text("schedule.txt") == first
 
@@ -138,12 +138,12 @@ fn Screen.attempt(edit self, attempt: Attempt, own: Text?) -> Bool {
 test "an export replaces just its own last one, the same text, or what I said yes to" (
   attempts: [Attempt; 5],
 ) {
-  var screen = Screen.new(office_move()), own = Map<File, Text>()
+  var screen = Screen.new(small_plan()), own = Map<File, Text>()
   for attempt in attempts {
     match attempt.preparation {
       some(:lengthen) => screen.app.lengthen(1)
       some(:shorten) => screen.app.lengthen(-1)
-      some(:restart) => (screen, own) = (Screen.new(office_move()), Map())
+      some(:restart) => (screen, own) = (Screen.new(small_plan()), Map())
       none => {}
     }
 
@@ -156,7 +156,7 @@ test "of several sessions that export to one name at once, one writes and the re
     io.remove("schedule.txt")
     written = tasks
       .map([1, 2, 3], days => {
-        var plan = office_move()
+        var plan = small_plan()
         plan.tasks[0].days = days
         var screen = Screen.new(plan)
         if screen.press("x\r").contains(question) { none } else { some(screen.export_text()) }

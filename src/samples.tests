@@ -11,8 +11,9 @@ pub fn day(of_january: Int) -> DayNumber { january(of_january).day_number() }
 
 pub fn span(start: Int, finish: Int) -> Span { Span { start: day(start), finish: day(finish) } }
 
-// Packing has two days of slack, and the rest is critical. It all ends on Monday the 18th.
-pub fn office_move() -> Plan {
+// Four tasks in January. Packing has two days of slack, and the rest is critical. It all ends on
+// Monday the 18th.
+pub fn small_plan() -> Plan {
   Plan {
     start: january(4),
     holidays: [january(6)],
@@ -32,7 +33,8 @@ pub fn office_move() -> Plan {
 
 const example_json: [u8] = embed "../examples/office-move.json"
 
-// The plan that README.md opens. It has 14 tasks, and the last misses its deadline by a day.
+// The plan that README.md opens. It has 14 tasks from March 1, and the last misses its deadline by
+// a day.
 pub fn example() -> Plan {
   json.decode<Plan>(example_json) catch _ { panic("it's a plan") }
 }

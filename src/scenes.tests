@@ -7,11 +7,11 @@ import ./keys { add_task }
 import ./main as program
 import ./plan { Plan }
 import ./plan_file
-import ./samples { office_move }
+import ./samples { small_plan }
 import ./view
 
 fn with_plan(scene: fn()) {
-  contents = plan_file.encode(office_move())
+  contents = plan_file.encode(small_plan())
   scenarios.run(program.main, autostart: false, files: [("plan.json", contents)], scene)
 }
 
@@ -97,7 +97,7 @@ test "if the file has changed, both plans are kept, however the program ends" wi
   with_plan(() => {
     process = start_command("plan.json", has_terminal: true)
     expect shows_after(process, "", "Paint")
-    var theirs = office_move()
+    var theirs = small_plan()
     theirs.tasks[0].days = 9
     scenarios.write_file("plan.json", plan_file.encode(theirs))
 

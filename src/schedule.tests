@@ -1,10 +1,10 @@
 import time { Date }
 import ./model { Sketch }
 import ./plan { Done, Predecessor, Task, UnderWay }
-import ./samples { day, january, office_move, span }
+import ./samples { day, january, small_plan, span }
 
-test "the office move is scheduled around its holiday and its wait" {
-  schedule = Schedule.new(office_move())
+test "the small plan is scheduled around its holiday and its wait" {
+  schedule = Schedule.new(small_plan())
   expect schedule.finish == day(18)
   expect schedule.timing(1) == Timing { earliest: span(5, 8), latest: span(5, 8), slack: 0 }
   expect schedule.timing(2) == Timing { earliest: span(5, 11), latest: span(8, 13), slack: 2 }
@@ -12,7 +12,7 @@ test "the office move is scheduled around its holiday and its wait" {
 }
 
 test "a task can follow one that's further down the table" {
-  var plan = office_move()
+  var plan = small_plan()
   plan.tasks.reverse()
   expect Schedule.new(plan).timing(0).earliest == span(14, 18)
 }
@@ -22,7 +22,7 @@ test "a plan with no tasks has no finish" {
 }
 
 fn problem_after(change: fn(edit Plan)) -> Text {
-  var plan = office_move()
+  var plan = small_plan()
   change(edit plan)
   _ = Schedule.new(plan) catch problem { return problem.message() }
   "none"
@@ -44,7 +44,7 @@ test "a Not before date only makes a task later, and gives slack to those ahead 
   // The 16th is a Saturday.
   (date, work, slack) =
     each((1, span(14, 18), 0), (14, span(14, 18), 0), (15, span(15, 19), 0), (16, span(18, 20), 2))
-  var plan = office_move()
+  var plan = small_plan()
   plan.tasks[3].not_before = january(date)
   schedule = Schedule.new(plan)
   expect schedule.timing(3) == Timing { earliest: work, latest: work, slack: 0 }
@@ -52,7 +52,7 @@ test "a Not before date only makes a task later, and gives slack to those ahead 
 }
 
 test "a Not before date holds the days left, and moves no recorded date" {
-  var plan = Plan { ..office_move(), status_date: january(8) }
+  var plan = Plan { ..small_plan(), status_date: january(8) }
   plan.tasks[0].progress = :done(Done { started: january(4), ended: january(5) })
   plan.tasks[1].progress = :under_way(UnderWay { started: january(7), days_left: 2 })
   for row in 0..2 { plan.tasks[row].not_before = january(20) }
@@ -63,7 +63,7 @@ test "a Not before date holds the days left, and moves no recorded date" {
 }
 
 test "a task can be held to the end of the calendar, but not past it" {
-  var plan = office_move()
+  var plan = small_plan()
   plan.tasks[3].not_before = Date.of(9999, 12, 29)
   expect Schedule.new(plan).finish == calendar.last_day
 
@@ -90,7 +90,7 @@ test "dates, slack and critical marks agree with the slow planner" (sketch: Sket
 }
 
 test "a deadline is met on its own day, and an overrun is in working days" {
-  var plan = office_move()
+  var plan = small_plan()
   plan.tasks[3].deadline = january(18)
   expect Schedule.new(plan).overrun(3) is none
 

@@ -6,7 +6,7 @@ import ./export
 import ./keys { down, edit_task }
 import ./model { Few, Offset, Sketch, sketch_date }
 import ./plan { Plan, SavedDates, Task }
-import ./samples { january, office_move }
+import ./samples { january, small_plan }
 import ./screen { Screen }
 
 with Fs, Disk, FileInfo, FileControl = FakeDisk.new()
@@ -145,7 +145,7 @@ test "every missed deadline is on the screen, under ! and in an export, and no o
 }
 
 test "a row that's earlier is highlighted, and so is one whose start alone has moved" {
-  var screen = Screen.new(office_move())
+  var screen = Screen.new(small_plan())
   expect screen.press("b{down}{down}" + edit_task(days: "3", after: "1+2"))
     .contains("Jan 07 Jan 11 Jan 11 Jan 13 2 start\n")
   text = screen.press("{down}-")

@@ -5,7 +5,7 @@ import tasks
 import ./keys { add_task, down, edit_progress, edit_task, tab }
 import ./plan { Plan, Task }
 import ./plan_file
-import ./samples { example, january, office_move }
+import ./samples { example, january, small_plan }
 import ./screen { Screen, mode_of, saved_plan }
 
 with Fs, Disk, FileInfo, FileControl = FakeDisk.new()
@@ -21,7 +21,7 @@ fn highlighted_tasks(edit screen: Screen) -> List<Text> {
 }
 
 test "the table shows earliest and latest dates, slack and critical marks" {
-  var screen = Screen.new(office_move())
+  var screen = Screen.new(small_plan())
   text = screen.press("")
   expect text.contains("Start Mon 2027-01-04 Finish Mon 2027-01-18 No baseline")
   expect text.contains("\n* 2 Paint 3 1 Jan 05 Jan 08 Jan 05 Jan 08 0\n")
@@ -33,7 +33,7 @@ test "the table shows earliest and latest dates, slack and critical marks" {
 }
 
 test "an edit highlights the rows that moved against the baseline" {
-  var screen = Screen.new(office_move())
+  var screen = Screen.new(small_plan())
   expect screen.press("b{down}{down}++").contains("Task 3 takes 6 days: the finish stays")
   expect highlighted_tasks(edit screen) == ["Pack"]
 
@@ -46,17 +46,17 @@ test "an edit highlights the rows that moved against the baseline" {
 }
 
 test "each edit is saved, and one that's refused isn't" {
-  var screen = Screen.new(office_move())
+  var screen = Screen.new(small_plan())
   expect screen.press("u").contains("nothing to undo")
   expect screen.press("-").contains("at least 1 working day") and saved_plan() is none
   _ = screen.press("+")
   expect saved_plan() == screen.app.editor.plan()
   _ = screen.press("u")
-  expect saved_plan() == office_move()
+  expect saved_plan() == small_plan()
 }
 
 test "a save that fails is shown until one succeeds" {
-  var screen = Screen.new(office_move())
+  var screen = Screen.new(small_plan())
   io.save("plan.json", "someone else's")
   expect screen.press("+").contains("Not saved: another program has changed the file")
   io.remove("plan.json")
@@ -64,7 +64,7 @@ test "a save that fails is shown until one succeeds" {
 }
 
 test "while saves fail, one spare file keeps up with the edits, and the screen names it" {
-  var screen = Screen.new(office_move())
+  var screen = Screen.new(small_plan())
   io.save("plan.json", "someone else's")
   _ = screen.press("+")
   expect tasks.sleep(1s) is :woke
@@ -96,7 +96,7 @@ test "a spare file is private, and the plan and a later export have their usual 
 }
 
 test "a new plan has the usual mode, and a save keeps any other" {
-  var screen = Screen.new(office_move())
+  var screen = Screen.new(small_plan())
   _ = screen.press("+")
   expect mode_of("plan.json") == 0o644
 
@@ -107,7 +107,7 @@ test "a new plan has the usual mode, and a save keeps any other" {
 }
 
 test "the details warn of a deadline that would break before the slack runs out" {
-  var plan = office_move()
+  var plan = small_plan()
   plan.tasks[2].deadline = january(12)
   var screen = Screen.new(plan)
   expect screen.press("").contains("Critical: any slip delays the finish.")
@@ -121,7 +121,7 @@ test "the details warn of a deadline that would break before the slack runs out"
 }
 
 test "an impossible deadline is shown with its chain, and ! goes through them all" {
-  var plan = office_move()
+  var plan = small_plan()
   plan.tasks[2].deadline = january(7)
   plan.tasks[3].deadline = january(15)
   var screen = Screen.new(plan)
@@ -151,25 +151,25 @@ test "a plan can be typed from nothing" {
       + add_task("Pack", days: "4", after: "1")
       + add_task("Move in", days: "3", after: "2+5, 3")
   )
-  expect saved_plan() == office_move() and screen.app.selected == 3
+  expect saved_plan() == small_plan() and screen.app.selected == 3
 }
 
 test "a mistake keeps the form open, with the cursor in its field" {
-  var screen = Screen.new(office_move())
+  var screen = Screen.new(small_plan())
   expect screen.press("aClean\r").contains("Days must be a whole number")
   expect screen.press("2{tab(from: :days, to: :after)}9\r").contains("Task 5 can't follow 9")
   expect screen.press("\x7f4\r").contains("Added task 5: the finish is 2 working days later")
 }
 
 test "Esc leaves a task as it was, after a circle has been refused" {
-  var screen = Screen.new(office_move())
+  var screen = Screen.new(small_plan())
   expect screen.press(edit_task(after: "4")).contains("A task can't follow itself")
   _ = screen.press("\x1b")
-  expect screen.app.mode is :tasks and screen.app.editor.plan() == office_move()
+  expect screen.app.mode is :tasks and screen.app.editor.plan() == small_plan()
 }
 
 test "rows can be moved and deleted, and a new one is highlighted" {
-  var screen = Screen.new(office_move())
+  var screen = Screen.new(small_plan())
   _ = screen.press("bKJJJJ")
   expect screen.app.editor.plan().tasks.map(task => task.id) == [2, 3, 4, 1]
   expect highlighted_tasks(edit screen).is_empty()
@@ -180,7 +180,7 @@ test "rows can be moved and deleted, and a new one is highlighted" {
 }
 
 test "the start can be changed, but only to a date that leaves room for the work" {
-  var screen = Screen.new(office_move())
+  var screen = Screen.new(small_plan())
   expect screen.press("s9\r").contains(`"2027-01-049" isn't a real date`)
   expect screen.press("\x159999-12-30\r").contains("would run past the year 9999")
   expect screen.press("\x152027-01-09\r").contains("1 Sign lease 1 Jan 11 Jan 11")
@@ -188,7 +188,7 @@ test "the start can be changed, but only to a date that leaves room for the work
 }
 
 test "holidays can be added and deleted" {
-  var screen = Screen.new(office_move())
+  var screen = Screen.new(small_plan())
   expect screen.press("h").contains("Wed 2027-01-06")
   expect screen.press("a2027-01-15 nope\r").contains(`"nope" isn't a real date`)
   expect screen.press("\x152027-01-15, 2027-01-14\r").contains("2 working days later")
@@ -199,7 +199,7 @@ test "holidays can be added and deleted" {
 }
 
 test "g shows the bars" {
-  var screen = Screen.new(office_move())
+  var screen = Screen.new(small_plan())
   expect screen.press("g").contains("3 Pack = == =..")
 }
 
@@ -212,7 +212,7 @@ test "the bars on the screen fit its width, even where an export's would run on"
 }
 
 test "an export replaces an earlier one, but no other file" {
-  var screen = Screen.new(office_move())
+  var screen = Screen.new(small_plan())
   expect screen.press("x\r").contains("Exported to schedule.txt.")
   _ = screen.press("+x\r")
   expect io.read_text("schedule.txt").contains("Finish    Wed 2027-01-20")
@@ -231,7 +231,7 @@ test "an export can't take the name of a plan that hasn't been saved yet" {
 }
 
 test "l lists the edits, and marks those that moved the finish" {
-  var screen = Screen.new(office_move())
+  var screen = Screen.new(small_plan())
   expect screen.press("{down}{down}++++ul").contains("""
     > Task 3 takes 7 days: the finish is 1 working day later, Tue 2027-01-19.
     Task 3 takes 6 days: the finish stays Mon 2027-01-18.
@@ -241,7 +241,7 @@ test "l lists the edits, and marks those that moved the finish" {
 }
 
 test "the line of keys and the help both fit a standard terminal" {
-  var screen = Screen.new(office_move())
+  var screen = Screen.new(small_plan())
   expect screen.press("").contains("? help q quit")
   text = screen.press("?")
   expect ["\nt set the status date", "\nT set it", "\np record"].all(line => text.contains(line))
@@ -274,8 +274,8 @@ const gestures: List<Text> = short_gestures + [
 type Choices = List<u8> where it.size <= 100
 
 test "after any keys, a task is selected and the file holds the plan" (choices: Choices) {
-  io.save("plan.json", plan_file.encode(office_move()))
-  var screen = Screen.new(office_move())
+  io.save("plan.json", plan_file.encode(small_plan()))
+  var screen = Screen.new(small_plan())
   for choice in choices {
     _ = screen.press(gestures[choice % gestures.size])
     plan = screen.app.editor.plan()
@@ -284,7 +284,7 @@ test "after any keys, a task is selected and the file holds the plan" (choices: 
 }
 
 test "a screen of any size can be drawn" (columns: u8, rows: u8, choice: u8) {
-  var plan = office_move()
+  var plan = small_plan()
   plan.tasks[3].deadline = january(5)
   var screen = Screen.new(plan, (Int(columns), Int(rows)))
   _ = screen.press(gestures[choice % gestures.size])
