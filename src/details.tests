@@ -5,7 +5,7 @@ import ./keys { edit_progress, edit_task, select }
 import ./model { Few }
 import ./plan { Plan, Predecessor, Task, UnderWay }
 import ./samples { example }
-import ./screen { Screen }
+import ./screen { Screen, without_spaces }
 
 with Fs, Disk, FileInfo, FileControl = FakeDisk.new()
 
@@ -78,10 +78,6 @@ const names: List<Text> = [
   "cafe\u{301} 👩‍👩‍👧\u{a0}",
   "x".repeat(70),
 ]
-
-fn without_spaces(text: Str) -> Text {
-  text.replace("\u{3000}", " ").replace("\u{a0}", " ").words().list().join("")
-}
 
 type Links = List<(u8, Few?)> where 1 <= it.size <= 100
 

@@ -1,19 +1,11 @@
 // These tests change the Days of tasks that have started, which is only a first estimate by then.
 import system { FakeDisk }
 import ./keys { edit_task, retype, select, tab }
-import ./samples { example }
-import ./screen { Screen }
+import ./screen { on_march_24 }
 
 with Fs, Disk, FileInfo, FileControl = FakeDisk.new()
 
 const reminder = "Days is only the first estimate now: use p."
-
-// Tasks 1 to 5 are done, and task 6 is under way.
-fn on_march_24(size: (Int, Int) = (80, 24)) -> Screen {
-  var screen = Screen.new(example(), size)
-  _ = screen.press("T\x152027-03-24\r")
-  screen
-}
 
 test "new Days for a task under way are called its first estimate, which moves no date" {
   var screen = on_march_24(each((80, 24), (60, 12)))
@@ -46,13 +38,13 @@ test "only an edit of a started task's Days is answered that it moves no date" {
       "Task 8 takes 2 days: the finish is 1 working day earlier, Fri 2027-04-16.",
     ),
   )
-  var screen = on_march_24()
+  var screen = on_march_24((80, 24))
   _ = screen.press(keys)
   expect screen.app.notice.text == answer
 }
 
 test "the form says nothing of an estimate until its task has started" {
-  var screen = on_march_24()
+  var screen = on_march_24((80, 24))
   expect not screen.press("{select(8)}{each("e", "a")}").contains("estimate")
 }
 

@@ -1,15 +1,7 @@
 import ./editor { Editor }
 import ./model { Sketch }
-import ./plan { Done, Plan }
-import ./samples { january, small_plan }
-
-// As of Friday the 8th, the lease was signed a day late, and painting has begun.
-fn begun() -> Plan {
-  var plan = Plan { ..small_plan(), status_date: january(8) }
-  plan.tasks[0].progress = :done(Done { started: january(4), ended: january(5) })
-  plan.tasks[1].progress = :under_way(UnderWay { started: january(7), days_left: 2 })
-  plan
-}
+import ./plan { Plan }
+import ./samples { begun, january, small_plan }
 
 fn details_of(plan: Plan, row: Size, width: Size = 80) -> Text {
   details(Editor.new(plan).current.value, row, width).join("\n")

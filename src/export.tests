@@ -2,8 +2,8 @@ import time { Date }
 import ./calendar { Length }
 import ./editor { Editor }
 import ./network { Wait }
-import ./plan { Done, Plan, Predecessor, Task, UnderWay }
-import ./samples { january, small_plan }
+import ./plan { Done, Plan, Predecessor, Task }
+import ./samples { begun, january, small_plan }
 import ./model
 
 test "an export has the table, the bars and the chain of a missed deadline" {
@@ -49,10 +49,8 @@ test "an export has the table, the bars and the chain of a missed deadline" {
 }
 
 test "an export has the status date, the recorded work and the days left" {
-  var plan = Plan { ..small_plan(), status_date: january(8) }
-  plan.tasks[0].progress = :done(Done { started: january(4), ended: january(5) })
+  var plan = begun()
   plan.tasks[0].deadline = january(4)
-  plan.tasks[1].progress = :under_way(UnderWay { started: january(7), days_left: 2 })
   expect text(Editor.new(plan).current.value) == """
     PROJECT DATES AND SLACK
     As of Fri 2027-01-08

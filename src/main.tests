@@ -62,15 +62,15 @@ test "a file that isn't a workable plan is left alone" {
   expect io.read_text("plan.json") == contents
 }
 
-fn with_baseline(entries: Str) -> Text {
-  `{"start":"2027-03-01","tasks":[{"id":1,"name":"A","days":2}],"baseline":[` + entries + `]}`
+fn json_with_entries(baseline: Str) -> Text {
+  `{"start":"2027-03-01","tasks":[{"id":1,"name":"A","days":2}],"baseline":[` + baseline + `]}`
 }
 
 test "a baseline in which a task finishes before it starts is refused, and left alone" {
   run_as_written()
   bad = `{"task":1,"start":"2027-03-10","finish":"2027-03-02"}`
   good = `{"task":1,"start":"2027-03-01","finish":"2027-03-02"}`
-  contents = with_baseline(each("{bad}", bad.replace(":1,", ":9,"), "{bad},{good}"))
+  contents = json_with_entries(each("{bad}", bad.replace(":1,", ":9,"), "{bad},{good}"))
   io.save("plan.json", contents)
   if each(true, false) { Env.arguments = ["plan.json", "--print"] }
   Stdin.after(1s, "q")
@@ -81,7 +81,7 @@ test "a baseline in which a task finishes before it starts is refused, and left 
 
 test "a baseline may start and finish on one day, even a Saturday" {
   run_as_written()
-  io.save("plan.json", with_baseline(`{"task":1,"start":"2027-03-06","finish":"2027-03-06"}`))
+  io.save("plan.json", json_with_entries(`{"task":1,"start":"2027-03-06","finish":"2027-03-06"}`))
   Env.arguments = ["plan.json", "--print"]
   expect main() == 0 and Stdout.out.contains(" -4\n")
 }

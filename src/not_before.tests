@@ -3,17 +3,15 @@ import system { FakeDisk }
 import time { Date }
 import ./keys { add_task, edit_task, select }
 import ./samples { example }
-import ./screen { Screen, saved_plan }
+import ./screen { Screen, after_saving_baseline, roomy, saved_plan }
 
 with Fs, Disk, FileInfo, FileControl = FakeDisk.new()
 
 // The example with no deadlines and a baseline, on a screen with room for every row.
-fn fresh() -> Screen {
+fn without_deadlines() -> Screen {
   var plan = example()
   for edit task in plan.tasks { task.deadline = none }
-  var screen = Screen.new(plan, (110, 32))
-  _ = screen.press("b")
-  screen
+  after_saving_baseline(plan)
 }
 
 fn Screen.hold(edit self, id: Int, date: Str) -> Text {
@@ -21,20 +19,19 @@ fn Screen.hold(edit self, id: Int, date: Str) -> Text {
 }
 
 test "a held task takes its followers with it, and those ahead of it gain slack" {
-  var screen = fresh()
+  var screen = without_deadlines()
   text = screen.hold(13, "2027-04-22")
   expect text.contains("Changed task 13: the finish is 5 working days later, Mon 2027-04-26.")
   expect text.contains("\n* 13 Move 2 9 10 12 Apr 22 Apr 23 Apr 22 Apr 23 0 +5\n")
   expect screen.rows_with("*") == [13, 14] and screen.rows_with(" +5") == [13, 14]
-  expect screen.highlighted_rows() == [13, 14]
+  expect screen.highlighted_tasks() == [13, 14]
   expect text.contains("\n9 Assemble furniture 3 4+21 8+2 Apr 12 Apr 14 Apr 19 Apr 21 5\n")
   expect text.contains("\n6 Build partitions 8 3+10 Mar 22 Apr 02 Apr 02 Apr 13 7\n")
   expect text.contains("Not before Thu 2027-04-22")
 }
 
 test "the details have room for a deadline, a Not before date and the baseline's dates" {
-  var screen = Screen.new(example(), (each(60, 80, 110), 24))
-  _ = screen.press("b")
+  var screen = after_saving_baseline(example(), (each(60, 80, 110), 24))
   text = screen.hold(14, "2027-04-22")
   expect text.contains("Deadline Fri 2027-04-16, missed")
   expect text.contains("Not before Thu 2027-04-22")
@@ -43,7 +40,7 @@ test "the details have room for a deadline, a Not before date and the baseline's
 }
 
 test "holding a task is one edit, which is saved, and can be undone and redone" {
-  var screen = fresh()
+  var screen = without_deadlines()
   before = saved_plan()
   _ = screen.hold(13, "2027-04-22")
   after = saved_plan() else panic("it was saved")
@@ -53,7 +50,7 @@ test "holding a task is one edit, which is saved, and can be undone and redone" 
 }
 
 test "a held task stays put until the earlier work has used up its slack" {
-  var screen = fresh()
+  var screen = without_deadlines()
   _ = screen.hold(13, "2027-04-22")
   expect screen.press("{select(6)}+++++++").contains(" 13 Move 2 9 10 12 Apr 22 Apr 23 ")
   expect screen.rows_with("*").has(6)
@@ -64,7 +61,7 @@ test "a held task stays put until the earlier work has used up its slack" {
 }
 
 test "the date can be a holiday or before the project's start, and can be removed" {
-  var screen = fresh()
+  var screen = without_deadlines()
   before = saved_plan()
   held = screen.hold(12, "2027-03-26")
   expect held.contains("\n12 Pack 4 2 Mar 30 Apr 02 Apr 09 Apr 14 8 +12\n")
@@ -81,7 +78,7 @@ test "the date can be a holiday or before the project's start, and can be remove
 }
 
 test "T starts a held task only once its date has come, and e keeps both date and progress" {
-  var screen = fresh()
+  var screen = without_deadlines()
   _ = screen.hold(12, "2027-04-05")
   expect screen.press("T\x152027-03-24\r").contains("\n12 Pack 4 2 Apr 05 Apr 08 Apr 09 Apr 14 4 ")
   expect screen.app.editor.plan().tasks[11].progress is none
@@ -95,13 +92,13 @@ test "T starts a held task only once its date has come, and e keeps both date an
 }
 
 test "a held task can be added in the smallest window" {
-  var screen = fresh()
+  var screen = without_deadlines()
   screen.session.resize((60, 12))
   party = add_task("Opening party", days: "1", not_before: "2027-05-01")
   expect screen.press(party.trim_suffix("\r")).contains("Not before 2027-05-01")
   expect screen.press("\r").contains("Finish Mon 2027-05-03")
 
-  screen.session.resize((110, 32))
+  screen.session.resize(roomy)
   text = screen.press(select(1))
   expect text.contains("\n* 15 Opening party 1 May 03 May 03 ") and screen.rows_with("*").is_empty()
   expect text.contains("\n14 Hand back the old keys 1 13 11 Apr 19 Apr 19 May 03 May 03 10\n")
@@ -113,7 +110,7 @@ test "a date that isn't real or leaves no room is refused, and the reason can be
     ("soon", "Not before must be a real date, written as YYYY-MM-DD."),
     ("9999-12-31", "The project would run past the year 9999."),
   )
-  var screen = fresh()
+  var screen = without_deadlines()
   screen.session.resize(each((80, 24), (60, 12)))
   (plan, edits) = (saved_plan(), screen.app.editor.past.size)
   text = screen.hold(13, date)

@@ -2,25 +2,9 @@
 import system { FakeDisk }
 import ./keys { edit_progress, edit_task, select }
 import ./samples { example }
-import ./screen { Screen, saved_plan }
+import ./screen { Screen, after_saving_baseline, on_march_24, roomy, saved_plan }
 
 with Fs, Disk, FileInfo, FileControl = FakeDisk.new()
-
-// There's room for every row, and for the short chain on one line.
-const large_screen = (110, 32)
-
-fn with_baseline() -> Screen {
-  var screen = Screen.new(example(), large_screen)
-  _ = screen.press("b")
-  screen
-}
-
-// The example, as it stands if all went as planned up to Wednesday, March 24.
-fn march_plan() -> Screen {
-  var screen = with_baseline()
-  _ = screen.press("T\x152027-03-24\r")
-  screen
-}
 
 fn Screen.record(edit self, id: Int, started: Str, ended: Str = "", left: Str = "") -> Text {
   @press(select(id) + edit_progress(started, ended, left))
@@ -46,7 +30,7 @@ fn Screen.chain(edit self) -> Text {
 }
 
 test "progress is recorded by hand, once there's a status date" {
-  var screen = with_baseline()
+  var screen = after_saving_baseline(example())
   expect screen.press("p").contains("Set a status date first") and screen.app.mode is :tasks
 
   late = screen.press("t\x152027-03-05\r")
@@ -68,7 +52,7 @@ test "progress is recorded by hand, once there's a status date" {
 }
 
 test "+ and - change the days left, down to one, and e leaves them alone" {
-  var screen = with_baseline()
+  var screen = after_saving_baseline(example())
   _ = screen.press("t\x152027-03-05\r")
   _ = screen.record(1, "2027-03-01", left: "1")
   expect screen.press("-").contains("A task under way has at least 1 day left")
@@ -78,7 +62,7 @@ test "+ and - change the days left, down to one, and e leaves them alone" {
 }
 
 test "a done task refuses + and -" {
-  var screen = with_baseline()
+  var screen = after_saving_baseline(example())
   _ = screen.press("t\x152027-03-05\r")
   _ = screen.record(1, "2027-03-01", ended: "2027-03-02")
   before = saved_plan()
@@ -86,7 +70,7 @@ test "a done task refuses + and -" {
 }
 
 test "T records the work up to a day, and moves nothing" {
-  var screen = march_plan()
+  var screen = on_march_24()
   text = screen.press(select(6))
   expect text.starts_with(
     "Start Mon 2027-03-01 Finish Mon 2027-04-19 Same as baseline As of Wed 2027-03-24\n"
@@ -103,19 +87,19 @@ test "T records the work up to a day, and moves nothing" {
 }
 
 test "T is one edit, which is saved, and can be undone and redone" {
-  var screen = with_baseline()
+  var screen = after_saving_baseline(example())
   before = saved_plan()
   _ = screen.press("T\x152027-03-24\r")
   (after, exported) = (saved_plan(), screen.exported())
   expect not screen.press("u").contains("done\n") and saved_plan() == before
   expect screen.press("r").contains("As of Wed 2027-03-24") and saved_plan() == after
 
-  var reopened = Screen.new(saved_plan() else panic("it was saved"), large_screen)
+  var reopened = Screen.new(saved_plan() else panic("it was saved"), roomy)
   expect reopened.rows_with(" done") == [1, 2, 3, 4, 5, 11, 12] and reopened.exported() == exported
 }
 
 test "more days left move the finish, and a new first estimate doesn't" {
-  var screen = march_plan()
+  var screen = on_march_24()
   text = screen.press("{select(6)}+++")
   expect text.contains("\n*> 6 Build partitions 8 3+10 Mar 22 Apr 07 Mar 25 Apr 07 0 +3\n")
   expect text.contains("8 days left from") and text.contains("Finish Thu 2027-04-22")
@@ -127,7 +111,7 @@ test "more days left move the finish, and a new first estimate doesn't" {
 }
 
 test "a task that ended late holds back its followers, and begins the chain" {
-  var screen = with_baseline()
+  var screen = after_saving_baseline(example())
   _ = screen.press("T\x152027-03-17\r")
   text = screen.press(select(3) + edit_progress(ended: "2027-03-16"))
   expect text.contains("\n3 Get the building permit 1 2 Mar 10 Mar 16 done +4\n")
@@ -139,7 +123,7 @@ test "a task that ended late holds back its followers, and begins the chain" {
 }
 
 test "work that's out of order stands, and only its days left wait for the earlier task" {
-  var screen = march_plan()
+  var screen = on_march_24()
   begun = screen.record(8, "2027-03-24", left: "2")
   expect begun.contains("out of order, ahead of 6 Build partitions\n")
   expect begun.contains("2 days left from Mon 2027-04-05\nEarliest 2027-04-05 to 2027-04-06 ")
@@ -152,7 +136,7 @@ test "work that's out of order stands, and only its days left wait for the earli
 }
 
 test "a task that was done after its deadline is its own chain, and is listed last" {
-  var screen = march_plan()
+  var screen = on_march_24()
   text = screen.record(11, "2027-03-19", ended: "2027-03-22")
   expect text.contains("\n! 11 Tell clients 2 1 Mar 19 Mar 22 done Mar 19 +12\n")
   expect text.contains("! Task 14 misses its deadline, Fri 2027-04-16, by 1 working day (+1 more)")
@@ -189,7 +173,7 @@ test "an edit that would break a recorded date, or isn't progress, is refused" {
     ("ha2027-03-22\r", "Task 6's recorded date, Mon 2027-03-22, has to be a"),
     ("s\x152027-03-02\r", "Task 1's recorded date, Mon 2027-03-01, can't be before"),
   )
-  var screen = march_plan()
+  var screen = on_march_24()
   (plan, edits) = (saved_plan(), screen.app.editor.past.size)
   expect screen.press(keys).contains(reason)
   expect saved_plan() == plan and screen.app.editor.plan() == plan
@@ -197,13 +181,13 @@ test "an edit that would break a recorded date, or isn't progress, is refused" {
 }
 
 test "a holiday between recorded dates moves nothing" {
-  var screen = march_plan()
+  var screen = on_march_24()
   expect screen.press("ha2027-03-23\rq").contains("Added holiday 2027-03-23: the finish stays")
   expect not screen.has_highlight() and screen.exported().contains(" o o=    ====  ..\n")
 }
 
 test "when all is done, nothing is critical, and a missed deadline is still shown" {
-  var screen = march_plan()
+  var screen = on_march_24()
   expect screen.press("T\x152027-04-30\r").contains("Finish Mon 2027-04-19")
   expect screen.rows_with(" done").size == 14 and screen.rows_with("*").is_empty()
   expect screen.rows_with("!") == [14] and not screen.has_highlight()
@@ -213,6 +197,6 @@ test "when all is done, nothing is critical, and a missed deadline is still show
   text = screen.press("")
   expect text.contains("Finish Mon 2027-04-19") and text.contains("As of Fri 2027-04-30")
   expect text.contains(" Slack Moved\n") and text.lines().count(line => line.contains(" done")) >= 3
-  expect text.replace("\n", " ")
+  expect screen.read_after("")
     .contains("Task 14 missed its deadline, Fri 2027-04-16, by 1 working day")
 }

@@ -2,8 +2,7 @@ import json
 import ./model { Offset, ProgressSketch, Sketch, sketch_date }
 import ./plan { Done, Progress, UnderWay }
 import ./plan_file
-import ./samples { january, small_plan }
-import ./schedule { Schedule }
+import ./samples { january, refusal, small_plan }
 
 // The small plan as of Monday the 11th, with this progress on painting.
 fn with_paint(progress: Progress) -> Plan {
@@ -14,11 +13,6 @@ fn with_paint(progress: Progress) -> Plan {
 
 fn done(started: Int, ended: Int) -> Progress {
   :done(Done { started: january(started), ended: january(ended) })
-}
-
-fn refusal(plan: Plan) -> Text {
-  _ = Schedule.new(plan) catch problem { return problem.message() }
-  "none"
 }
 
 test "a recorded date is a working day from the project's start to the status date" {

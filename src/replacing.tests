@@ -2,7 +2,6 @@
 import io
 import system { FakeDisk }
 import tasks
-import ./export
 import ./samples { example, small_plan }
 import ./screen { Screen }
 
@@ -13,13 +12,11 @@ const note = "Ring the movers\n"
 
 fn add_note() { io.save("schedule.txt", io.read_text("schedule.txt") + note) }
 
-fn Screen.export_text(self) -> Text { export.text(@app.editor.current.value) }
-
 test "an export asks before it replaces one that has had a note added" {
   var screen = Screen.new(example())
   expect screen.press("x\r").contains("Exported to schedule.txt.")
   expect screen.press("+x\r").contains("Exported to schedule.txt.")
-  expect io.read_text("schedule.txt") == screen.export_text()
+  expect io.read_text("schedule.txt") == screen.exported()
 
   add_note()
   expect screen.press("x\r").contains(question)
@@ -29,7 +26,7 @@ test "an export asks before it replaces one that has had a note added" {
 
   expect screen.press("\x7f\r").contains(question)
   expect screen.press("y").contains("Exported to schedule.txt.")
-  expect io.read_text("schedule.txt") == screen.export_text()
+  expect io.read_text("schedule.txt") == screen.exported()
 }
 
 test "an export asks before it replaces another plan's, and again if that changes" {
@@ -46,7 +43,7 @@ test "an export asks before it replaces another plan's, and again if that change
   add_note()
   expect screen.press("y").contains(question) and io.read_text("schedule.txt") == first + note
   expect screen.press("y").contains("Exported to schedule.txt.")
-  expect io.read_text("schedule.txt") == screen.export_text()
+  expect io.read_text("schedule.txt") == screen.exported()
 }
 
 test "a file that isn't an export is refused with no question" {
@@ -98,7 +95,7 @@ table keys_of(reply: Reply) -> Str {
 // Goes through one export, with `own` as what the session last exported to that file. Returns
 // whether it was written.
 fn Screen.attempt(edit self, attempt: Attempt, own: Text?) -> Bool {
-  (file, fresh) = (attempt.file, @export_text())
+  (file, fresh) = (attempt.file, @exported())
   meddle(attempt.meddling, file, fresh)
   var held = held_in(file), agreed: Text? = none
   var text = @press("x\x15{file.name}\r"), replies = 0
@@ -147,7 +144,7 @@ test "an export replaces just its own last one, the same text, or what I said ye
       none => {}
     }
 
-    if screen.attempt(attempt, own.get(attempt.file)) { own[attempt.file] = screen.export_text() }
+    if screen.attempt(attempt, own.get(attempt.file)) { own[attempt.file] = screen.exported() }
   }
 }
 
@@ -159,7 +156,7 @@ test "of several sessions that export to one name at once, one writes and the re
         var plan = small_plan()
         plan.tasks[0].days = days
         var screen = Screen.new(plan)
-        if screen.press("x\r").contains(question) { none } else { some(screen.export_text()) }
+        if screen.press("x\r").contains(question) { none } else { some(screen.exported()) }
       })
       .filter_map(text => text)
     expect written == [io.read_text("schedule.txt")]

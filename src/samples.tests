@@ -1,8 +1,9 @@
-// Dates and plans for the tests to share.
+// Dates and plans for the tests to share, and why a plan is refused.
 import json
 import time { Date, DayNumber }
 import ./calendar { Span }
-import ./plan { Plan, Predecessor, Task }
+import ./plan { Done, Plan, Predecessor, Task, UnderWay }
+import ./schedule { Schedule }
 
 // January 4, 2027 is a Monday.
 pub fn january(day: Int) -> Date { Date.of(2027, 1, day) else panic("not in January") }
@@ -31,10 +32,24 @@ pub fn small_plan() -> Plan {
   }
 }
 
+// The small plan as of Friday the 8th. The lease was signed a day late, and painting has begun.
+pub fn begun() -> Plan {
+  var plan = Plan { ..small_plan(), status_date: january(8) }
+  plan.tasks[0].progress = :done(Done { started: january(4), ended: january(5) })
+  plan.tasks[1].progress = :under_way(UnderWay { started: january(7), days_left: 2 })
+  plan
+}
+
 const example_json: [u8] = embed "../examples/office-move.json"
 
 // The plan that README.md opens. It has 14 tasks from March 1, and the last misses its deadline by
 // a day.
 pub fn example() -> Plan {
   json.decode<Plan>(example_json) catch _ { panic("it's a plan") }
+}
+
+// Why the plan can't be scheduled, or "none".
+pub fn refusal(plan: Plan) -> Text {
+  _ = Schedule.new(plan) catch problem { return problem.message() }
+  "none"
 }

@@ -1,7 +1,7 @@
 import time { Date }
 import ./model { Sketch }
-import ./plan { Done, Predecessor, Task, UnderWay }
-import ./samples { day, january, small_plan, span }
+import ./plan { Predecessor, Task }
+import ./samples { begun, day, january, refusal, small_plan, span }
 
 test "the small plan is scheduled around its holiday and its wait" {
   schedule = Schedule.new(small_plan())
@@ -21,23 +21,25 @@ test "a plan with no tasks has no finish" {
   expect Schedule.new(Plan { start: january(4) }).finish is none
 }
 
-fn problem_after(change: fn(edit Plan)) -> Text {
+test "a plan that makes no sense is refused, with the reason" {
   var plan = small_plan()
-  change(edit plan)
-  _ = Schedule.new(plan) catch problem { return problem.message() }
-  "none"
+  plan.tasks[3].id = 2
+  expect refusal(plan) == "Two tasks have the number 2."
+
+  plan = small_plan()
+  plan.tasks[0].days = 3_000_000
+  expect refusal(plan) == "The project would run past the year 9999."
 }
 
-test "a plan that makes no sense is refused, with the reason" {
-  expect problem_after((edit plan) => plan.tasks[3].id = 2) == "Two tasks have the number 2."
-  expect problem_after((edit plan) => plan.tasks[0].after = [Predecessor { task: 9 }])
-    == "Task 1 can't follow 9: there's no such task."
-  expect problem_after((edit plan) => plan.tasks[0].after = [Predecessor { task: 1 }])
-    == "A task can't follow itself: 1 after 1."
-  expect problem_after((edit plan) => plan.tasks[0].after = [Predecessor { task: 4 }])
-    == "A task can't follow itself: 1 after 4 after 2 after 1."
-  expect problem_after((edit plan) => plan.tasks[0].days = 3_000_000)
-    == "The project would run past the year 9999."
+test "a link that makes no sense is refused, with the reason" {
+  (followed, reason) = each(
+    (9, "Task 1 can't follow 9: there's no such task."),
+    (1, "A task can't follow itself: 1 after 1."),
+    (4, "A task can't follow itself: 1 after 4 after 2 after 1."),
+  )
+  var plan = small_plan()
+  plan.tasks[0].after = [Predecessor { task: followed }]
+  expect refusal(plan) == reason
 }
 
 test "a Not before date only makes a task later, and gives slack to those ahead of it" {
@@ -52,9 +54,7 @@ test "a Not before date only makes a task later, and gives slack to those ahead 
 }
 
 test "a Not before date holds the days left, and moves no recorded date" {
-  var plan = Plan { ..small_plan(), status_date: january(8) }
-  plan.tasks[0].progress = :done(Done { started: january(4), ended: january(5) })
-  plan.tasks[1].progress = :under_way(UnderWay { started: january(7), days_left: 2 })
+  var plan = begun()
   for row in 0..2 { plan.tasks[row].not_before = january(20) }
   schedule = Schedule.new(plan)
   expect schedule.dates(0) == span(4, 5) and schedule.dates(2) == span(11, 14)

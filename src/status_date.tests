@@ -2,7 +2,6 @@
 import system { FakeDisk, FakeEnv }
 import tasks
 import time
-import ./export
 import ./plan { Plan }
 import ./samples { example, january, small_plan }
 import ./screen { Screen, saved_plan }
@@ -17,7 +16,7 @@ test "work starts after the status date, which the heading, the chain and the ex
   expect text.contains("Status date set to 2027-03-05: the finish is 4 working days later")
   expect text.contains("\nstatus date → 1 Sign the lease → 2 Design")
   expect screen.press("!").contains("\n2027-03-05 status date\n2027-03-08 to 2027-03-09 2d 1 Sign")
-  expect export.text(screen.app.editor.current.value).contains("\nAs of Fri 2027-03-05\n")
+  expect screen.exported().contains("\nAs of Fri 2027-03-05\n")
   expect saved_plan() == screen.app.editor.plan()
 }
 

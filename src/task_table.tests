@@ -2,20 +2,16 @@
 import system { FakeDisk }
 import ./changes { Changes }
 import ./editor
-import ./export
 import ./keys { down, edit_task }
 import ./model { Few, Offset, Sketch, sketch_date }
 import ./plan { Plan, SavedDates, Task }
 import ./samples { january, small_plan }
-import ./screen { Screen }
+import ./screen { Screen, first_row, squeezed }
 
 with Fs, Disk, FileInfo, FileControl = FakeDisk.new()
 
 // There's room for every column and every row of a sketch.
 const large_screen = (240, 32)
-
-// The heading, a rule and the columns' titles come first.
-const first_row = 3
 
 // What the Moved column should say, which is nothing if the row hasn't moved.
 fn moved(plan: Plan, saved: Plan?, task: Task) -> Text {
@@ -42,8 +38,6 @@ fn expected_line(plan: Plan, saved: Plan?, task: Task) -> Text {
   )
 }
 
-fn squeezed(line: Str) -> Text { line.words().list().join(" ") }
-
 test "after edits of any kind, every row is right on the screen and in an export" (
   sketch: Sketch,
   has_baseline: Bool,
@@ -61,17 +55,15 @@ test "after edits of any kind, every row is right on the screen and in an export
   }
 
   plan = copy screen.app.editor.plan()
-  frame = screen.render()
-  (text, runs) = (frame.text(), frame.runs())
-  exported = export.text(screen.app.editor.current.value).lines().map(line => squeezed(line))
+  text = screen.render().text()
+  exported = screen.exported().lines().map(line => squeezed(line))
   for row, task in plan.tasks {
     expected = expected_line(plan, saved, task)
     expect squeezed(text.lines()[first_row + row]) == expected and exported.has(expected)
-
-    is_yellow =
-      runs[first_row + row].any(run => run.style.color == :yellow and not run.text.is_blank())
-    expect is_yellow == not moved(plan, saved, task).is_empty()
   }
+
+  moved_tasks = plan.tasks.filter(task => not moved(plan, saved, task).is_empty())
+  expect screen.highlighted_tasks() == moved_tasks.map(task => Int(task.id))
 }
 
 test "however an end moves among the holidays, its row, the heading and the export count alike" (
@@ -94,7 +86,7 @@ test "however an end moves among the holidays, its row, the heading and the expo
   count = model.days_moved(plan, was, end)
   (sign, side) = if end.is_after(was) { ("+", "after") } else { ("-", "before") }
   var screen = Screen.new(plan)
-  for text in [screen.press(""), export.text(screen.app.editor.current.value)] {
+  for text in [screen.press(""), screen.exported()] {
     expect count > 0 and text.contains(" {sign}{count}\n")
     expect text.replace("(", " ").contains(" {count.with_noun("day", "days")} {side} baseline")
   }
@@ -120,7 +112,7 @@ test "every missed deadline is on the screen, under ! and in an export, and no o
   expect table_text.contains("misses its deadline") == late.any(task => not task.is_done())
   expect table_text.contains("(+{late.size - 1} more)") == (late.size > 1)
 
-  exported = export.text(screen.app.editor.current.value)
+  exported = screen.exported()
   expect exported.count("its deadline,") == late.size
   expect exported.lines()
       .filter(line => line.starts_with("! Task "))
@@ -150,10 +142,7 @@ test "a row that's earlier is highlighted, and so is one whose start alone has m
     .contains("Jan 07 Jan 11 Jan 11 Jan 13 2 start\n")
   text = screen.press("{down}-")
   expect text.contains("1 day before baseline") and text.contains("Jan 14 Jan 15 0 -1\n")
-
-  runs = screen.render().runs()
-  rows = runs[first_row..first_row + 4]
-  expect rows.map(row => row.any(run => run.style.color == :yellow)) == [false, false, true, true]
+  expect screen.highlighted_tasks() == [3, 4]
 }
 
 fn one_week() -> Screen {
@@ -166,7 +155,7 @@ test "an end that comes forward from what's now a holiday has moved by a day" {
   expect text.contains("Finish Thu 2027-01-07 1 day before baseline\n")
   expect text.contains("1 Paint 4 Jan 04 Jan 07 Jan 04 Jan 07 0 -1\n")
 
-  exported = export.text(screen.app.editor.current.value)
+  exported = screen.exported()
   expect exported.contains("(1 day before baseline)") and exported.contains(" -1\n")
 
   shorter = screen.press("-")

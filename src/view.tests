@@ -10,16 +10,6 @@ import ./screen { Screen, mode_of, saved_plan }
 
 with Fs, Disk, FileInfo, FileControl = FakeDisk.new()
 
-fn highlighted_tasks(edit screen: Screen) -> List<Text> {
-  rows = screen.render().runs()
-  names = screen.app.editor.plan().tasks.map(task => "{task.name}")
-  names.filter(
-    name => rows.any(
-      runs => runs.any(run => run.text.contains(name) and run.style.color == :yellow)
-    )
-  )
-}
-
 test "the table shows earliest and latest dates, slack and critical marks" {
   var screen = Screen.new(small_plan())
   text = screen.press("")
@@ -35,14 +25,14 @@ test "the table shows earliest and latest dates, slack and critical marks" {
 test "an edit highlights the rows that moved against the baseline" {
   var screen = Screen.new(small_plan())
   expect screen.press("b{down}{down}++").contains("Task 3 takes 6 days: the finish stays")
-  expect highlighted_tasks(edit screen) == ["Pack"]
+  expect screen.highlighted_tasks() == [3]
 
   text = screen.press("+")
   expect text.contains("1 day after baseline") and text.contains("Jan 15 Jan 19 0 +1\n")
-  expect highlighted_tasks(edit screen) == ["Pack", "Move in"]
+  expect screen.highlighted_tasks() == [3, 4]
 
   expect screen.press("uuu").contains("Same as baseline")
-  expect highlighted_tasks(edit screen).is_empty()
+  expect screen.highlighted_tasks().is_empty()
 }
 
 test "each edit is saved, and one that's refused isn't" {
@@ -172,11 +162,11 @@ test "rows can be moved and deleted, and a new one is highlighted" {
   var screen = Screen.new(small_plan())
   _ = screen.press("bKJJJJ")
   expect screen.app.editor.plan().tasks.map(task => task.id) == [2, 3, 4, 1]
-  expect highlighted_tasks(edit screen).is_empty()
+  expect screen.highlighted_tasks().is_empty()
 
   expect screen.press("d").contains("baseline, 1 deleted") and screen.app.selected == 2
   expect screen.press("u" + add_task("Clean", days: "1")).contains(" new\n")
-  expect highlighted_tasks(edit screen) == ["Clean"]
+  expect screen.highlighted_tasks() == [5]
 }
 
 test "the start can be changed, but only to a date that leaves room for the work" {

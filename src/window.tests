@@ -13,7 +13,7 @@ import ./model { Few, Sketch }
 import ./plan { Plan, Predecessor, SavedDates, Task, UnderWay }
 import ./samples { example, january }
 import ./schedule { Schedule }
-import ./screen { Screen, saved_plan }
+import ./screen { Screen, saved_plan, without_spaces }
 import ./wording
 
 with Fs, Disk, FileInfo, FileControl = FakeDisk.new(), Env = FakeEnv { vars: Map(), arguments: [] }
@@ -145,8 +145,6 @@ fn is_under(headings: Str, column: Column, line: Str, text: Str) -> Bool {
   from = if column.is_number { left + column.title.size - width } else { left }
   cut_out(line, from - 1, from + width) == " {text}"
 }
-
-fn without_spaces(text: Str) -> Text { text.words().list().join("") }
 
 fn Screen.check_table(edit self) {
   frame = @render()
