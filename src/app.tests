@@ -1,9 +1,10 @@
+// These tests are of saving each edit, of spare files, and of the modes of both.
 import file_details
 import io
 import system { FakeDisk }
 import tasks
-import ./samples { small_plan }
-import ./screen { mode_of }
+import ./samples { example, small_plan }
+import ./screen { Screen, mode_of, saved_plan }
 
 with Fs, Disk, FileInfo, FileControl = FakeDisk.new()
 
@@ -82,4 +83,65 @@ test "a spare file that has been opened to others is private again at its next s
   file_details.chmod("./{spare}", 0o644)
   app.save()
   expect is_plan_private()
+}
+
+test "each edit is saved, and one that's refused isn't" {
+  var screen = Screen.new(small_plan())
+  expect screen.press("u").contains("nothing to undo")
+  expect screen.press("-").contains("at least 1 working day") and saved_plan() is none
+  _ = screen.press("+")
+  expect saved_plan() == screen.app.editor.plan()
+  _ = screen.press("u")
+  expect saved_plan() == small_plan()
+}
+
+test "a save that fails is shown until one succeeds" {
+  var screen = Screen.new(small_plan())
+  io.save("plan.json", "someone else's")
+  expect screen.press("+").contains("Not saved: another program has changed the file")
+  io.remove("plan.json")
+  expect not screen.press("+").contains("Not saved")
+}
+
+test "while saves fail, one spare file keeps up with the edits, and the screen names it" {
+  var screen = Screen.new(small_plan())
+  io.save("plan.json", "someone else's")
+  _ = screen.press("+")
+  expect tasks.sleep(1s) is :woke
+  text = screen.press("+")
+  ["plan.json", spare] = io.list_names(".") else panic("there should be just one spare")
+  expect text.contains("Kept in {spare}.")
+  expect plan_file.open("./{spare}").1 == screen.app.editor.plan()
+
+  // The spare is now out of date, so it mustn't be offered.
+  Fs.free_bytes = 0
+  expect not screen.press("+").contains("Kept in")
+}
+
+test "a spare file is private, and the plan and a later export have their usual modes" {
+  plan_mode = each(0o600, 0o644)
+  io.save("plan.json", plan_file.encode(example()))
+  file_details.chmod("plan.json", plan_mode)
+  var screen = Screen.new(example())
+  io.save("plan.json", plan_file.encode(example()) + " ")
+  for days in [3, 4] {
+    _ = screen.press("+")
+    ["plan.json", spare] = io.list_names(".") else panic("there should be just one spare")
+    expect mode_of(spare) == 0o600
+    expect plan_file.open("./{spare}").1.map(plan => plan.tasks[0].days) == days
+  }
+
+  _ = screen.press("x\r")
+  expect mode_of("plan.json") == plan_mode and mode_of("schedule.txt") == 0o644
+}
+
+test "a new plan has the usual mode, and a save keeps any other" {
+  var screen = Screen.new(small_plan())
+  _ = screen.press("+")
+  expect mode_of("plan.json") == 0o644
+
+  mode = each(0o600, 0o664)
+  file_details.chmod("plan.json", mode)
+  _ = screen.press("+")
+  expect mode_of("plan.json") == mode and saved_plan() == screen.app.editor.plan()
 }

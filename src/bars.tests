@@ -1,7 +1,11 @@
+import system { FakeDisk }
 import time { Date }
 import ./model { Sketch }
 import ./plan { Plan, Task }
 import ./samples { january, small_plan }
+import ./screen { Screen }
+
+with Fs, Disk, FileInfo, FileControl = FakeDisk.new()
 
 test "bars show work, slack and lateness, and leave days off blank" {
   var plan = small_plan()
@@ -76,4 +80,17 @@ test "with any progress, each day has its mark, and a wider mark is the first of
 
     expect text.lines()[row + 1] == line.trim_end()
   }
+}
+
+test "g shows the bars" {
+  var screen = Screen.new(small_plan())
+  expect screen.press("g").contains("3 Pack = == =..")
+}
+
+test "the bars on the screen fit its width, even where an export's would run on" {
+  // This is 97 days from a Friday, and 101 from the Monday before.
+  plan = Plan { start: january(8), tasks: [Task { id: 1, name: "A", days: 69 }] }
+  (width, scale) = each((80, 2), (124, 2), (125, 1))
+  var screen = Screen.new(plan, (width, 24))
+  expect screen.press("g").contains("Each mark is {scale} calendar day")
 }

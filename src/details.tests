@@ -1,10 +1,10 @@
 // These tests read the selected task's details off the screen.
 import system { FakeDisk }
 import extra/tui { Run }
-import ./keys { edit_progress, edit_task, select }
+import ./keys { down, edit_progress, edit_task, select }
 import ./model { Few }
 import ./plan { Plan, Predecessor, Task, UnderWay }
-import ./samples { example }
+import ./samples { example, january, small_plan }
 import ./screen { Screen, without_spaces }
 
 with Fs, Disk, FileInfo, FileControl = FakeDisk.new()
@@ -109,4 +109,18 @@ test "each task that it started ahead of is named, numbered or counted, as fully
 
   shown = warning_in(started_early(others, after), width)
   expect shown.size <= 2 and without_spaces(shown.join(" ")) == without_spaces(lead + best)
+}
+
+test "the details warn of a deadline that would break before the slack runs out" {
+  var plan = small_plan()
+  plan.tasks[2].deadline = january(12)
+  var screen = Screen.new(plan)
+  expect screen.press("").contains("Critical: any slip delays the finish.")
+  expect screen.press("{down}{down}").contains("""
+    3 Pack: 4 working days, after 1 Sign lease
+    Earliest 2027-01-05 to 2027-01-11 Latest 2027-01-08 to 2027-01-13
+    Slack of 2 working days, but a slip of 2 would break a deadline.
+    Deadline Tue 2027-01-12, met
+    """)
+  expect screen.press("!").contains("No deadline is missed.")
 }

@@ -2,8 +2,10 @@
 import io
 import system { FakeDisk }
 import tasks
-import ./samples { example, small_plan }
-import ./screen { Screen }
+import ./keys { add_task }
+import ./plan { Plan }
+import ./samples { example, january, small_plan }
+import ./screen { Screen, saved_plan }
 
 with Fs, Disk, FileInfo, FileControl = FakeDisk.new()
 
@@ -161,4 +163,23 @@ test "of several sessions that export to one name at once, one writes and the re
       .filter_map(text => text)
     expect written == [io.read_text("schedule.txt")]
   })
+}
+
+test "an export replaces an earlier one, but no other file" {
+  var screen = Screen.new(small_plan())
+  expect screen.press("x\r").contains("Exported to schedule.txt.")
+  _ = screen.press("+x\r")
+  expect io.read_text("schedule.txt").contains("Finish    Wed 2027-01-20")
+
+  expect screen.press("x\x15plan.json\r").contains("isn't an earlier export")
+  expect screen.press("\x15../up.txt\r").contains("no slash")
+  expect saved_plan() == screen.app.editor.plan()
+}
+
+test "an export can't take the name of a plan that hasn't been saved yet" {
+  var screen = Screen.new(Plan { start: january(4) })
+  expect screen.press("x\x15plan.json\r").contains("isn't an earlier export")
+  _ = screen.press("\x1b")
+  _ = screen.press(add_task("Paint", days: "3"))
+  expect saved_plan() == screen.app.editor.plan()
 }

@@ -1,4 +1,10 @@
+import system { FakeDisk }
+import ./keys { edit_task, tab }
 import ./model { Sketch }
+import ./samples { small_plan }
+import ./screen { Screen }
+
+with Fs, Disk, FileInfo, FileControl = FakeDisk.new()
 
 fn filled() -> TaskForm { TaskForm { id: 7, task: " Paint ", days: "3" } }
 
@@ -43,4 +49,18 @@ test "opening a task and saving it changes nothing" (sketch: Sketch) {
   for row, task in sketch.tracked_plan().tasks {
     expect TaskForm.for_task(task, row).to_task() == task
   }
+}
+
+test "a mistake keeps the form open, with the cursor in its field" {
+  var screen = Screen.new(small_plan())
+  expect screen.press("aClean\r").contains("Days must be a whole number")
+  expect screen.press("2{tab(from: :days, to: :after)}9\r").contains("Task 5 can't follow 9")
+  expect screen.press("\x7f4\r").contains("Added task 5: the finish is 2 working days later")
+}
+
+test "Esc leaves a task as it was, after a circle has been refused" {
+  var screen = Screen.new(small_plan())
+  expect screen.press(edit_task(after: "4")).contains("A task can't follow itself")
+  _ = screen.press("\x1b")
+  expect screen.app.mode is :tasks and screen.app.editor.plan() == small_plan()
 }

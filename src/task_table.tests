@@ -1,4 +1,5 @@
-// These tests read what's really drawn, for generated plans, and compare it with the slow planner.
+// These tests read the table that's really drawn. For generated plans, they compare it with the
+// slow planner.
 import system { FakeDisk }
 import ./changes { Changes }
 import ./editor
@@ -168,4 +169,29 @@ test "an end that's pushed back by a holiday has moved by a day" {
   text = screen.press("bha2027-01-08\rq")
   expect text.contains("Finish Mon 2027-01-11 1 day after baseline\n")
   expect text.contains("1 Paint 5 Jan 04 Jan 11 Jan 04 Jan 11 0 +1\n")
+}
+
+test "the table shows earliest and latest dates, slack and critical marks" {
+  var screen = Screen.new(small_plan())
+  text = screen.press("")
+  expect text.contains("Start Mon 2027-01-04 Finish Mon 2027-01-18 No baseline")
+  expect text.contains("\n* 2 Paint 3 1 Jan 05 Jan 08 Jan 05 Jan 08 0\n")
+  expect text.contains("\n3 Pack 4 1 Jan 05 Jan 11 Jan 08 Jan 13 2\n")
+  expect text.contains("\n* 4 Move in 3 2+5 3 Jan 14 Jan 18 Jan 14 Jan 18 0\n")
+
+  screen.session.resize((120, 24))
+  expect screen.press("").contains("3 Pack 4 1 2027-01-05 2027-01-11 2027-01-08 2027-01-13 2")
+}
+
+test "an edit highlights the rows that moved against the baseline" {
+  var screen = Screen.new(small_plan())
+  expect screen.press("b{down}{down}++").contains("Task 3 takes 6 days: the finish stays")
+  expect screen.highlighted_tasks() == [3]
+
+  text = screen.press("+")
+  expect text.contains("1 day after baseline") and text.contains("Jan 15 Jan 19 0 +1\n")
+  expect screen.highlighted_tasks() == [3, 4]
+
+  expect screen.press("uuu").contains("Same as baseline")
+  expect screen.highlighted_tasks().is_empty()
 }
