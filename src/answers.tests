@@ -1,9 +1,10 @@
 // These tests read what an edit is said to have done. Those of a first estimate are in
 // estimate.tests.
 import system { FakeDisk }
-import ./keys { down }
-import ./samples { small_plan }
-import ./screen { Screen }
+import ./keys { add_task, down, select }
+import ./plan { Plan }
+import ./samples { example, small_plan }
+import ./screen { Screen, first_row }
 
 with Fs, Disk, FileInfo, FileControl = FakeDisk.new()
 
@@ -15,4 +16,28 @@ test "l lists the edits, and marks those that moved the finish" {
     Task 3 takes 5 days: the finish stays Mon 2027-01-18.
     """)
   expect not screen.press("").contains("8 days")
+}
+
+test "undo and redo name the edit, and l lists only the edits themselves" {
+  stays = "the finish stays Mon 2027-04-19."
+  var screen = Screen.new(example())
+  expect screen.press("l").contains("There have been no edits in this session.")
+  _ = screen.press("\x1b")
+  expect screen.press("{select(8)}=").contains("Task 8 takes 4 days: {stays}")
+  expect screen.press("K").contains("Reordered task 8: {stays}")
+  expect screen.press("u").contains("Undone (Reordered task 8): {stays}")
+  expect screen.press("r").contains("Redone (Reordered task 8): {stays}")
+  expect screen.press("l").lines()[2..5]
+    == ["Reordered task 8: {stays}", "Task 8 takes 4 days: {stays}", ""]
+}
+
+test "a plan with no tasks has no bars, and its first task is new to the baseline" {
+  var screen = Screen.new(Plan { start: example().start })
+  expect screen.press("g").contains("There are no tasks.")
+  expect screen.press("qb").contains("Saved the baseline: there are no tasks.")
+
+  text = screen.press(add_task("Paint", days: "3"))
+  expect text.contains("Added task 1: the finish is Wed 2027-03-03.")
+  expect text.lines()[0].ends_with("Baseline saved")
+  expect screen.highlighted_tasks() == [1] and text.lines()[first_row].ends_with(" new")
 }

@@ -86,6 +86,24 @@ test "a baseline may start and finish on one day, even a Saturday" {
   expect main() == 0 and Stdout.out.contains(" -4\n")
 }
 
+test "if a task is twice in the baseline, the last entry counts for the finish and for the row" {
+  run_as_written()
+  first = `{"task":1,"start":"2027-03-08","finish":"2027-03-19"}`
+  last = `{"task":1,"start":"2027-03-01","finish":"2027-03-01"}`
+  io.save("plan.json", json_with_entries("{first},{last}"))
+  Env.arguments = ["plan.json", "--print"]
+  expect main() == 0 and Stdout.out.contains("Tue 2027-03-02 (1 day after baseline)")
+  expect Stdout.out.contains(" +1\n")
+}
+
+test "--print gives a plan with no tasks its headings, and no finish" {
+  run_as_written()
+  io.save("plan.json", `{"start":"2027-03-01"}`)
+  Env.arguments = ["plan.json", "--print"]
+  expect main() == 0 and Stdout.out.contains("#  Task  Days  After  Start  End  Start by")
+  expect not Stdout.out.contains("Finish") and Stdout.out.ends_with("\nThere are no tasks.\n")
+}
+
 test "--print needs a plan, but no terminal" {
   run_as_written()
   Terminal.attached = false

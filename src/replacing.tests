@@ -2,7 +2,7 @@
 import io
 import system { FakeDisk }
 import tasks
-import ./keys { add_task }
+import ./keys { add_task, retype }
 import ./plan { Plan }
 import ./samples { example, january, small_plan }
 import ./screen { Screen, saved_plan }
@@ -12,7 +12,7 @@ with Fs, Disk, FileInfo, FileControl = FakeDisk.new()
 const question = "Replace schedule.txt?"
 const note = "Ring the movers\n"
 
-fn add_note() { io.save("schedule.txt", io.read_text("schedule.txt") + note) }
+fn add_note(path: Path = "schedule.txt") { io.save(path, io.read_text(path) + note) }
 
 test "an export asks before it replaces one that has had a note added" {
   var screen = Screen.new(example())
@@ -46,6 +46,22 @@ test "an export asks before it replaces another plan's, and again if that change
   expect screen.press("y").contains(question) and io.read_text("schedule.txt") == first + note
   expect screen.press("y").contains("Exported to schedule.txt.")
   expect io.read_text("schedule.txt") == screen.exported()
+}
+
+test "the question names the file, and says if that has changed since it was asked" {
+  asked = "Replace week1.txt? What it holds now will be lost."
+  var screen = Screen.new(example(), each((80, 24), (60, 12)))
+  _ = screen.press("x" + retype("week1.txt"))
+  add_note("week1.txt")
+  _ = screen.press("x")
+  expect screen.line_at_cursor().contains("week1.txt")
+  first = screen.press("\r")
+  expect first.contains(asked) and not first.contains("changed")
+
+  add_note("week1.txt")
+  second = screen.press("y")
+  expect second.contains(asked) and second.contains("It has changed since you were asked.")
+  expect screen.press("y").contains("Exported to week1.txt.")
 }
 
 test "a file that isn't an export is refused with no question" {

@@ -53,6 +53,12 @@ pub fn Screen.press(edit self, keys: Str) -> Text {
 // The same on one line, so that a sentence is whole wherever it was wrapped.
 pub fn Screen.read_after(edit self, keys: Str) -> Text { @press(keys).replace("\n", " ") }
 
+pub fn Screen.line_at_cursor(edit self) -> Text {
+  frame = @render()
+  (_, row) = frame.cursor else panic("there's no cursor")
+  squeezed(frame.text().lines()[row])
+}
+
 pub fn squeezed(line: Str) -> Text { line.words().list().join(" ") }
 
 // For comparing text that may have been wrapped inside a word, or at a space of any kind.

@@ -1,7 +1,7 @@
 import system { FakeDisk }
-import ./keys { edit_task, tab }
+import ./keys { edit_task, retype, tab }
 import ./model { Sketch }
-import ./samples { small_plan }
+import ./samples { example, small_plan }
 import ./screen { Screen }
 
 with Fs, Disk, FileInfo, FileControl = FakeDisk.new()
@@ -63,4 +63,17 @@ test "Esc leaves a task as it was, after a circle has been refused" {
   expect screen.press(edit_task(after: "4")).contains("A task can't follow itself")
   _ = screen.press("\x1b")
   expect screen.app.mode is :tasks and screen.app.editor.plan() == small_plan()
+}
+
+test "a mistake in an earlier field takes the cursor back there" {
+  var screen = Screen.new(example())
+  _ = screen.press("\r{tab(from: :task, to: :deadline)}soon")
+  expect screen.press("{tab(from: :deadline, to: :not_before)}\r")
+    .contains("A deadline must be a real date, written as YYYY-MM-DD.")
+  expect screen.line_at_cursor().contains("Deadline soon")
+
+  text = screen.press(retype("2027-03-02"))
+  expect text.contains("Changed task 1: the finish stays Mon 2027-04-19.")
+  expect text.contains("Slack of 2 working days, but a slip of 1 would break a deadline.")
+  expect text.contains("Deadline Tue 2027-03-02, met")
 }
