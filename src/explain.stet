@@ -1,11 +1,11 @@
 // Sentences about one task: its progress, its dates, its slack, and the chain that breaks its
 // deadline.
 import unicode
-import extra/tui { Run }
 import ./calendar { Span }
 import ./columns
 import ./editor { Version }
 import ./network { Wait }
+import ./paragraph
 import ./plan { Task, TaskId, UnderWay }
 import ./records
 import ./schedule { RowLink, Schedule }
@@ -32,13 +32,7 @@ pub fn details(version: Version, row: Size, width: Size) -> List<Text> {
 
   estimate = if task.progress is none { "" } else { "first estimated at " }
   first = "{title(task)}: {estimate}{working_days(task.days)}{follows(schedule, row)}"
-  [first] + rest.flat_map(line => wrapped(line, width))
-}
-
-// Empty text takes a line too.
-fn wrapped(text: Str, width: Size) -> List<Text> {
-  if text.is_empty() { return [""] }
-  tui.wrap([Run { text }], width).map(runs => "{unicode.trim(runs.map(run => run.text).join(""))}")
+  [first] + rest.flat_map(line => paragraph.lines(line, width))
 }
 
 // Says what has been done of a task, and when the rest can be.
@@ -122,7 +116,7 @@ fn numbered(ids: [TaskId], given: Size) -> Text {
 }
 
 fn has_room(warning: Str, width: Size) -> Bool {
-  wrapped(warning, width).size <= out_of_order_lines
+  paragraph.height(warning, width) <= out_of_order_lines
 }
 
 // Returns one line with all of these, or a line for each if that would cut a date off.

@@ -2,9 +2,9 @@
 import time { Date }
 import unicode
 import extra/term_ui as ui
-import extra/tui { Run }
 import ./calendar { Length, max_days }
 import ./network { Wait }
+import ./paragraph
 import ./plan { Name, Predecessor, Progress, Task, TaskId }
 import ./task_table { alarm_style }
 import ./wording
@@ -138,8 +138,7 @@ pub fn TaskForm.show(edit self, width: Size, height: Size) -> Outcome {
 }
 
 fn TaskForm.has_spare_row(self, width: Size, height: Size) -> Bool {
-  reason = tui.wrap([Run { text: @error }], min(width, dialog_columns) - border_columns)
-  fixed_rows + reason.size < height
+  fixed_rows + paragraph.height(@error, min(width, dialog_columns) - border_columns) < height
 }
 
 // Returns true at Enter.

@@ -6,6 +6,7 @@ import ./bars
 import ./editor { Version }
 import ./explain
 import ./layout { Heights, least_columns, least_rows }
+import ./paragraph
 import ./schedule { Schedule }
 import ./task_table { alarm_style, moved_style }
 import ./wording
@@ -161,10 +162,10 @@ fn main_screen(edit app: App, width: Size, height: Size, is_hidden: Bool) -> Boo
   }
 
   heights = layout.share(height, Heights {
-    heading: tui.wrap(top, width).size,
-    alarm: alarm.map(text => line_count(text, width)) else 0,
-    notice: line_count(app.notice.text, width),
-    save_error: app.save_error.map(error => line_count(not_saved(error), width)) else 0,
+    heading: paragraph.styled_height(top, width),
+    alarm: alarm.map(text => paragraph.height(text, width)) else 0,
+    notice: paragraph.height(app.notice.text, width),
+    save_error: app.save_error.map(error => paragraph.height(not_saved(error), width)) else 0,
     rules: 2,
     keys: if width >= columns_for_keys { 1 } else { 2 },
     details: details.size,
@@ -181,7 +182,7 @@ fn main_screen(edit app: App, width: Size, height: Size, is_hidden: Bool) -> Boo
 
   if heights.rules > 0 { ui.separator() }
   for line in details[..heights.details] { ui.label(line) }
-  if alarm is some(text) { paragraph(text, heights.alarm, alarm_style) }
+  if alarm is some(text) { paragraph.show(text, heights.alarm, alarm_style) }
   if late_row is some(row) and heights.chain > 0 {
     // Each task takes several columns, so this many overflow two lines.
     chain = explain.chain_in_brief(version.schedule, row, max_tasks: width)
@@ -191,19 +192,12 @@ fn main_screen(edit app: App, width: Size, height: Size, is_hidden: Bool) -> Boo
   }
 
   if app.save_error is some(error) { show_save_error(error, width, heights.save_error) }
-  paragraph(
+  paragraph.show(
     app.notice.text,
     heights.notice,
     if app.notice.is_refusal { alarm_style } else { Style {} },
   )
   heights.keys > 0
-}
-
-// Empty text takes a line too.
-fn line_count(text: Str, width: Size) -> Size { max(tui.wrap([Run { text }], width).size, 1) }
-
-fn paragraph(text: Str, height: Size, style: Style) {
-  ui.column(height: :fixed(height), children: () => ui.text(text, style: style))
 }
 
 fn deadline_alarm(schedule: Schedule, row: Size) -> Text {
@@ -217,7 +211,7 @@ fn heading(version: Version, width: Size) -> List<Run> {
   dates = project_dates(version)
   as_of = wording.as_of(version.schedule.plan.status_date else return dates)
   joined = dates + [Run { text: "   {as_of}" }]
-  is_room = tui.wrap(joined, width).size == tui.wrap(dates, width).size
+  is_room = paragraph.styled_height(joined, width) == paragraph.styled_height(dates, width)
   if is_room { joined } else { dates + [Run { text: "\n{as_of}" }] }
 }
 
@@ -239,12 +233,12 @@ fn not_saved(error: SaveError) -> Text {
 
 // A reason that has no room loses its start, since a long one is a path and then the cause.
 fn show_save_error(error: SaveError, width: Size, height: Size) {
-  if line_count(not_saved(error), width) <= height {
-    return paragraph(not_saved(error), height, alarm_style)
+  if paragraph.height(not_saved(error), width) <= height {
+    return paragraph.show(not_saved(error), height, alarm_style)
   }
 
   ending = error.reason.last_bytes(width - tui.display_width("Not saved: …"))
-  paragraph(not_saved(SaveError { ..error, reason: "…{ending}" }), height, alarm_style)
+  paragraph.show(not_saved(SaveError { ..error, reason: "…{ending}" }), height, alarm_style)
 }
 
 fn handle_keys(edit app: App, width: Size) {
