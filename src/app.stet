@@ -75,7 +75,7 @@ pub fn App.apply(edit self, change: Edit) -> Bool {
 }
 
 // Puts the reason where the user is looking.
-fn App.refuse(edit self, reason: Str) {
+pub fn App.refuse(edit self, reason: Str) {
   match edit @mode {
     :typing_task(form) => form.error = reason
     :typing_progress(form) => form.error = reason

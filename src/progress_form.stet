@@ -1,10 +1,8 @@
 // The dialog in which a task's progress is typed, and the reading of what was typed.
-import time { Date }
 import extra/term_ui as ui
-import ./calendar { max_days }
+import ./dialog
+import ./form { Mistake, Outcome }
 import ./plan { Done, Progress, Task, TaskId, UnderWay }
-import ./task_form { Field, Mistake, input, parse_length }
-import ./task_table { alarm_style }
 
 pub data ProgressForm {
   id: TaskId,
@@ -14,6 +12,14 @@ pub data ProgressForm {
   days_left: Text = "",
   error: Text = "",
 }
+
+table Field | title: Str  | hint: Str {
+  started   | "Started"   | "YYYY-MM-DD, once it has started"
+  ended     | "Ended"     | "YYYY-MM-DD, if it's done"
+  days_left | "Days left" | "working days, if it's under way"
+}
+
+const hint = "Tab next field   Ctrl-U clear   Enter save   Esc cancel"
 
 pub fn ProgressForm.for_task(task: Task, row: Size) -> ProgressForm {
   empty = ProgressForm { id: task.id, row }
@@ -37,61 +43,51 @@ pub fn ProgressForm.for_task(task: Task, row: Size) -> ProgressForm {
 pub fn ProgressForm.to_progress(self) -> Progress? {
   if @started.is_blank() {
     if @ended.is_blank() and @days_left.is_blank() { return none }
-    fail Mistake { field: :started, message: "Fill in Started, or leave all three empty." }
+    fail Mistake {
+      field: Field.started.title,
+      message: "Fill in Started, or leave all three empty.",
+    }
   }
 
-  started = parse_date(:started, @started)
+  started = form.read_date(Field.started.title, @started)
   if @ended.is_blank() == @days_left.is_blank() {
-    fail Mistake { field: :ended, message: "Fill in either Ended or Days left, and not both." }
+    fail Mistake {
+      field: Field.ended.title,
+      message: "Fill in either Ended or Days left, and not both.",
+    }
   }
 
   if @ended.is_blank() {
-    days_left = parse_length(@days_left.trim()) else fail Mistake {
-      field: :days_left,
-      message: "Days left must be a whole number from 1 to {max_days.with_commas()}.",
-    }
-
+    days_left = form.read_length(Field.days_left.title, @days_left)
     return Progress.under_way(UnderWay { started, days_left })
   }
 
-  ended = parse_date(:ended, @ended)
+  ended = form.read_date(Field.ended.title, @ended)
   if ended.day_number() < started.day_number() {
-    fail Mistake { field: :ended, message: "Task {@id} can't have ended before it started." }
+    fail Mistake {
+      field: Field.ended.title,
+      message: "Task {@id} can't have ended before it started.",
+    }
   }
 
   Progress.done(Done { started, ended })
 }
 
-fn parse_date(field: Field, typed: Str) -> Date {
-  Date.parse(typed.trim()) else fail Mistake {
-    field,
-    message: "{field.title} must be a real date, written as YYYY-MM-DD.",
-  }
-}
-
-pub type Outcome = open | canceled | entered(Progress?)
-
-pub fn ProgressForm.show(edit self) -> Outcome {
-  var outcome = Outcome.open
-  ui.dialog("progress", "Progress of task {@id}", width: :fixed(68), children: () => {
-    entered = [
-      input(:started, edit @started),
-      input(:ended, edit @ended),
-      input(:days_left, edit @days_left),
-    ]
+pub fn ProgressForm.show(edit self) -> Outcome<Progress?> {
+  var outcome: Outcome<Progress?> = :open
+  dialog.show("progress", "Progress of task {@id}", () => {
+    entered = Field.all.map(field => form.input(field.title, field.hint, edit @typed(field)))
     ui.label("")
-    ui.text("Tab next field   Ctrl-U clear   Enter save   Esc cancel", style: ui.theme().muted)
-    if not @error.is_empty() { ui.text(@error, style: alarm_style) }
-
-    if ui.is_pressed(:escape) { outcome = :canceled }
-    if entered.has(true) {
-      outcome = Outcome.entered(@to_progress()) catch mistake {
-        @error = mistake.message
-        ui.focus(mistake.field.name)
-        Outcome.open
-      }
-    }
+    outcome = form.finish([hint], @error, entered.has(true), () => @to_progress())
   })
 
   outcome
+}
+
+fn ProgressForm.typed(self, field: Field) -> edit Text {
+  match field {
+    :started => @started
+    :ended => @ended
+    :days_left => @days_left
+  }
 }

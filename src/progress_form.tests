@@ -23,19 +23,19 @@ test "only three combinations of the fields are accepted" {
 test "a mistake in the progress names its field" {
   form = ProgressForm { id: 1, row: 0, started: "2027-01-05" }
   expect ProgressForm { ..form, started: "Monday", days_left: "1" }.to_progress() fails Mistake {
-    field: :started,
+    field: "Started",
     ..,
   }
 
   expect ProgressForm {
     ..form,
     ended: each("2027-01-04", "2027-02-29"),
-  }.to_progress() fails Mistake { field: :ended, .. }
+  }.to_progress() fails Mistake { field: "Ended", .. }
 
   expect ProgressForm {
     ..form,
     days_left: each("0", "-1", "1.5", "3652426"),
-  }.to_progress() fails Mistake { field: :days_left, .. }
+  }.to_progress() fails Mistake { field: "Days left", .. }
 }
 
 test "opening a task's progress and saving it changes nothing" (sketch: Sketch) {

@@ -1,6 +1,6 @@
 // A dialog that asks for one line.
 import extra/term_ui as ui
-import ./task_table { alarm_style }
+import ./dialog
 
 pub table Question | title: Str                              | hint: Str {
   start            | "Project start"                         | "YYYY-MM-DD"
@@ -16,11 +16,11 @@ pub type Outcome = open | canceled | entered
 
 pub fn Prompt.show(edit self) -> Outcome {
   var outcome = Outcome.open
-  ui.dialog(@question.name, @question.title, width: :fixed(68), children: () => {
+  dialog.show(@question.name, @question.title, () => {
     if ui.text_input("answer", edit @typed, placeholder: @question.hint) { outcome = :entered }
     if ui.is_pressed(:escape) { outcome = :canceled }
-    ui.text("Enter accept   Ctrl-U clear   Esc cancel", style: ui.theme().muted)
-    if not @error.is_empty() { ui.text(@error, style: alarm_style) }
+    dialog.show_hint("Enter accept   Ctrl-U clear   Esc cancel")
+    dialog.show_error(@error)
   })
 
   outcome

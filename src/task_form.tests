@@ -1,4 +1,5 @@
 import system { FakeDisk }
+import time { Date }
 import ./keys { edit_task, retype, tab }
 import ./model { Sketch }
 import ./samples { example, small_plan }
@@ -16,24 +17,24 @@ test "predecessors are separated by spaces or commas, and may have a wait" {
 
 test "a mistake names its field" {
   expect TaskForm { ..filled(), task: each("", " ", "a\tb") }.to_task() fails Mistake {
-    field: :task,
+    field: "Task",
     ..,
   }
 }
 
 test "a length is a whole number of days that could fit the calendar" {
   days = each("", "0", "-1", "1.5", "3652426", "99999999999999999999")
-  expect TaskForm { ..filled(), days }.to_task() fails Mistake { field: :days, .. }
+  expect TaskForm { ..filled(), days }.to_task() fails Mistake { field: "Days", .. }
 }
 
 test "a link that could be misread is refused" {
   after = each("0", "x", "2 +5", "2+", "2+-1", "2-1", "2+1+1", "2+3652426")
-  expect TaskForm { ..filled(), after }.to_task() fails Mistake { field: :after, .. }
+  expect TaskForm { ..filled(), after }.to_task() fails Mistake { field: "After", .. }
 }
 
 test "a deadline is a real date" {
   deadline = each("2027-02-29", "1/2/2027", "soon")
-  expect TaskForm { ..filled(), deadline }.to_task() fails Mistake { field: :deadline, .. }
+  expect TaskForm { ..filled(), deadline }.to_task() fails Mistake { field: "Deadline", .. }
 }
 
 test "Not before is a real date, or blank" {
@@ -42,7 +43,7 @@ test "Not before is a real date, or blank" {
   expect TaskForm { ..filled(), not_before: " " }.to_task().not_before is none
 
   not_before = each("2027-02-29", "1/2/2027", "soon")
-  expect TaskForm { ..filled(), not_before }.to_task() fails Mistake { field: :not_before, .. }
+  expect TaskForm { ..filled(), not_before }.to_task() fails Mistake { field: "Not before", .. }
 }
 
 test "opening a task and saving it changes nothing" (sketch: Sketch) {

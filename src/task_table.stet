@@ -4,6 +4,7 @@ import extra/term_ui as ui
 import extra/tui { Style }
 import ./columns { Column }
 import ./editor { Version }
+import ./styles { alarm_style, moved_style }
 import ./wording
 
 // Narrower screens leave these to the details below the table.
@@ -18,9 +19,6 @@ const name_characters = 12
 const dispensable: [Column; 4] = [:deadline, :after, :days, :id]
 
 const list_name = "tasks"
-
-pub const moved_style = Style { color: :yellow, bold: true }
-pub const alarm_style = Style { color: :red, bold: true }
 
 data SizedColumn { column: Column, width: Size }
 

@@ -3,12 +3,14 @@ import extra/term_ui as ui
 import extra/tui { Run, Style }
 import ./app { App, Replacement, SaveError }
 import ./bars
+import ./dialog
 import ./editor { Version }
 import ./explain
 import ./layout { Heights, least_columns, least_rows }
 import ./paragraph
 import ./schedule { Schedule }
-import ./task_table { alarm_style, moved_style }
+import ./styles { alarm_style, moved_style }
+import ./task_table
 import ./wording
 
 const help = """
@@ -90,6 +92,7 @@ fn dialogs(edit app: App, width: Size, height: Size) {
     match form.show(width, height) {
       :open => {}
       :canceled => app.mode = :tasks
+      :refused(reason) => app.refuse(reason)
       :entered(task) => app.enter_task(row, task)
     }
   }
@@ -99,6 +102,7 @@ fn dialogs(edit app: App, width: Size, height: Size) {
     match form.show() {
       :open => {}
       :canceled => app.mode = :tasks
+      :refused(reason) => app.refuse(reason)
       :entered(progress) => app.enter_progress(row, progress)
     }
   }
@@ -117,13 +121,11 @@ fn dialogs(edit app: App, width: Size, height: Size) {
 
 // It has no buttons, since one Enter too many would press the first.
 fn replacement_dialog(edit app: App, replacement: Replacement) {
-  ui.dialog("replace", "Earlier export", width: :fixed(68), children: () => {
+  dialog.show("replace", "Earlier export", () => {
     ui.text("Replace {replacement.name}? What it holds now will be lost.")
-    if replacement.has_changed {
-      ui.text("It has changed since you were asked.", style: alarm_style)
-    }
+    if replacement.has_changed { dialog.show_error("It has changed since you were asked.") }
 
-    ui.text("y replace   n or Esc go back to the name", style: ui.theme().muted)
+    dialog.show_hint("y replace   n or Esc go back to the name")
     if ui.is_pressed(:char('y')) { app.answer_replacement(replacement, is_agreed: true) }
     if ui.is_pressed(:char('n')) or ui.is_pressed(:escape) {
       app.answer_replacement(replacement, is_agreed: false)
