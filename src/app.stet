@@ -10,6 +10,7 @@ import ./plan { Plan, Progress, Task, UnderWay }
 import ./plan_file { PlanFile }
 import ./progress_form { ProgressForm }
 import ./prompt { Prompt, Question }
+import ./replacement { Replacement }
 import ./schedule { Schedule }
 import ./task_form { TaskForm }
 import ./today { today }
@@ -18,9 +19,6 @@ pub data Notice { text: Text = "", is_refusal: Bool = false }
 
 // Why a save failed, and the spare file that has the plan instead, unless that failed too.
 pub data SaveError { reason: Text, kept_in: Text? }
-
-// An earlier export that the user is asked about. A yes is good only for what was found in it.
-pub data Replacement { name: Text, found: Digest, has_changed: Bool }
 
 // What has the keyboard.
 pub type Mode =

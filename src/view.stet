@@ -1,41 +1,18 @@
 // The main screen and its keys.
 import extra/term_ui as ui
 import extra/tui { Run, Style }
-import ./app { App, Replacement, SaveError }
+import ./app { App, SaveError }
 import ./bars
-import ./dialog
 import ./editor { Version }
 import ./explain
+import ./help
+import ./holiday_list
 import ./layout { Heights, least_columns, least_rows }
 import ./paragraph
 import ./schedule { Schedule }
 import ./styles { alarm_style, moved_style }
 import ./task_table
 import ./wording
-
-const help = """
-  Up, Down   choose a task                  b   save the dates as the baseline
-  a          add a task                     l   list the edits and their effects
-  e, Enter   edit the task                  !   show the next missed deadline
-  + -        a day longer or shorter        g   show the bars
-  d          delete the task                x   export to a text file
-  K J        move the row up or down        s   set the project's start
-  u r        undo, redo                     h   list, add and delete holidays
-  t          set the status date: the last day that you've reported on
-  T          set it, and record that all the work up to it went as planned
-  p          record that the task has started or ended, or its days left
-  q          quit (each edit is saved as it's made)
-
-  *          critical: the task has no slack
-  !          the task misses its deadline
-  >          the task is under way
-  After      the tasks it follows; 3+5 is task 3, then 5 calendar days' wait
-  Not before holds the task's work until that date; set or empty it with e
-  Start, End          the recorded dates, or else the earliest
-  Start by, End by    the latest dates that don't delay the finish
-  Slack      the working days it can slip without delaying the finish
-  Moved      the working days that its end has moved since the baseline
-  """
 
 pub const save_delay = 50ms
 
@@ -115,40 +92,18 @@ fn dialogs(edit app: App, width: Size, height: Size) {
     }
   }
 
-  if app.mode is :confirming(replacement) { replacement_dialog(edit app, replacement) }
-  if app.mode is :holidays(selected) { holiday_dialog(edit app, selected) }
-}
+  if app.mode is :confirming(replacement) and replacement.show() is some(is_agreed) {
+    app.answer_replacement(replacement, is_agreed)
+  }
 
-// It has no buttons, since one Enter too many would press the first.
-fn replacement_dialog(edit app: App, replacement: Replacement) {
-  dialog.show("replace", "Earlier export", () => {
-    ui.text("Replace {replacement.name}? What it holds now will be lost.")
-    if replacement.has_changed { dialog.show_error("It has changed since you were asked.") }
-
-    dialog.show_hint("y replace   n or Esc go back to the name")
-    if ui.is_pressed(:char('y')) { app.answer_replacement(replacement, is_agreed: true) }
-    if ui.is_pressed(:char('n')) or ui.is_pressed(:escape) {
-      app.answer_replacement(replacement, is_agreed: false)
+  if edit app.mode is :holidays(selected) {
+    match holiday_list.show(app.editor.plan().holidays, edit selected) {
+      :open => {}
+      :closed => app.mode = :tasks
+      :add => app.ask(:holidays)
+      :delete(date) => _ = app.apply(:remove_holiday(date))
     }
-  })
-}
-
-fn holiday_dialog(edit app: App, was_selected: Size) {
-  ui.dialog("holiday list", "Holidays", width: :fixed(40), children: () => {
-    holidays = app.editor.plan().holidays
-    selected = ui.list("dates", holidays.size, was_selected, height: :fixed(8), item: at => {
-      ui.label(wording.long_date(holidays[at].day_number()))
-    })
-
-    app.mode = :holidays(selected)
-    if ui.is_pressed(:char('a'), help: "add") { app.ask(:holidays) }
-    if holidays.get(selected) is some(date) and ui.is_pressed(:char('d'), help: "delete") {
-      _ = app.apply(:remove_holiday(date))
-    }
-
-    if ui.is_pressed(:escape, help: "back") or ui.is_pressed(:char('q')) { app.mode = :tasks }
-    ui.key_help()
-  })
+  }
 }
 
 // Draws all but the list of keys, and returns whether there's room for that.
@@ -270,6 +225,6 @@ fn handle_keys(edit app: App, width: Size) {
     app.open_page("Edits (> moved the finish)", app.editor.history())
   }
 
-  if ui.is_pressed(:char('?'), help: "help") { app.open_page("Help", help) }
+  if ui.is_pressed(:char('?'), help: "help") { app.open_page("Help", help.text) }
   if ui.is_pressed(:char('q'), help: "quit") { ui.quit() }
 }
