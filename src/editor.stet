@@ -36,18 +36,6 @@ fn Version.new(take plan: Plan, description: Str) -> Version {
   Version { comparison: baseline.compare(schedule), schedule, description }
 }
 
-// Says where the finish stands, as in "2 days after baseline".
-pub fn Version.against_baseline(self) -> Text {
-  comparison = @comparison else return "No baseline"
-  deleted = if comparison.deleted > 0 { ", {comparison.deleted} deleted" } else { "" }
-  (some(was), some(finish)) =
-    (comparison.finish, @schedule.finish) else return "Baseline saved{deleted}"
-  if was == finish { return "Same as baseline{deleted}" }
-
-  days = @schedule.finish_shift(was, finish).abs().with_noun("day", "days")
-  "{days} {if finish > was { "after" } else { "before" }} baseline{deleted}"
-}
-
 // Versions are frozen because the screen's loop copies the whole state for each key.
 pub type Editor {
   pub readonly current: Frozen<Version>,

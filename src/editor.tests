@@ -1,4 +1,5 @@
 import ./calendar { Length }
+import ./heading
 import ./model { Few, Offset, Sketch }
 import ./plan { Predecessor }
 import ./samples { january, small_plan }
@@ -128,5 +129,5 @@ test "a plan can lose its last task, even with a baseline" {
   var editor = Editor.new(Plan { start: january(4), tasks: small_plan().tasks[..1] })
   _ = editor.apply(:save_baseline)
   expect editor.apply(:delete_task(0)) == "Deleted task 1: there are no tasks."
-  expect editor.current.against_baseline() == "Baseline saved, 1 deleted"
+  expect heading.against_baseline(editor.current.value) == "Baseline saved, 1 deleted"
 }

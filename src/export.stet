@@ -8,6 +8,7 @@ import ./bars
 import ./columns { Column }
 import ./editor { Version }
 import ./explain
+import ./heading
 import ./wording { long_date }
 
 // Every export begins with this line, which is how an earlier one is recognized.
@@ -42,7 +43,7 @@ fn summary(version: Version) -> Text {
   plan = version.schedule.plan
   var rows: List<List<Text>> = [["Start", long_date(plan.start.day_number())]]
   if version.schedule.finish is some(finish) {
-    rows.push(["Finish", "{long_date(finish)} ({version.against_baseline().lower_ascii()})"])
+    rows.push(["Finish", "{long_date(finish)} ({heading.against_baseline(version).lower_ascii()})"])
   }
 
   if not plan.holidays.is_empty() {
