@@ -2,8 +2,8 @@
 import time { Date }
 import ./calendar { Length }
 import ./catch_up
+import ./chains
 import ./editor { Edit, Editor }
-import ./explain
 import ./export { Digest, NeedsConsent }
 import ./page { Page }
 import ./plan { Plan, Progress, Task, UnderWay }
@@ -299,7 +299,7 @@ pub fn App.open_chain(edit self, late_row: Size?) {
   }
 
   schedule = @editor.current.schedule
-  (title, chain) = (explain.missed_deadline(schedule, row), explain.chain_in_full(schedule, row))
+  (title, chain) = (chains.missed_deadline(schedule, row), chains.in_full(schedule, row))
   @selected = row
   @open_page(title, chain)
 }

@@ -1,10 +1,11 @@
-// These tests read the selected task's details off the screen.
+// These tests read the selected task's details, most of them off the screen.
 import system { FakeDisk }
 import extra/tui { Run }
+import ./editor { Editor }
 import ./keys { down, edit_progress, edit_task, select }
-import ./model { Few }
+import ./model { Few, Sketch }
 import ./plan { Plan, Predecessor, Task, UnderWay }
-import ./samples { example, january, small_plan }
+import ./samples { begun, example, january, small_plan }
 import ./screen { Screen, without_spaces }
 
 with Fs, Disk, FileInfo, FileControl = FakeDisk.new()
@@ -70,7 +71,7 @@ test "if the numbers don't fit either, the rest are counted" {
   ]
 }
 
-const names: List<Text> = [
+const awkward_names: List<Text> = [
   "A",
   "Prepare a room",
   "Re-paint   the in/out door  ",
@@ -87,8 +88,12 @@ test "each task that it started ahead of is named, numbered or counted, as fully
   id_digits: Few,
 ) {
   (width, first_id) = (60 + more_columns / 4, Int(100).pow(id_digits))
-  others =
-    List.filled_by(256, at => Task { id: first_id + at, name: names[at % names.size], days: 1 })
+  others = List.filled_by(256, at => Task {
+    id: first_id + at,
+    name: awkward_names[at % awkward_names.size],
+    days: 1,
+  })
+
   var after = List<Predecessor>(), titles = List<Text>(), ids = List<Text>()
   for (at, wait) in links {
     (other, days) = (others[at], wait else 0)
@@ -123,4 +128,45 @@ test "the details warn of a deadline that would break before the slack runs out"
     Deadline Tue 2027-01-12, met
     """)
   expect screen.press("!").contains("No deadline is missed.")
+}
+
+fn details_of(plan: Plan, row: Size, width: Size = 80) -> Text {
+  lines(Editor.new(plan).current.value, row, width).join("\n")
+}
+
+test "the details give a done task's dates, and no latest ones" {
+  expect details_of(begun(), 0) == """
+    1 Sign lease: first estimated at 1 working day
+    Started 2027-01-04, ended 2027-01-05
+    This task is done.
+
+    """
+}
+
+test "the details give the days left of a task under way, and when they begin" {
+  expect details_of(begun(), 1) == """
+    2 Paint: first estimated at 3 working days, after 1 Sign lease
+    Started 2027-01-07, 2 days left from Mon 2027-01-11
+    Earliest 2027-01-11 to 2027-01-12   Latest 2027-01-11 to 2027-01-12
+    Critical: any slip delays the finish.
+
+    """
+}
+
+test "the details name just the tasks that a recorded date is ahead of" (sketch: Sketch) {
+  plan = sketch.tracked_plan()
+  for row, task in plan.tasks {
+    started = model.dates_of(plan, task.id).0
+    skipped = task.after.filter(link => {
+      wait_ends = model.dates_of(plan, link.task).1.plus_days(link.wait) else panic("it's short")
+      not started.is_after(wait_ends)
+    })
+
+    text = details_of(plan, row, width: 200)  // The warning fits one line.
+    warning = text.lines().first_where(line => line.contains("out of order")) else ""
+    expect warning.is_empty() == skipped.is_empty()
+    for other in plan.tasks {
+      expect warning.contains(other.name) == skipped.any(link => link.task == other.id)
+    }
+  }
 }

@@ -5,11 +5,12 @@ import sha256
 import unicode
 import unicode/wrapping
 import ./bars
+import ./chains
 import ./columns { Column }
 import ./editor { Version }
-import ./explain
 import ./heading
-import ./wording { long_date }
+import ./schedule { Schedule }
+import ./wording { long_date, title }
 
 // Every export begins with this line, which is how an earlier one is recognized.
 const first_line = "PROJECT DATES AND SLACK\n"
@@ -25,15 +26,13 @@ const time_to_wait = 2s
 pub fn text(version: Version) -> Text {
   schedule = version.schedule
   var sections: List<Text> = [first_line + summary(version), task_table(version)]
-  under_way = explain.tasks_under_way(schedule)
+  under_way = tasks_under_way(schedule)
   if not under_way.is_empty() { sections.push(under_way) }
-  held = explain.not_before_dates(schedule)
+  held = not_before_dates(schedule)
   if not held.is_empty() { sections.push(held) }
   sections.push(bars.chart(schedule, page_columns, max_unscaled_days))
   for row in schedule.late_rows() {
-    sections.push(
-      "! {explain.missed_deadline(schedule, row)}\n{explain.chain_in_full(schedule, row)}"
-    )
+    sections.push("! {chains.missed_deadline(schedule, row)}\n{chains.in_full(schedule, row)}")
   }
 
   sections.join("\n")
@@ -73,6 +72,31 @@ fn task_lines(version: Version, row: Size) -> List<List<Text>> {
 
   var lines: List<List<Text>> = [cells]
   for at in 1..parts.size { lines.push(List.filled(after, Text()) + [parts[at]]) }
+  lines
+}
+
+// Has a line for each task under way, or nothing if there are none.
+fn tasks_under_way(schedule: Schedule) -> Text {
+  var lines = ""
+  for row, task in schedule.plan.tasks {
+    if task.progress is some(:under_way(record)) {
+      work = wording.work_left(record.days_left, schedule.timing(row).earliest.start)
+      lines.add("> {title(task)}: under way, with {work}\n")
+    }
+  }
+
+  lines
+}
+
+// Has a line for each task with a Not before date, or nothing if there are none.
+fn not_before_dates(schedule: Schedule) -> Text {
+  var lines = ""
+  for task in schedule.plan.tasks {
+    if task.not_before is some(date) {
+      lines.add("{title(task)}: not before {long_date(date.day_number())}\n")
+    }
+  }
+
   lines
 }
 

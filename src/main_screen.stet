@@ -2,7 +2,8 @@
 import extra/term_ui as ui
 import extra/tui { Run, Style }
 import ./app { App, Notice, SaveError }
-import ./explain
+import ./chains
+import ./details
 import ./heading
 import ./layout { Heights }
 import ./paragraph
@@ -59,15 +60,15 @@ pub fn show(app: App, width: Size, height: Size, is_hidden: Bool) -> Size {
 fn gather(app: App, width: Size) -> Texts {
   version = app.editor.current.value
   late_row = app.late_row_from(app.selected)
-  details: List<Text> = if app.selected_task() is none {
+  lines: List<Text> = if app.selected_task() is none {
     ["There are no tasks yet. Press a to add one."]
   } else {
-    explain.details(version, app.selected, width)
+    details.lines(version, app.selected, width)
   }
 
   Texts {
     heading: heading.runs(version, width),
-    details,
+    details: lines,
     late_row,
     alarm: late_row.map(row => deadline_alarm(version.schedule, row)),
     save_error: app.save_error,
@@ -107,7 +108,7 @@ fn Texts.show_below_table(self, schedule: Schedule, heights: Heights, width: Siz
 // A chain can be as long as the plan, so it's only traced once it has rows to go in.
 fn show_chain(schedule: Schedule, row: Size, width: Size, height: Size) {
   // Each task takes several columns, so this many overflow the chain's rows.
-  chain = explain.chain_in_brief(schedule, row, max_tasks: width)
+  chain = chains.in_brief(schedule, row, max_tasks: width)
   ui.column(height: :at_most(height), padding: (chain_indent, 0), () => {
     ui.text(chain, style: Style { color: :red })
   })
@@ -116,7 +117,7 @@ fn show_chain(schedule: Schedule, row: Size, width: Size, height: Size) {
 fn deadline_alarm(schedule: Schedule, row: Size) -> Text {
   others = schedule.late_rows().size - 1
   more = if others > 0 { " (+{others} more)" } else { "" }
-  "! {explain.missed_deadline(schedule, row)}{more}"
+  "! {chains.missed_deadline(schedule, row)}{more}"
 }
 
 fn not_saved(error: SaveError) -> Text {

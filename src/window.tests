@@ -6,8 +6,9 @@ import unicode
 import extra/term_ui as ui
 import extra/tui
 import ./baseline
+import ./chains
 import ./columns { Column }
-import ./explain
+import ./details
 import ./keys { down, edit_task, tab }
 import ./model { Few, Sketch }
 import ./plan { Plan, Predecessor, SavedDates, Task, UnderWay }
@@ -181,7 +182,7 @@ fn Screen.check_messages(edit self) {
   }
 
   if @app.late_row_from(@app.selected) is some(row) {
-    wanted.push(explain.missed_deadline(schedule, row))
+    wanted.push(chains.missed_deadline(schedule, row))
   }
 
   // An export's name and a plan's path can be longer than the whole screen.
@@ -276,7 +277,7 @@ test "below their first line, the details say all that they would in the widest 
   for row in 0..plan.tasks.size {
     screen.app.selected = row
     text = without_spaces(screen.render().text())
-    for line in explain.details(screen.app.editor.current.value, row, width: 1000)[1..] {
+    for line in details.lines(screen.app.editor.current.value, row, width: 1000)[1..] {
       // Work that's out of order has shorter forms, which details.tests reads.
       expect text.contains(without_spaces(line.cut_text(", ahead of").0))
     }

@@ -1,6 +1,8 @@
-// How dates and amounts are written, on the screen and in an export.
+// How dates, amounts and tasks are written, on the screen and in an export.
 import time { Date, DayNumber }
-import ./plan { Predecessor }
+import ./calendar { Span }
+import ./network { Wait }
+import ./plan { Predecessor, Task }
 
 const weekday_names: [Str; 7] = ["Mon", "Tue", "Wed", "Thu", "Fri", "Sat", "Sun"]
 
@@ -19,6 +21,17 @@ pub fn as_of(status_date: Date) -> Text { "As of {long_date(status_date.day_numb
 pub fn working_days(count: Int) -> Text { count.with_noun("working day", "working days") }
 
 pub fn days_left(count: Int) -> Text { "{count.with_noun("day", "days")} left" }
+
+// As in "5 days left from Thu 2027-03-25".
+pub fn work_left(count: Int, from: DayNumber) -> Text {
+  "{days_left(count)} from {long_date(from)}"
+}
+
+pub fn waiting(wait: Wait) -> Text { "wait {wait.with_noun("day", "days")}" }
+
+pub fn range(span: Span) -> Text { "{iso_date(span.start)} to {iso_date(span.finish)}" }
+
+pub fn title(task: Task) -> Text { "{task.id} {task.name}" }
 
 // Says how a date moved, as in "2 working days later".
 pub fn shift(days: Int) -> Text {

@@ -1,20 +1,15 @@
-// Sentences about one task: its progress, its dates, its slack, and the chain that breaks its
-// deadline.
-import unicode
-import ./calendar { Span }
+// The lines about the selected task: its links, its progress, its dates and its slack.
 import ./columns
 import ./editor { Version }
-import ./network { Wait }
 import ./paragraph
-import ./plan { Task, TaskId, UnderWay }
-import ./records
+import ./plan { TaskId }
 import ./schedule { RowLink, Schedule }
-import ./wording { days_left, iso_date, long_date, working_days }
+import ./wording { long_date, range, title, waiting, work_left, working_days }
 
 const out_of_order_lines = 2
 
 // Only the first line can be wider than `width`.
-pub fn details(version: Version, row: Size, width: Size) -> List<Text> {
+pub fn lines(version: Version, row: Size, width: Size) -> List<Text> {
   schedule = version.schedule
   task = schedule.plan.tasks[row]
   var extras = List<Text>()
@@ -38,49 +33,20 @@ pub fn details(version: Version, row: Size, width: Size) -> List<Text> {
 // Says what has been done of a task, and when the rest can be.
 fn standing(schedule: Schedule, row: Size, width: Size) -> List<Text> {
   timing = schedule.timing(row)
-  var lines = List<Text>()
+  var found = List<Text>()
   match schedule.plan.tasks[row].progress {
     none => {}
     some(:under_way(record)) =>
-      lines.push("Started {record.started}, {work_left(schedule, row, record)}")
+      found.push("Started {record.started}, {work_left(record.days_left, timing.earliest.start)}")
     some(:done(record)) =>
       return ["Started {record.started}, ended {record.ended}", "This task is done."]
   }
 
-  lines.append(
+  found.append(
     side_by_side(["Earliest {range(timing.earliest)}", "Latest {range(timing.latest)}"], width)
   )
-  lines.push(slack(schedule, row))
-  lines
-}
-
-// As in "5 days left from Thu 2027-03-25".
-fn work_left(schedule: Schedule, row: Size, record: UnderWay) -> Text {
-  "{days_left(record.days_left)} from {long_date(schedule.timing(row).earliest.start)}"
-}
-
-// Has a line for each task under way, or nothing if there are none.
-pub fn tasks_under_way(schedule: Schedule) -> Text {
-  var lines = ""
-  for row, task in schedule.plan.tasks {
-    if task.progress is some(:under_way(record)) {
-      lines.add("> {title(task)}: under way, with {work_left(schedule, row, record)}\n")
-    }
-  }
-
-  lines
-}
-
-// Has a line for each task with a Not before date, or nothing if there are none.
-pub fn not_before_dates(schedule: Schedule) -> Text {
-  var lines = ""
-  for task in schedule.plan.tasks {
-    if task.not_before is some(date) {
-      lines.add("{title(task)}: not before {long_date(date.day_number())}\n")
-    }
-  }
-
-  lines
+  found.push(slack(schedule, row))
+  found
 }
 
 // Names the tasks that weren't over, with their waits, when this one started. If there's no room
@@ -125,12 +91,6 @@ fn side_by_side(parts: [Text], width: Size) -> List<Text> {
   if line.size <= width { [line] } else { copy parts }
 }
 
-fn title(task: Task) -> Text { "{task.id} {task.name}" }
-
-fn range(span: Span) -> Text { "{iso_date(span.start)} to {iso_date(span.finish)}" }
-
-fn waiting(wait: Wait) -> Text { "wait {wait.with_noun("day", "days")}" }
-
 fn follows(schedule: Schedule, row: Size) -> Text {
   links = schedule.links_to(row)
   if links.is_empty() { "" } else { ", after {names(schedule, links)}" }
@@ -155,59 +115,4 @@ fn slack(schedule: Schedule, row: Size) -> Text {
   } else {
     "Can slip {working_days(timing.slack)} without delaying the finish."
   }
-}
-
-pub fn missed_deadline(schedule: Schedule, row: Size) -> Text {
-  task = schedule.plan.tasks[row]
-  (some(deadline), some(overrun)) =
-    (task.deadline, schedule.overrun(row)) else panic("this is only asked of a late row")
-  verb = if task.is_done() { "missed" } else { "misses" }
-  "Task {task.id} {verb} its deadline, {long_date(deadline.day_number())}, by {working_days(overrun)}"
-}
-
-fn title_in_chain(task: Task) -> Text {
-  match task.progress {
-    none => title(task)
-    some(:under_way(record)) => "{title(task)} ({days_left(record.days_left)})"
-    some(:done(_)) => "{title(task)} (done)"
-  }
-}
-
-// As in "1 Order → wait 5 days → 2 Install". It stops after `max_tasks`.
-pub fn chain_in_brief(schedule: Schedule, row: Size, max_tasks: Size) -> Text {
-  chain = schedule.chain_to(row)
-  parts = chain.first_items(max_tasks).map(link => {
-    name = title_in_chain(schedule.plan.tasks[link.row])
-    if link.wait == 0 { name } else { "{waiting(link.wait)} → {name}" }
-  })
-
-  origin = match schedule.origin(chain) {
-    :status_date(_) => "status date → "
-    :not_before(date) => "not before {date} → "
-    :project_start | :done => ""
-  }
-
-  origin + parts.join(" → ")
-}
-
-// Has a line for what holds the chain's first task, and for each task and wait from there to this
-// row.
-pub fn chain_in_full(schedule: Schedule, row: Size) -> Text {
-  chain = schedule.chain_to(row)
-  var rows = List<List<Text>>()
-  match schedule.origin(chain) {
-    :project_start => rows.push([schedule.plan.start.text(), "", "project starts"])
-    :status_date(status) => rows.push([status.text(), "", "status date"])
-    :not_before(date) => rows.push([date.text(), "", "not before"])
-    :done => {}
-  }
-
-  for link in chain {
-    if link.wait > 0 { rows.push(["", "", waiting(link.wait)]) }
-    task = schedule.plan.tasks[link.row]
-    days = if task.is_done() { "" } else { "{records.days_to_do(task)}d" }
-    rows.push([range(schedule.timing(link.row).earliest), days, title_in_chain(task)])
-  }
-
-  unicode.format_table(rows, [:left, :right])
 }
