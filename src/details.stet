@@ -49,42 +49,6 @@ fn standing(schedule: Schedule, row: Size, width: Size) -> List<Text> {
   found
 }
 
-// Names the tasks that weren't over, with their waits, when this one started. If there's no room
-// for that, it gives as many of their numbers as it can, and counts the rest.
-fn out_of_order(schedule: Schedule, row: Size, width: Size) -> Text? {
-  started = (try schedule.plan.tasks[row].started()).day_number()
-  skipped =
-    schedule.links_to(row).filter(link => started <= schedule.dates(link.row).finish + link.wait)
-  if skipped.is_empty() { return none }
-
-  // Each task takes several columns, so it's no use trying to fit more than this.
-  max_tasks = width
-  if skipped.size <= max_tasks {
-    named = ahead_of(names(schedule, skipped))
-    if has_room(named, width) { return named }
-  }
-
-  // A task may be followed by more than one link.
-  ids = Set.of(skipped.map(link => schedule.plan.tasks[link.row].id)).keys()
-  if ids.size <= max_tasks and has_room(numbered(ids, ids.size), width) {
-    return numbered(ids, ids.size)
-  }
-
-  counts = List.filled_by(min(ids.size - 1, max_tasks), at => at + 1)
-  numbered(ids, counts.partition_point(count => has_room(numbered(ids, count), width)))
-}
-
-fn ahead_of(tasks: Str) -> Text { "Started out of order, ahead of {tasks}" }
-
-fn numbered(ids: [TaskId], given: Size) -> Text {
-  more = if given < ids.size { " and {ids.size - given} more" } else { "" }
-  ahead_of(ids[..given].map(id => "{id}").join(", ") + more)
-}
-
-fn has_room(warning: Str, width: Size) -> Bool {
-  paragraph.height(warning, width) <= out_of_order_lines
-}
-
 // Returns one line with all of these, or a line for each if that would cut a date off.
 fn side_by_side(parts: [Text], width: Size) -> List<Text> {
   line = parts.join("   ")
@@ -115,4 +79,44 @@ fn slack(schedule: Schedule, row: Size) -> Text {
   } else {
     "Can slip {working_days(timing.slack)} without delaying the finish."
   }
+}
+
+// Names the tasks of the links that this one has broken. If there's no room for that, it numbers
+// them.
+fn out_of_order(schedule: Schedule, row: Size, width: Size) -> Text? {
+  broken = schedule.broken_links(row)
+  if broken.is_empty() { return none }
+
+  // Each task takes several columns, so it's no use trying to fit more than `width` of them.
+  if broken.size <= width {
+    named = ahead_of(names(schedule, broken))
+    if has_room(named, width) { return named }
+  }
+
+  // A task may be followed by more than one link.
+  ids = Set.of(broken.map(link => schedule.plan.tasks[link.row].id)).keys()
+  numbered(ids, numbers_that_fit(ids, width))
+}
+
+fn numbers_that_fit(ids: [TaskId], width: Size) -> Size {
+  // The whole list is tried by itself, since it has no "and 1 more", and so may be the shorter.
+  if ids.size <= width and has_room(numbered(ids, ids.size), width) { return ids.size }
+
+  // Short of that, each further number makes the warning longer, so the counts that fit all come
+  // before those that don't. `partition_point` finds how many they are by a binary search, and as
+  // they run from 1, that's also the largest of them.
+  counts = List.filled_by(min(ids.size - 1, width), at => at + 1)
+  counts.partition_point(count => has_room(numbered(ids, count), width))
+}
+
+// Gives the first `given` of the numbers, and counts the rest.
+fn numbered(ids: [TaskId], given: Size) -> Text {
+  more = if given < ids.size { " and {ids.size - given} more" } else { "" }
+  ahead_of(ids[..given].map(id => "{id}").join(", ") + more)
+}
+
+fn ahead_of(tasks: Str) -> Text { "Started out of order, ahead of {tasks}" }
+
+fn has_room(warning: Str, width: Size) -> Bool {
+  paragraph.height(warning, width) <= out_of_order_lines
 }

@@ -228,6 +228,13 @@ pub fn Schedule.links_to(self, row: Size) -> List<RowLink> {
   step.after.map(link => RowLink { row: @order.row_of_step[link.from], wait: link.wait })
 }
 
+// Returns the links that a task's recorded start is ahead of: the earlier task or its wait wasn't
+// over by then.
+pub fn Schedule.broken_links(self, row: Size) -> List<RowLink> {
+  started = @plan.tasks[row].started() else return []
+  @links_to(row).filter(link => started.day_number() <= @dates(link.row).finish + link.wait)
+}
+
 // How many working days a task can slip before it delays the finish or breaks a deadline that's
 // being met. That's less than its slack if the deadline would go first.
 pub fn Schedule.safe_slip(self, row: Size) -> Size { @safe_slips[row] }

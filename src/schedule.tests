@@ -62,6 +62,16 @@ test "a Not before date holds the days left, and moves no recorded date" {
   expect schedule.dates(3) == span(27, 29)
 }
 
+test "a start breaks a link until the day after its wait is over" {
+  // The lease was signed on the 5th, and painting began on the 7th.
+  (wait, is_broken) = each((0, false), (1, false), (2, true))
+  var plan = begun()
+  plan.tasks[1].after[0].wait = wait
+  schedule = Schedule.new(plan)
+  expect schedule.broken_links(1) == if is_broken { schedule.links_to(1) } else { [] }
+  expect schedule.broken_links(3).is_empty()
+}
+
 test "a task can be held to the end of the calendar, but not past it" {
   var plan = small_plan()
   plan.tasks[3].not_before = Date.of(9999, 12, 29)
