@@ -2,7 +2,6 @@
 // estimate.tests.
 import system { FakeDisk }
 import ./keys { add_task, down, select }
-import ./plan { Plan }
 import ./samples { example, small_plan }
 import ./screen { Screen, first_row }
 

@@ -3,7 +3,7 @@ import time { Date }
 import ./calendar { Length }
 import ./catch_up
 import ./chains
-import ./editor { Edit, Editor }
+import ./editor { Edit, Editor, Outcome }
 import ./export { Digest, NeedsConsent }
 import ./page { Page }
 import ./plan { Plan, Progress, Task, UnderWay }
@@ -62,13 +62,12 @@ pub fn App.apply(edit self, change: Edit) -> Bool {
   spec wanted = editor.edited((old @editor).current.schedule, change)
   claim if result { @editor.plan() == wanted } else { Schedule.new(wanted) fails }
 
-  edit_count = @editor.past.size
   outcome = @editor.apply(change) catch problem {
     @refuse(problem.message())
     return false
   }
 
-  @finish_edit(outcome, edit_count)
+  @finish_edit(outcome)
   true
 }
 
@@ -85,10 +84,10 @@ pub fn App.refuse(edit self, reason: Str) {
   }
 }
 
-fn App.finish_edit(edit self, outcome: Str, earlier_edit_count: Size) {
-  @notice = Notice { text: outcome }
+fn App.finish_edit(edit self, outcome: Outcome) {
+  @notice = Notice { text: outcome.answer }
   @selected = min(@selected, max(@editor.plan().tasks.size - 1, 0))
-  if @editor.past.size != earlier_edit_count { @is_save_due = true }
+  if outcome.has_changed { @is_save_due = true }
 }
 
 pub fn App.save(edit self) {
@@ -262,17 +261,9 @@ fn App.export_to(edit self, name: Str, agreed: Digest?) {
 
 fn not_a_date(typed: Str) -> Text { "\"{typed}\" isn't a real date, written as YYYY-MM-DD." }
 
-pub fn App.undo(edit self) {
-  edit_count = @editor.past.size
-  outcome = @editor.undo()
-  @finish_edit(outcome, edit_count)
-}
+pub fn App.undo(edit self) { @finish_edit(@editor.undo()) }
 
-pub fn App.redo(edit self) {
-  edit_count = @editor.past.size
-  outcome = @editor.redo()
-  @finish_edit(outcome, edit_count)
-}
+pub fn App.redo(edit self) { @finish_edit(@editor.redo()) }
 
 // Returns the first row that misses its deadline, from this one down and then from the top. It's a
 // done task's only if no unfinished one is late.

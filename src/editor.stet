@@ -1,10 +1,10 @@
-// Applies edits to a plan, says what each did to the project's finish, and can undo them.
+// Applies edits to a plan, and can undo them. answers.stet puts what they did into words.
 import time { Date }
+import ./answers { Description }
 import ./baseline { Comparison }
 import ./catch_up
 import ./plan { Plan, Progress, Task, TaskId }
 import ./schedule { Schedule }
-import ./wording
 
 // An edit names a task by its row.
 pub type Edit =
@@ -25,11 +25,11 @@ pub type Edit =
 pub type Version {
   pub readonly schedule: Schedule,
   pub readonly comparison: Comparison?,
-  description: Text,
+  pub readonly description: Description,
 }
   claim baseline.describes(@comparison, @schedule)
 
-fn Version.new(take plan: Plan, description: Str) -> Version {
+fn Version.new(take plan: Plan, take description: Description) -> Version {
   claim if succeeds { result.schedule.plan == plan } else { Schedule.new(plan) fails }
 
   schedule = Schedule.new(plan)
@@ -44,30 +44,34 @@ pub type Editor {
 }
 
 pub fn Editor.new(take plan: Plan) -> Editor {
-  Editor { current: Frozen.of(Version.new(plan, "")) }
+  Editor { current: Frozen.of(Version.new(plan, Description { name: "" })) }
 }
 
 pub fn Editor.plan(self) -> read Plan { @current.schedule.plan }
 
-// Returns a sentence that says what changed, and what that did to the finish.
-pub fn Editor.apply(edit self, change: Edit) -> Text {
+// What an edit, an undo or a redo came to. Only one that has changed the plan needs a save.
+pub data Outcome { answer: Text, has_changed: Bool }
+
+pub fn Editor.apply(edit self, change: Edit) -> Outcome {
   // **Nothing is lost.** A refused edit changes nothing, and any other can be undone.
   claim if fails { identical(self, old self) }
   claim identical(self, old self) or identical(@past, old @past + [old @current])
+  claim if succeeds { result.has_changed == (@plan() != (old self).plan()) }
 
   // **An edit is made** unless the plan that it leads to can't be scheduled.
   spec wanted = edited((old @current).schedule, change)
   claim if succeeds { @plan() == wanted } else { Schedule.new(wanted) fails }
 
   plan = edited(@current.schedule, change)
-  if plan == @plan() { return "Nothing changed." }
+  if plan == @plan() {
+    return Outcome { answer: answers.nothing_changed, has_changed: false }
+  }
 
-  next = Version.new(plan, describe(@plan(), change))
-  advice = if changes_estimate(@plan(), change) { " Days moves no date now: use p." } else { "" }
-  outcome = "{next.description}: {effect_on_finish(@current.schedule, next.schedule)}.{advice}"
+  next = Version.new(plan, answers.describe(@plan(), change))
+  answer = answers.made(@current.value, next)
   @past.push(replace(edit @current, Frozen.of(next)))
   @undone.clear()
-  outcome
+  Outcome { answer, has_changed: true }
 }
 
 pub fn edited(schedule: Schedule, change: Edit) -> Plan {
@@ -96,63 +100,7 @@ pub fn edited(schedule: Schedule, change: Edit) -> Plan {
   plan
 }
 
-// Whether the edit changes the Days of a task that has started.
-fn changes_estimate(before: Plan, change: Edit) -> Bool {
-  :replace_task(row, task) = change else return false
-  task.progress is not none and task.days != before.tasks[row].days
-}
-
-fn describe(before: Plan, change: Edit) -> Text {
-  match change {
-    :add_task(task) => "Added task {task.id}"
-    :replace_task(row, task) if Task { ..before.tasks[row], days: task.days } == task =>
-      describe_days(task)
-    :replace_task(_, task) => "Changed task {task.id}"
-    :set_progress(row, progress) => "Task {before.tasks[row].id} {describe_progress(progress)}"
-    :delete_task(row) => {
-      id = before.tasks[row].id
-      is_followed = before.tasks.any(task => task.after.any(link => link.task == id))
-      if is_followed { "Deleted task {id} and its links" } else { "Deleted task {id}" }
-    }
-    :swap_rows(row, _) => "Reordered task {before.tasks[row].id}"
-    :set_start(date) => "Start set to {date}"
-    :set_status_date(some(date)) => "Status date set to {date}"
-    :set_status_date(none) => "Removed the status date"
-    :catch_up(date) => "Recorded work as planned to {date}"
-    :add_holidays([date]) => "Added holiday {date}"
-    :add_holidays(dates) => "Added {dates.size} holidays"
-    :remove_holiday(date) => "Removed holiday {date}"
-    :save_baseline => "Saved the baseline"
-  }
-}
-
-fn describe_days(task: Task) -> Text {
-  days = task.days.with_noun("day", "days")
-  if task.progress is none {
-    "Task {task.id} takes {days}"
-  } else {
-    "Task {task.id}'s first estimate is {days}"
-  }
-}
-
-fn describe_progress(progress: Progress?) -> Text {
-  match progress {
-    none => "hasn't started"
-    some(:under_way(record)) => "has {wording.days_left(record.days_left)}"
-    some(:done(_)) => "is done"
-  }
-}
-
-fn effect_on_finish(before: Schedule, after: Schedule) -> Text {
-  finish = after.finish else return "there are no tasks"
-  was = before.finish else return "the finish is {wording.long_date(finish)}"
-  if was == finish { return "the finish stays {wording.long_date(finish)}" }
-
-  shift = wording.shift(after.finish_shift(was, finish))
-  "the finish is {shift}, {wording.long_date(finish)}"
-}
-
-pub fn Editor.undo(edit self) -> Text {
+pub fn Editor.undo(edit self) -> Outcome {
   // It goes back by just one version, and keeps the one that it leaves.
   claim if (old @past).is_empty() {
     identical(self, old self)
@@ -160,38 +108,27 @@ pub fn Editor.undo(edit self) -> Text {
     identical(@past + [@current], old @past) and identical(@undone, old @undone + [old @current])
   }
 
-  previous = @past.pop() else return "There's nothing to undo."
-  outcome =
-    "Undone ({@current.description}): {effect_on_finish(@current.schedule, previous.schedule)}."
+  claim result.has_changed == not (old @past).is_empty()
+
+  previous = @past.pop() else return Outcome { answer: answers.nothing_to_undo, has_changed: false }
+  answer = answers.undone(@current.value, previous.value)
   @undone.push(replace(edit @current, previous))
-  outcome
+  Outcome { answer, has_changed: true }
 }
 
-pub fn Editor.redo(edit self) -> Text {
+pub fn Editor.redo(edit self) -> Outcome {
   claim if (old @undone).is_empty() {
     identical(self, old self)
   } else {
     identical(@undone + [@current], old @undone) and identical(@past, old @past + [old @current])
   }
 
-  next = @undone.pop() else return "There's nothing to redo."
-  outcome = "Redone ({next.description}): {effect_on_finish(@current.schedule, next.schedule)}."
+  claim result.has_changed == not (old @undone).is_empty()
+
+  next = @undone.pop() else return Outcome { answer: answers.nothing_to_redo, has_changed: false }
+  answer = answers.redone(@current.value, next.value)
   @past.push(replace(edit @current, next))
-  outcome
-}
-
-// Lists this session's edits, the latest first, with a > beside each that moved the finish.
-pub fn Editor.history(self) -> Text {
-  if @past.is_empty() { return "There have been no edits in this session." }
-
-  var lines = "", after = @current
-  for before in reverse @past {
-    mark = if before.schedule.finish == after.schedule.finish { " " } else { ">" }
-    lines.add("{mark} {after.description}: {effect_on_finish(before.schedule, after.schedule)}.\n")
-    after = before
-  }
-
-  lines
+  Outcome { answer, has_changed: true }
 }
 
 // Returns a number for a new task, or none if a file has used the largest. It skips the baseline's

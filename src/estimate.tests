@@ -1,6 +1,9 @@
 // These tests change the Days of tasks that have started, which is only a first estimate by then.
 import system { FakeDisk }
+import ./answers
+import ./editor { Editor }
 import ./keys { edit_task, retype, select, tab }
+import ./model { Few, Offset, Sketch }
 import ./screen { on_march_24 }
 
 with Fs, Disk, FileInfo, FileControl = FakeDisk.new()
@@ -60,4 +63,34 @@ test "the form's reminder gives way only to a refusal that needs its row" {
   text = screen.press(select(2) + edit_task(after: typed))
   expect ["Task Design", "Not before", "Can't read", "3+5."].all(part => text.contains(part))
   expect text.contains(reminder) == has_room
+}
+
+test "a task is said to take its new Days only if it will, and else that they move no date" (
+  sketch: Sketch,
+  choice: Few,
+  days: Few?,
+  hold: Offset?,
+) {
+  before = sketch.tracked_plan()
+  if before.tasks.is_empty() { return }
+
+  row = choice % before.tasks.size
+  var task = copy before.tasks[row]
+  if days is some(few) { task.days = few + 1 }
+  if hold is some(offset) { task.not_before = model.sketch_date(offset) }
+  var editor = Editor.new(before)
+  answer = editor.apply(:replace_task(row, task)).answer
+
+  // The slow planner says whether the new Days made any difference.
+  var with_old_days = copy editor.plan()
+  with_old_days.tasks[row].days = before.tasks[row].days
+  has_effect = model.carry_out(editor.plan()) != model.carry_out(with_old_days)
+  is_idle = editor.plan() != with_old_days and not has_effect
+  expect answer.ends_with(" Days moves no date now: use p.") == is_idle
+
+  is_all = with_old_days == before
+  for report in [answer, answers.history(editor), editor.undo().answer, editor.redo().answer] {
+    expect report.contains(" takes ") == (is_all and has_effect)
+    expect report.contains("'s first estimate is {task.days} day") == (is_all and is_idle)
+  }
 }

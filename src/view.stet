@@ -1,5 +1,6 @@
 // Chooses what the window shows, and says what each key and each dialog's answer does.
 import extra/term_ui as ui
+import ./answers
 import ./app { App }
 import ./bars
 import ./help
@@ -118,7 +119,7 @@ fn handle_keys(edit app: App, width: Size) {
   }
 
   if ui.is_pressed(:char('l')) {
-    app.open_page("Edits (> moved the finish)", app.editor.history())
+    app.open_page("Edits (> moved the finish)", answers.history(app.editor))
   }
 
   if ui.is_pressed(:char('?'), help: "help") { app.open_page("Help", help.text) }
