@@ -26,7 +26,7 @@ pub fn in_brief(schedule: Schedule, row: Size, max_tasks: Size) -> Text {
   chain = schedule.chain_to(row)
   parts = chain.first_items(max_tasks).map(link => {
     name = title_in_chain(schedule.plan.tasks[link.row])
-    if link.wait == 0 { name } else { "{waiting(link.wait)} → {name}" }
+    if link.wait_before == 0 { name } else { "{waiting(link.wait_before)} → {name}" }
   })
 
   origin = match schedule.origin(chain) {
@@ -51,7 +51,7 @@ pub fn in_full(schedule: Schedule, row: Size) -> Text {
   }
 
   for link in chain {
-    if link.wait > 0 { rows.push(["", "", waiting(link.wait)]) }
+    if link.wait_before > 0 { rows.push(["", "", waiting(link.wait_before)]) }
     task = schedule.plan.tasks[link.row]
     days = if task.is_done() { "" } else { "{records.days_to_do(task)}d" }
     rows.push([range(schedule.timing(link.row).earliest), days, title_in_chain(task)])

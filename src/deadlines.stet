@@ -50,12 +50,12 @@ pub spec fn is_listed_before(plan: Plan, a: Size, b: Size) -> Bool {
 }
 
 // A task of a chain, and the wait that comes before it.
-pub data ChainRow { row: Size, wait: Wait }
+pub data ChainRow { row: Size, wait_before: Wait }
 
 // The user has typed each of these links, with just that wait. Only the first task may be done.
 pub spec fn is_chain(plan: Plan, chain: [ChainRow]) -> Bool {
   chain.size > 0
-    and chain[0].wait == 0
+    and chain[0].wait_before == 0
     and (every link in chain { link.row < plan.tasks.size })
     and every i in 1..chain.size { follows(plan, chain[i - 1].row, chain[i]) }
 }
@@ -65,7 +65,7 @@ pub spec fn follows(plan: Plan, earlier: Size, next: ChainRow) -> Bool {
     and next.row < plan.tasks.size
     and not plan.tasks[next.row].is_done()
     and any before in plan.tasks[next.row].after {
-      before.task == plan.tasks[earlier].id and before.wait == next.wait
+      before.task == plan.tasks[earlier].id and before.wait == next.wait_before
     }
 }
 
@@ -81,7 +81,7 @@ pub spec fn allows_alone(plan: Plan, chain: [ChainRow], dates: [Span]) -> Bool {
             rules.is_open(plan, dates[i].start)
               and rules.is_released(plan.tasks[link.row], dates[i].start)
           } else {
-            dates[i - 1].finish + link.wait < dates[i].start
+            dates[i - 1].finish + link.wait_before < dates[i].start
           }
       }
   }
@@ -99,7 +99,8 @@ pub fn Schedule.chain_to(self, row: Size) -> List<ChainRow> {
   }
 
   steps = @network.chain_to(@earliest_by_step, @order.step_of_row[row])
-  chain = steps.map(link => ChainRow { row: @order.row_of_step[link.at], wait: link.wait })
+  chain =
+    steps.map(link => ChainRow { row: @order.row_of_step[link.at], wait_before: link.wait_before })
   prove every i in 1..chain.size { follows(@plan, chain[i - 1].row, chain[i]) } by {
     link_was_typed(self, steps[i - 1].at, steps[i])
   }
@@ -156,7 +157,7 @@ proof fn link_was_typed(schedule: Schedule, from: Size, next: ChainLink) {
 
   require schedule.network.drives(schedule.earliest_by_step, from, next)
 
-  claim follows(plan, rows[from], ChainRow { row: rows[next.at], wait: next.wait })
+  claim follows(plan, rows[from], ChainRow { row: rows[next.at], wait_before: next.wait_before })
 
   prove ordering.is_step_of(
     plan,
@@ -180,7 +181,7 @@ proof fn chain_holds_back(
   require every k, link in steps {
     link.at < earliest.size
       and chain[k].row == schedule.order.row_of_step[link.at]
-      and chain[k].wait == link.wait
+      and chain[k].wait_before == link.wait_before
   }
 
   require network.begins_chain(earliest, steps[0].at)

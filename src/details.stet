@@ -3,7 +3,7 @@ import ./columns
 import ./editor { Version }
 import ./paragraph
 import ./plan { TaskId }
-import ./schedule { RowLink, Schedule }
+import ./schedule { Followed, Schedule }
 import ./wording { long_date, range, title, waiting, work_left, working_days }
 
 const out_of_order_lines = 2
@@ -60,10 +60,14 @@ fn follows(schedule: Schedule, row: Size) -> Text {
   if links.is_empty() { "" } else { ", after {names(schedule, links)}" }
 }
 
-fn names(schedule: Schedule, links: [RowLink]) -> Text {
+fn names(schedule: Schedule, links: [Followed]) -> Text {
   titles = links.map(link => {
     before = schedule.plan.tasks[link.row]
-    if link.wait == 0 { title(before) } else { "{title(before)} ({waiting(link.wait)})" }
+    if link.wait_after == 0 {
+      title(before)
+    } else {
+      "{title(before)} ({waiting(link.wait_after)})"
+    }
   })
 
   titles.join(", ")

@@ -81,7 +81,7 @@ pub fn Network.earliest(self) -> List<Span> {
     invariant spans.size == at and @is_prompt(spans)
 
     // Each step that has been placed keeps to the rules.
-    invariant every done in 0..at { @allows_step(spans, done) }
+    invariant every placed in 0..at { @allows_step(spans, placed) }
 
     if step.done is some(span) {
       spans.push(span)
@@ -120,7 +120,7 @@ fn ready_day(start: Boundary, after: [Link], spans: [Span]) -> Int {
 // No way of carrying out the project starts or finishes a step sooner than a prompt one does.
 // `prompt` may have only the first steps.
 pub proof fn nothing_is_earlier(network: Network, prompt: [Span], other: [Span], at: Size) {
-  require every done in 0..prompt.size { network.allows_step(prompt, done) }
+  require every placed in 0..prompt.size { network.allows_step(prompt, placed) }
   require network.is_prompt(prompt), network.allows(other)
   require at < prompt.size
   claim prompt[at].start <= other[at].start and prompt[at].finish <= other[at].finish
@@ -158,18 +158,20 @@ fn Network.latest(self, earliest: [Span], limits: [DayNumber]) -> List<Span> {
     invariant every other: List<Span> {
       if @allows(other) and meets(other, limits) {
         meets(other, dues)
-          and every done in at..spans.size { other[done].start <= spans[done].start }
+          and every placed in at..spans.size { other[placed].start <= spans[placed].start }
       }
     }
 
     invariant meets(earliest, dues)
       and every any_step in 0..dues.size { dues[any_step] <= limits[any_step] }
-    invariant every done in at..spans.size {
-      earliest[done].start <= spans[done].start
-        and spans[done].finish <= dues[done]
-        and if @steps[done].done is none {
-          @calendar.fits(spans[done], @steps[done].length)
-            and every link in @steps[done].after { dues[link.from] + link.wait < spans[done].start }
+    invariant every placed in at..spans.size {
+      earliest[placed].start <= spans[placed].start
+        and spans[placed].finish <= dues[placed]
+        and if @steps[placed].done is none {
+          @calendar.fits(spans[placed], @steps[placed].length)
+            and every link in @steps[placed].after {
+              dues[link.from] + link.wait < spans[placed].start
+            }
         }
     }
 
@@ -295,7 +297,7 @@ pub fn Network.timings_to_finish(self, earliest: [Span]) -> List<Timing> {
 }
 
 // One step of a chain, and the wait between the step before it and this one.
-pub data ChainLink { at: Size, wait: Wait }
+pub data ChainLink { at: Size, wait_before: Wait }
 
 // Returns the steps that keep `last` from starting sooner, from one that starts at its opening or
 // is done, up to `last` itself. If several chains tie, this takes each step's first link among
@@ -306,7 +308,7 @@ pub fn Network.chain_to(self, earliest: [Span], last: Size) -> List<ChainLink> {
 
   // **The chain is the cause.** It begins at a step's opening, or with a step that's done, and has
   // no idle working day.
-  claim result.size > 0 and result[result.size - 1].at == last and result[0].wait == 0
+  claim result.size > 0 and result[result.size - 1].at == last and result[0].wait_before == 0
   claim @begins_chain(earliest, result[0].at)
   claim every i in 1..result.size { @drives(earliest, result[i - 1].at, result[i]) }
 
@@ -324,11 +326,11 @@ pub fn Network.chain_to(self, earliest: [Span], last: Size) -> List<ChainLink> {
     // Each of its steps is held back by the one that was found after it.
     invariant every i in 1..backward.size { @drives(earliest, backward[i].at, backward[i - 1]) }
 
-    backward.push(ChainLink { at, wait: link.wait })
+    backward.push(ChainLink { at, wait_before: link.wait })
     at = link.from
   }
 
-  backward.push(ChainLink { at, wait: 0 })
+  backward.push(ChainLink { at, wait_before: 0 })
   backward.reversed()
 }
 
@@ -343,15 +345,15 @@ pub spec fn Network.drives(self, spans: [Span], from: Size, next: ChainLink) -> 
   from < next.at < spans.size
     and next.at < @steps.size
     and @steps[next.at].done is none
-    and @steps[next.at].after.has(Link { from, wait: next.wait })
-    and @starts_promptly(spans[next.at], spans[from].finish + next.wait + 1)
+    and @steps[next.at].after.has(Link { from, wait: next.wait_before })
+    and @starts_promptly(spans[next.at], spans[from].finish + next.wait_before + 1)
 }
 
 // Finds a link whose wait ends just as the step starts.
 fn Network.driver(self, earliest: [Span], at: Size) -> Link? {
   proved require at < earliest.size and @allows(earliest) and @is_prompt(earliest)
   claim if result is some(link) {
-    @drives(earliest, link.from, ChainLink { at, wait: link.wait })
+    @drives(earliest, link.from, ChainLink { at, wait_before: link.wait })
   } else {
     @begins_chain(earliest, at)
   }

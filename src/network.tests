@@ -69,6 +69,6 @@ test "a chain follows the link that holds each step back, which may be a wait" {
     Step { length: 1, after: [Link { from: 1 }, Link { from: 2 }] },
   ])
   chain = network.chain_to(network.earliest(), 3)
-  expect chain.map(link => (link.at, link.wait)) == [(0, 0), (2, 7), (3, 0)]
-  expect network.chain_to(network.earliest(), 1) == [ChainLink { at: 1, wait: 0 }]
+  expect chain.map(link => (link.at, link.wait_before)) == [(0, 0), (2, 7), (3, 0)]
+  expect network.chain_to(network.earliest(), 1) == [ChainLink { at: 1, wait_before: 0 }]
 }

@@ -134,8 +134,8 @@ fn links_by_row(plan: Plan) -> List<List<Link>> {
 
   var row_of_id = Map<TaskId, Size>()
   for row, task in plan.tasks {
-    invariant every done in 0..row { row_of_id.get(plan.tasks[done].id) == done }
-    invariant every id, done in row_of_id { done < row and plan.tasks[done].id == id }
+    invariant every seen in 0..row { row_of_id.get(plan.tasks[seen].id) == seen }
+    invariant every id, seen in row_of_id { seen < row and plan.tasks[seen].id == id }
 
     if row_of_id.has(task.id) { fail Problem.repeated_id(task.id) }
     row_of_id[task.id] = row
@@ -169,8 +169,8 @@ fn inverse(rows: [Size]) -> List<Size> {
 
   var steps = List.filled(rows.size, Size(0))
   for at, row in rows {
-    invariant every done in 0..at {
-      steps[rows[done]] < at and rows[steps[rows[done]]] == rows[done]
+    invariant every seen in 0..at {
+      steps[rows[seen]] < at and rows[steps[rows[seen]]] == rows[seen]
     }
 
     steps[row] = at

@@ -11,14 +11,14 @@ fn follows(plan: Plan, id: TaskId, other: TaskId) -> Bool {
 
 // Crosses off each task once all that it follows are crossed off, and sees if any are left.
 fn can_be_done(plan: Plan) -> Bool {
-  var done = Set<TaskId>()
+  var crossed_off = Set<TaskId>()
   for _ in plan.tasks {
     for task in plan.tasks {
-      if task.after.all(before => done.has(before.task)) { done.add(task.id) }
+      if task.after.all(before => crossed_off.has(before.task)) { crossed_off.add(task.id) }
     }
   }
 
-  done.size == plan.tasks.size
+  crossed_off.size == plan.tasks.size
 }
 
 // The plan is refused exactly when it can't be done, and a circle that's reported is really there.

@@ -213,26 +213,26 @@ pub fn Schedule.dates(self, row: Size) -> Span {
 }
 
 // The row of a task that's followed, and the wait after it.
-pub data RowLink { row: Size, wait: Wait }
+pub data Followed { row: Size, wait_after: Wait }
 
 // Returns what a task follows, in the order that it was typed.
-pub fn Schedule.links_to(self, row: Size) -> List<RowLink> {
+pub fn Schedule.links_to(self, row: Size) -> List<Followed> {
   spec typed = @plan.tasks[row].after
   claim result.size == typed.size and every i, link in result {
     link.row < @plan.tasks.size
       and @plan.tasks[link.row].id == typed[i].task
-      and link.wait == typed[i].wait
+      and link.wait_after == typed[i].wait
   }
 
   step = @network.steps[@order.step_of_row[row]]
-  step.after.map(link => RowLink { row: @order.row_of_step[link.from], wait: link.wait })
+  step.after.map(link => Followed { row: @order.row_of_step[link.from], wait_after: link.wait })
 }
 
 // Returns the links that a task's recorded start is ahead of: the earlier task or its wait wasn't
 // over by then.
-pub fn Schedule.broken_links(self, row: Size) -> List<RowLink> {
+pub fn Schedule.broken_links(self, row: Size) -> List<Followed> {
   started = @plan.tasks[row].started() else return []
-  @links_to(row).filter(link => started.day_number() <= @dates(link.row).finish + link.wait)
+  @links_to(row).filter(link => started.day_number() <= @dates(link.row).finish + link.wait_after)
 }
 
 // How many working days a task can slip before it delays the finish or breaks a deadline that's

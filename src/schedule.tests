@@ -119,7 +119,8 @@ test "every missed deadline is found, and its chain alone would break it" (sketc
     for link in schedule.chain_to(row) {
       task = plan.tasks[link.row]
       previous = alone.tasks.last()?.id
-      after = task.after.filter(before => previous == before.task and before.wait == link.wait)
+      after =
+        task.after.filter(before => previous == before.task and before.wait == link.wait_before)
       expect after.is_empty() == (previous is none)
       expect previous is none or not task.is_done()
       alone.tasks.push(Task { ..task, after })
