@@ -15,16 +15,25 @@ const marks_per_date = 14
 
 const legend = "# critical work   = other work   . slack   ! work past its deadline"
 
-// A mark stands for as many calendar days as it takes to fit the bars into `columns`. But a project
-// of up to `max_unscaled_days` has a mark for each, however wide that makes them.
-pub fn chart(schedule: Schedule, columns: Size, max_unscaled_days: Size = 0) -> Text {
+// Where the bars have to fit. A mark stands for as many calendar days as that takes.
+pub type Fit =
+  // A window of this width, which the labels share.
+  | window(columns: Size)
+  // This many marks. A project of up to as many days has a mark for each, even if the days back to
+  // its first Monday then make the bars a little longer.
+  | marks(Size)
+
+pub fn chart(schedule: Schedule, fit: Fit) -> Text {
   finish = schedule.finish else return "There are no tasks.\n"
   start = schedule.plan.start
   first = max(start.day_number() - (start.weekday() - 1), first_day)
   days = finish - first + 1
   project_days = finish - start.day_number() + 1
-  room = max(columns - label_columns - gap_columns, marks_per_date)
-  days_per_mark = if project_days <= max_unscaled_days { 1 } else { days.ceil_div(room) }
+  days_per_mark = match fit {
+    :window(columns) => days.ceil_div(max(columns - label_columns - gap_columns, marks_per_date))
+    :marks(count) => if project_days <= count { 1 } else { days.ceil_div(count) }
+  }
+
   marks = List.filled_by(days.ceil_div(days_per_mark), at => DayNumber(first + at * days_per_mark))
 
   var rows: List<List<Text>> = [["", ruler(marks)]]

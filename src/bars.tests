@@ -10,7 +10,7 @@ with Fs, Disk, FileInfo, FileControl = FakeDisk.new()
 test "bars show work, slack and lateness, and leave days off blank" {
   var plan = small_plan()
   plan.tasks[3].deadline = january(15)
-  expect chart(Schedule.new(plan), 80).starts_with("""
+  expect chart(Schedule.new(plan), :window(80)).starts_with("""
                   |2027-01-04   |2027-01-18
     1 Sign lease  #
     2 Paint        # ##
@@ -22,7 +22,9 @@ test "bars show work, slack and lateness, and leave days off blank" {
 
 test "a long project is scaled to fit, and a short task still has a mark" {
   tasks = [Task { id: 1, name: "Long", days: 2_000_000 }, Task { id: 2, name: "Short", days: 1 }]
-  lines = chart(Schedule.new(Plan { start: january(4), tasks }), 80).lines().map(line => "{line}")
+  lines = chart(Schedule.new(Plan { start: january(4), tasks }), :window(80))
+    .lines()
+    .map(line => "{line}")
   expect lines[1] == "1 Long   {"#".repeat(56)}" and lines[2] == "2 Short  ={".".repeat(55)}"
 }
 
@@ -30,7 +32,7 @@ test "at a day to a mark, a bar has the task's days and its slack, all on workin
   sketch: Sketch,
 ) {
   plan = sketch.plan()
-  text = chart(Schedule.new(plan), 1000)
+  text = chart(Schedule.new(plan), :window(1000))
   lines = text.lines()
   for row, task in plan.tasks {
     bar = lines[row + 1].last_bytes(lines[row + 1].size - "1 Job 1  ".size)
@@ -69,7 +71,7 @@ test "with any progress, each day has its mark, and a wider mark is the first of
   plan = sketch.tracked_plan()
   days = plan.start.monday().through(model.finish(plan) else return)
   marks = if is_narrow { 14 } else { days.size }
-  text = chart(Schedule.new(plan), label_columns + gap_columns + marks)
+  text = chart(Schedule.new(plan), :window(label_columns + gap_columns + marks))
   for row, task in plan.tasks {
     slack = model.slack(plan, task.id)
     var line = "{task.id} {task.name}  "

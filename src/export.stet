@@ -14,10 +14,10 @@ import ./wording { long_date, title }
 
 // Every export begins with this line, which is how an earlier one is recognized.
 const first_line = "PROJECT DATES AND SLACK\n"
-const page_columns = 124
 
-// A project of up to this many calendar days has a mark for each in the bars.
-const max_unscaled_days = 100
+// A project of up to this many calendar days has a mark for each, and a longer one is fitted into
+// them.
+const bar_marks = 100
 
 // Every row is as wide as the longest After, so a longer one than this is wrapped.
 const after_columns = 40.0
@@ -30,7 +30,7 @@ pub fn text(version: Version) -> Text {
   if not under_way.is_empty() { sections.push(under_way) }
   held = not_before_dates(schedule)
   if not held.is_empty() { sections.push(held) }
-  sections.push(bars.chart(schedule, page_columns, max_unscaled_days))
+  sections.push(bars.chart(schedule, :marks(bar_marks)))
   for row in schedule.late_rows() {
     sections.push("! {chains.missed_deadline(schedule, row)}\n{chains.in_full(schedule, row)}")
   }

@@ -115,7 +115,7 @@ fn handle_keys(edit app: App, width: Size) {
   chain_help = if app.late_row_from(0) is none { "" } else { "chain" }
   if ui.is_pressed(:char('!'), help: chain_help) { app.open_chain(app.late_row_from(app.selected)) }
   if ui.is_pressed(:char('g')) {
-    app.open_page("Bars", bars.chart(app.editor.current.schedule, width))
+    app.open_page("Bars", bars.chart(app.editor.current.schedule, :window(width)))
   }
 
   if ui.is_pressed(:char('l')) {
