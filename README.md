@@ -202,7 +202,7 @@ These aren't proved, but the program checks them each time:
 - The heading and a missed deadline each need at most two lines, which the sharing of rows relies on.
 
 ## What's only tested
-Everything else is only tested, by `stet test --scripts`. That includes all reading of what you type, and all that puts the answers on the screen or in an export.
+Reading what you type, and putting the answers on the screen or in an export, aren't proved. `stet test --scripts` tests those, and the following:
 - The keys, the date that t and T offer, and what each kind of edit does to the plan.
 - A plan is refused for a circle of tasks only if the circle is real. That's tried on every way of linking four tasks.
 - The plan that T leads to is never refused.
