@@ -1,8 +1,10 @@
 // Keys for the tests to send, so that they can name a form's fields and not count tabs.
 
+pub const up = "\x1b[A"
 pub const down = "\x1b[B"
 pub const right = "\x1b[C"
 pub const left = "\x1b[D"
+pub const escape = "\x1b"
 
 // Ctrl-U empties a field.
 const clear = "\x15"

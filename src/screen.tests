@@ -96,7 +96,7 @@ pub fn Screen.highlighted_tasks(edit self) -> List<Int> {
 pub fn Screen.has_highlight(edit self) -> Bool { @yellow_lines().any(text => not text.is_empty()) }
 
 // What's yellow in each line of the screen.
-fn Screen.yellow_lines(edit self) -> List<Text> {
+pub fn Screen.yellow_lines(edit self) -> List<Text> {
   @render()
     .runs()
     .map(runs => runs.filter(run => run.style.color == :yellow).map(run => run.text).join(""))
