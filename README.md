@@ -48,13 +48,19 @@ a add  e edit  h holidays  b baseline  x export  u undo  ! chain  ? help  q quit
 
 Start and End are a task's earliest dates, or the ones that you've recorded. Start by and End by are the latest that don't delay the finish. After lists the tasks that it follows, so `4+21 8+2` means after task 4 and a wait of 21 calendar days, and after task 8 and a wait of 2. A `*` marks a critical task, a `!` a missed deadline, and a `>` a task under way. The lines below the table are the details of the selected task.
 
-The example misses its last deadline by a day. Press `!` to see the chain of tasks that breaks it, and Esc to go back. Then press `b` to save a baseline, move down to task 8, and press `-` to shorten it. The program answers:
+The example misses its last deadline by a day.
+
+1. Press `!` to see the chain of tasks that breaks it, and Esc to go back.
+2. Press `b` to save a baseline.
+3. Press Down seven times to move to task 8, and `-` to shorten it. The program answers:
 
 ```
 Task 8 takes 2 days: the finish is 1 working day earlier, Fri 2027-04-16.
 ```
 
-The deadline is now met. The rows that moved are highlighted, and their Moved column says by how many working days. Press `q` to quit. To begin a plan of your own, give the program the name of a file that doesn't exist yet, and press `a` to add each task.
+4. The deadline is now met. The rows that moved are highlighted, and their Moved column says by how many working days. Press `q` to quit.
+
+To begin a plan of your own, give the program the name of a file that doesn't exist yet, and press `a` to add each task.
 
 ### Printing a schedule
 This command prints a plan's table, its bars and its missed deadlines. On the screen, `x` exports the same text to a file.
@@ -133,12 +139,18 @@ Each mark is 1 calendar day. Days off are blank.
 | `?` | help | `q` | quit |
 
 ## Holding a task until a date
-If the movers are booked for 22 April, press `e` on task 13 and type 2027-04-22 in Not before. Its work then starts on the first working day, on or after that date, that everything else allows. So the date can only make a task later. The tasks that follow it move with it, and those ahead of it may gain slack. Empty the field to remove the date.
+A task with a Not before date starts on the first working day, on or after that date, that everything else allows. So the date can only make a task later. The tasks that follow it move with it, and those ahead of it may gain slack. Suppose that the movers are booked for 22 April:
+
+1. Press Down twelve times to move to task 13, and `e` to edit it.
+2. Press Tab four times to reach Not before, type `2027-04-22`, and press Enter. The details say "Earliest 2027-04-22 to 2027-04-23", and the heading says "Finish Mon 2027-04-26".
+3. To remove the date, press `e`, Tab four times, Ctrl-U to empty the field, and Enter. The heading is back to "Finish Fri 2027-04-16".
 
 Any real date will do, even a day off or one before the project's start, unless the project would then run past the year 9999. It's shown in the task's details, and listed in the export and by `--print`. The date holds the days left of a task under way too, but never changes a recorded date.
 
 ## Tracking progress
-The status date is the last day that you've reported on, and work that's still to do starts after it. Both `t` and `T` ask for it, and offer today's date. `t` only sets it, and an empty answer removes it. `T` also records that all the work scheduled up to that day happened, so it moves no date, and can't go back. So each week, press `T`, and then `p` on each task that went differently. Try `T` with 2027-03-24 in the example.
+The status date is the last day that you've reported on, and work that's still to do starts after it. Both `t` and `T` ask for it, and offer today's date. `t` only sets it, and an empty answer removes it. `T` also records that all the work scheduled up to that day happened, so it moves no date, and can't go back. So each week, press `T`, and then `p` on each task that went differently. To try it in the example:
+
+1. Press `T`, type `2027-03-24`, and press Enter. The program answers "Recorded work as planned to 2027-03-24: the finish stays Fri 2027-04-16."
 
 | To say that a task | Fill in | Then |
 |-|-|-|

@@ -7,7 +7,7 @@ pub const left = "\x1b[D"
 pub const escape = "\x1b"
 
 // Ctrl-U empties a field.
-const clear = "\x15"
+pub const clear = "\x15"
 
 // The example's tasks are in the order of their numbers.
 pub fn select(id: Int) -> Text { "\x1b[H" + down.repeat(id - 1) }

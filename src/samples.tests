@@ -40,7 +40,7 @@ pub fn begun() -> Plan {
   plan
 }
 
-const example_json: [u8] = embed "../examples/office-move.json"
+pub const example_json: [u8] = embed "../examples/office-move.json"
 
 // The plan that README.md opens. It has 14 tasks from March 1, and the last misses its deadline by
 // a day.
