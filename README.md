@@ -50,20 +50,21 @@ Start and End are a task's earliest dates, or the ones that you've recorded. Sta
 
 The example misses its last deadline by a day.
 
-1. Press `!` to see the chain of tasks that breaks it, and Esc to go back.
-2. Press `b` to save a baseline.
-3. Press Down seven times to move to task 8, and `-` to shorten it. The program answers:
+1. Press `!` to see the chain of tasks that breaks it. That also selects the late task, which is task 14.
+2. Press Esc to go back. The details now begin "14 Hand back the old keys".
+3. Press `b` to save a baseline.
+4. Press Up six times to move to task 8, and `-` to shorten it. The program answers:
 
 ```
 Task 8 takes 2 days: the finish is 1 working day earlier, Fri 2027-04-16.
 ```
 
-4. The deadline is now met. The rows that moved are highlighted, and their Moved column says by how many working days. Press `q` to quit.
+5. The deadline is now met, and the heading ends "1 day before baseline". The rows that moved are highlighted, and their Moved column says by how many working days. Press `q` to quit.
 
 To begin a plan of your own, give the program the name of a file that doesn't exist yet, and press `a` to add each task.
 
 ### Printing a schedule
-This command prints a plan's table, its bars and its missed deadlines. On the screen, `x` exports the same text to a file.
+This command prints a plan's table, its bars and its missed deadlines. Here it's given the original example, which doesn't have your edits. On the screen, `x` exports the same text to a file, but for the plan that's open.
 
 ```
 tmp/main examples/office-move.json --print
@@ -131,7 +132,7 @@ Each mark is 1 calendar day. Days off are blank.
 |-|-|-|-|
 | Up, Down | choose a task | `b` | save the baseline |
 | `a`, `e`, `d` | add, edit or delete a task | `l` | list which edits moved the finish |
-| `+`, `-` | a day longer or shorter | `!` | show the next missed deadline's chain |
+| `+`, `-` | a day longer or shorter | `!` | select the next late task, and show its chain |
 | `K`, `J` | move the row up or down | `g`, `x` | show the bars, or export to a file |
 | `u`, `r` | undo, redo | `s`, `h` | set the start, or edit the holidays |
 | `t` | set or remove the status date | `p` | record a task's progress |
@@ -141,16 +142,22 @@ Each mark is 1 calendar day. Days off are blank.
 ## Holding a task until a date
 A task with a Not before date starts on the first working day, on or after that date, that everything else allows. So the date can only make a task later. The tasks that follow it move with it, and those ahead of it may gain slack. Suppose that the movers are booked for 22 April:
 
-1. Press Down twelve times to move to task 13, and `e` to edit it.
-2. Press Tab four times to reach Not before, type `2027-04-22`, and press Enter. The details say "Earliest 2027-04-22 to 2027-04-23", and the heading says "Finish Mon 2027-04-26".
-3. To remove the date, press `e`, Tab four times, Ctrl-U to empty the field, and Enter. The heading is back to "Finish Fri 2027-04-16".
+1. Run `tmp/main tmp/move.json` to open your copy of the example again.
+2. Press Down twelve times to move to task 13, and `e` to edit it.
+3. Press Tab four times to reach Not before, type `2027-04-22`, and press Enter. The details say "Earliest 2027-04-22 to 2027-04-23", and the heading says "Finish Mon 2027-04-26".
+4. To remove the date, press `e`, Tab four times, Ctrl-U to empty the field, and Enter. The heading is back to "Finish Fri 2027-04-16".
+5. Press `q` to quit.
 
 Any real date will do, even a day off or one before the project's start, unless the project would then run past the year 9999. It's shown in the task's details, and listed in the export and by `--print`. The date holds the days left of a task under way too, but never changes a recorded date.
 
 ## Tracking progress
-The status date is the last day that you've reported on, and work that's still to do starts after it. Both `t` and `T` ask for it, and offer today's date. `t` only sets it, and an empty answer removes it. `T` also records that all the work scheduled up to that day happened, so it moves no date, and can't go back. So each week, press `T`, and then `p` on each task that went differently. To try it in the example:
+The status date is the last day that you've reported on, and work that's still to do starts after it. Both `t` and `T` ask for it, and offer today's date, which Ctrl-U clears. `t` only sets it, and an empty answer removes it, unless a task has recorded progress. `T` also records that all the work scheduled up to that day happened, so it moves no date, and can't go back. So each week, press `T`, and then `p` on each task that went differently. To try it in the example:
 
-1. Press `T`, type `2027-03-24`, and press Enter. The program answers "Recorded work as planned to 2027-03-24: the finish stays Fri 2027-04-16."
+1. Run `tmp/main tmp/move.json` to open your copy again.
+2. Press `T`, and Ctrl-U to clear today's date. Type `2027-03-24`, and press Enter. The program answers "Recorded work as planned to 2027-03-24: the finish stays Fri 2027-04-16."
+3. Press `q` to quit.
+
+The form that `p` opens has three fields, and shows what's already recorded. Empty any field that the table below doesn't ask for, such as Days left once a task is done.
 
 | To say that a task | Fill in | Then |
 |-|-|-|
