@@ -1,4 +1,4 @@
-// These tests keep README.md's example true.
+// These tests keep README.md's example true. walkthrough.tests takes its steps as they're written.
 import system { FakeDisk }
 import ./keys { down, escape, select, up }
 import ./samples { example }
@@ -60,19 +60,4 @@ test "after !, Down stays on the last task, which can't be shortened" {
 test "without !, task 8 is seven rows down" {
   var screen = Screen.new(example())
   expect screen.press("b{down.repeat(7)}-").lines().has(shortened)
-}
-
-test "moving the way that README.md says reaches task 8" {
-  (_, some(rest)) = readme.cut_bytes("to save a baseline") else panic("there's no such step")
-  step = rest.cut_bytes("task 8").0.lower_ascii()
-
-  var screen = back_from_chain()
-  _ = screen.press("b")
-  for _ in example().tasks {
-    if screen.app.selected_task()?.id == 8 { break }
-    _ = screen.press(if step.contains("down") { down } else { up })
-  }
-
-  _ = screen.press("-")
-  expect screen.app.notice.text == shortened
 }
