@@ -21,6 +21,7 @@ Comments in the code cite these by number.
 13. A change to a started task's Days is never reported as a change in how long it will take. If nothing else changed, it's called as in "Task 6's first estimate is 20 days", also in undo, redo and the list of edits. Either way, the edit's own answer ends "Days moves no date now: use p." The task's form says "Days is only the first estimate now: use p.", unless a refusal needs that row of the window.
 14. No other user can read a spare file. It has mode 600 from the moment that it exists, whatever the plan's mode.
 15. The details are shown whole or not at all, with the latest dates in full. Only their first line may be cut, and the others run on, so no warning is cut off. Every task that the selected one started ahead of is named, numbered or counted, in two lines at most. If the names don't fit, the numbers are given alone, in the order of After, once each and without waits. If those don't fit either, as many are given as do, ending as in "and 12 more".
+16. If I take every step of README.md's example, in order and as written, I see what it says that I will.
 
 ## Other rules
 These are the ones that neither SPEC.md nor README.md gives.

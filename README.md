@@ -223,6 +223,7 @@ These aren't proved, but the program checks them each time:
 ## What's only tested
 Reading what you type, and putting the answers on the screen or in an export, aren't proved. `stet test --scripts` tests those, and the following:
 - The keys, the date that t and T offer, and what each kind of edit does to the plan.
+- This page's commands and numbered steps, taken in order on a simulated machine, give the screens and answers that it quotes.
 - A plan is refused for a circle of tasks only if the circle is real. That's tried on every way of linking four tasks.
 - The plan that T leads to is never refused.
 - A baseline with no impossible entry opens, and otherwise the right entry is blamed.

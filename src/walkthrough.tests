@@ -1,5 +1,5 @@
-// Follows README.md from top to bottom as a newcomer would, with the real program on a simulated
-// machine. It has no keys of its own, so it can only do what README.md says.
+// **Rule 16.** Follows README.md from top to bottom as a newcomer would, with the real program on a
+// simulated machine. It has no keys of its own, so it can only do what README.md says.
 //
 // A block of commands is run, and any other block has to be showing. In a numbered step:
 // - what's in backticks is typed, or run if it's a command
